@@ -1,0 +1,21 @@
+// Combinations of option values. They hold ids and not names or positions, so renaming or
+// reordering can't change what one stands for.
+
+// Identifies a value, such as Red, among all of a product's options. No id is given out twice.
+pub type ValueId = Size
+
+// One value of each option, in rising order of id.
+pub type Combination = List<ValueId>
+
+// At most one value of each option, in rising order of id. It stands for every combination that
+// has all of them, so the empty pattern stands for everything.
+pub type Pattern = List<ValueId>
+
+pub fn matches(pattern: [ValueId], combination: [ValueId]) -> Bool {
+  claim result == every id in pattern { combination.has(id) }
+
+  pattern.all(id => combination.has(id))
+}
+
+expect matches([], [1, 4]) and matches([4], [1, 4]) and matches([1, 4], [1, 4])
+expect not matches([1, 5], [1, 4])

@@ -1,0 +1,101 @@
+// How staff describe a product: its options, and the combinations that aren't made.
+import unicode
+import ./combination { Combination, Pattern, ValueId, matches }
+
+pub data Value { id: ValueId, name: Text }
+pub data Option { name: Text, values: List<Value> }
+
+pub data Form {
+  name: Text = "",
+  options: List<Option> = [],
+  exclusions: List<Pattern> = [],
+  next_id: ValueId = 1,
+}
+
+pub type NameError = blank | unprintable | taken(Text)
+
+// Returns the name as it's stored, provided that it can be told from the `others`.
+pub fn clean_name(typed: Str, others: [Text]) -> Text {
+  name = unicode.trim(typed)
+  if name.is_empty() { fail NameError.blank }
+  if name.char_list().any(char => char.is_unsafe_to_print()) { fail NameError.unprintable }
+
+  key = unicode.name_key(name)
+  if others.first_where(other => unicode.name_key(other) == key) is some(other) {
+    fail NameError.taken(other)
+  }
+
+  name
+}
+
+// Returns the position of this option's value in a combination or a pattern, if it has one.
+pub fn Option.find_in(self, ids: [ValueId]) -> Size? {
+  @values.find_where(value => ids.has(value.id))
+}
+
+// Returns whether the form calls for a variant with these values.
+pub fn Form.makes(self, combination: [ValueId]) -> Bool {
+  combination.size == @options.size
+    and @options.all(option => option.values.any(value => combination.has(value.id)))
+    and not @exclusions.any(pattern => matches(pattern, combination))
+}
+
+// Lists every combination that's made. The first option changes most slowly.
+pub fn Form.expand(self) -> List<Combination> {
+  var all: List<Combination> = [[]]
+  for option in @options {
+    all = all.flat_map(start => option.values.map(value => (start + [value.id]).sorted()))
+  }
+
+  all.filter(combination => not @exclusions.any(pattern => matches(pattern, combination)))
+}
+
+// Names the values in the order of their options, as in "M / Red".
+pub fn Form.describe(self, combination: [ValueId]) -> Text {
+  if @options.is_empty() { return @name }
+  @options.filter_map(option => option.values[try option.find_in(combination)].name).join(" / ")
+}
+
+// Adds an option after the others. It needs a value, or the form would make nothing.
+pub fn Form.add_option(edit self, name: Str, value_names: [Text]) {
+  var option = Option { name: clean_name(name, @options.map(other => other.name)), values: [] }
+  if value_names.is_empty() { fail NameError.blank }
+  option.values = new_values(option, value_names, @next_id)
+  @next_id += value_names.size
+  @options.push(option)
+}
+
+pub fn Form.add_values(edit self, option: Size, names: [Text]) {
+  added = new_values(@options[option], names, @next_id)
+  @next_id += names.size
+  @options[option].values.append(added)
+}
+
+fn new_values(option: Option, names: [Text], first_id: ValueId) -> List<Value> {
+  var taken = option.values.map(value => value.name), added = List<Value>()
+  for offset, typed in names {
+    name = clean_name(typed, taken)
+    taken.push(name)
+    added.push(Value { id: first_id + offset, name })
+  }
+
+  added
+}
+
+pub fn Form.rename_option(edit self, option: Size, name: Str) {
+  var others = @options.map(other => other.name)
+  _ = others.remove(option)
+  @options[option].name = clean_name(name, others)
+}
+
+pub fn Form.rename_value(edit self, option: Size, value: Size, name: Str) {
+  var others = @options[option].values.map(other => other.name)
+  _ = others.remove(value)
+  @options[option].values[value].name = clean_name(name, others)
+}
+
+pub fn Form.swap_options(edit self, first: Size, second: Size) { @options.swap(first, second) }
+
+pub fn Form.swap_values(edit self, option: Size, first: Size, second: Size) {
+  @options[option].values.swap(first, second)
+}

@@ -1,0 +1,13 @@
+// What the screen shows, and what each key does.
+import extra/term_ui as ui
+import ./app { App }
+
+// This runs again after every key, so the state changes only inside a handler.
+pub fn show(edit app: App) {
+  ui.panel("Variants", height: :fill, () => {
+    for combination in app.form.expand() { ui.label(app.form.describe(combination)) }
+  })
+
+  if ui.is_pressed(:char('q'), help: "quit") { ui.quit() }
+  ui.key_help()
+}
