@@ -1,6 +1,7 @@
-// How staff describe a product: its options, and the combinations that aren't made.
+// How staff describe a product: its options, the combinations that aren't made and its price rules.
 import unicode
 import ./combination { Combination, Pattern, ValueId, matches }
+import ./pricing { Rule }
 
 pub data Value { id: ValueId, name: Text }
 pub data Option { name: Text, values: List<Value> }
@@ -9,6 +10,7 @@ pub data Form {
   name: Text = "",
   options: List<Option> = [],
   exclusions: List<Pattern> = [],
+  rules: List<Rule> = [],
   next_id: ValueId = 1,
 }
 

@@ -1,0 +1,58 @@
+// Shared price rules. The most specific rule that matches a variant sets its price.
+import ./combination { Pattern, ValueId, matches }
+
+type Money = Decimal(2)
+pub type Price = Money where it >= 0
+
+// The more options a rule names, the more specific it is. One that names none is a base price.
+pub data Rule { values: Pattern, price: Price }
+
+// What the rules say about a variant. The numbers are positions in the list of rules.
+pub type Ruling = set_by(Size) | tied(Size, Size) | no_rule
+
+// The rule matches the combination, and no rule that matches it is more specific.
+pub spec fn governs(rule: Rule, rules: [Rule], combination: [ValueId]) -> Bool {
+  matches(rule.values, combination) and every other in rules {
+    if matches(other.values, combination) { other.values.size <= rule.values.size }
+  }
+}
+
+pub fn ruling(rules: [Rule], combination: [ValueId]) -> Ruling {
+  claim (result is :no_rule) == every rule in rules { not matches(rule.values, combination) }
+  claim if result is :set_by(at) {
+    at < rules.size and governs(rules[at], rules, combination) and every rule in rules {
+      if governs(rule, rules, combination) { rule.price == rules[at].price }
+    }
+  }
+
+  claim if result is :tied(first, second) {
+    first < rules.size
+      and second < rules.size
+      and governs(rules[first], rules, combination)
+      and governs(rules[second], rules, combination)
+      and rules[first].price != rules[second].price
+  }
+
+  best = most_specific(rules, combination) else return :no_rule
+  rival = rules.find_where(rule => {
+    rule.values.size == rules[best].values.size
+      and rule.price != rules[best].price
+      and matches(rule.values, combination)
+  })
+
+  if rival is some(at) { :tied(best, at) } else { :set_by(best) }
+}
+
+fn most_specific(rules: [Rule], combination: [ValueId]) -> Size? {
+  var best: Size? = none
+  for at, rule in rules {
+    if not matches(rule.values, combination) { continue }
+    if best is some(so_far) and rules[so_far].values.size >= rule.values.size { continue }
+    best = at
+  }
+
+  best
+}
+
+// Reads a price as it's typed, such as 19 or 19.50. Nothing is rounded.
+pub fn parse_price(typed: Str) -> Price? { Price.of(try Money.read(typed.trim())) }
