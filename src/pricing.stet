@@ -1,7 +1,7 @@
 // Shared price rules. The most specific rule that matches a variant sets its price.
 import ./combination { Pattern, ValueId, matches }
 
-type Money = Decimal(2)
+pub type Money = Decimal(2)
 pub type Price = Money where it >= 0
 
 // The more options a rule names, the more specific it is. One that names none is a base price.

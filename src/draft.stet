@@ -1,0 +1,100 @@
+// A product as it's being edited. A draft follows each saved variant through the changes to the
+// form, so that the variant keeps its code.
+import ./catalog { Product, Variant }
+import ./combination { Combination, Pattern, ValueId }
+import ./form { Form, clean_name }
+import ./pricing { Price, Rule }
+
+// Where a saved variant stands now. The form may no longer make that combination.
+pub type Place = at(Combination) | nowhere
+
+pub data Holding { place: Place }
+
+pub type Draft {
+  pub readonly saved: Frozen<Product>,
+  pub readonly form: Form,
+  pub readonly holdings: List<Holding>,  // One for each saved variant, in the same order.
+  pub readonly own_prices: Map<Combination, Price>,
+}
+  claim @holdings.size == @saved.variants.size
+
+// Options, values, exclusions and rules are given by their positions in the form.
+pub type Edit =
+  | rename_product(Text)
+  | rename_option(option: Size, name: Text)
+  | rename_value(option: Size, value: Size, name: Text)
+  | swap_options(Size, Size)
+  | swap_values(option: Size, first: Size, second: Size)
+  // The variants that are already there take the value at `inherited`.
+  | add_option(name: Text, values: List<Text>, inherited: Size)
+  | add_values(option: Size, names: List<Text>)
+  | add_exclusion(Pattern)
+  | replace_exclusion(Size, Pattern)
+  | remove_exclusion(Size)
+  | add_rule(Rule)
+  | replace_rule(Size, Rule)
+  | remove_rule(Size)
+  | set_own_price(Combination, Price?)
+
+pub fn Draft.new(take saved: Product) -> Draft {
+  var own_prices = Map<Combination, Price>()
+  for variant in saved.variants {
+    if variant.status is :on_sale(listing) and listing.has_own_price {
+      own_prices[listing.values] = listing.price
+    }
+  }
+
+  holdings = saved.variants.map(variant => holding_of(variant))
+  Draft { form: saved.form, saved: Frozen.of(saved), holdings, own_prices }
+}
+
+fn holding_of(variant: Variant) -> Holding {
+  match variant.status {
+    :on_sale(listing) => Holding { place: :at(listing.values) }
+    :retired => Holding { place: :nowhere }
+  }
+}
+
+// Returns the combination under which the saved variant at this position continues, if it does.
+pub fn Draft.continues_as(self, position: Size) -> Combination? {
+  :at(combination) = @holdings[position].place else return none
+  if @form.makes(combination) { combination } else { none }
+}
+
+// Nothing changes if the edit is refused.
+pub fn Draft.apply(edit self, change: Edit) {
+  match change {
+    :rename_product(name) => @form.name = clean_name(name, [])
+    :rename_option(option, name) => @form.rename_option(option, name)
+    :rename_value(option, value, name) => @form.rename_value(option, value, name)
+    :swap_options(first, second) => @form.swap_options(first, second)
+    :swap_values(option, first, second) => @form.swap_values(option, first, second)
+    :add_option(name, values, inherited) => @add_option(name, values, inherited)
+    :add_values(option, names) => @form.add_values(option, names)
+    :add_exclusion(pattern) => @form.exclusions.push(pattern)
+    :replace_exclusion(at, pattern) => @form.exclusions[at] = pattern
+    :remove_exclusion(at) => _ = @form.exclusions.remove(at)
+    :add_rule(rule) => @form.rules.push(rule)
+    :replace_rule(at, rule) => @form.rules[at] = rule
+    :remove_rule(at) => _ = @form.rules.remove(at)
+    :set_own_price(combination, some(price)) => @own_prices[combination] = price
+    :set_own_price(combination, none) => @own_prices.swap_remove(combination)
+  }
+}
+
+fn Draft.add_option(edit self, name: Str, values: [Text], inherited: Size) {
+  @form.add_option(name, values)
+  id = @form.options[@form.options.size - 1].values[inherited].id
+
+  // The newest id is the largest, so the combinations stay in order.
+  @rewrite(combination => combination + [id])
+}
+
+// Changes every combination that the draft has stored outside its form.
+fn Draft.rewrite(edit self, change: fn([ValueId]) -> Combination) {
+  for edit holding in @holdings {
+    if holding.place is :at(combination) { holding.place = :at(change(combination)) }
+  }
+
+  @own_prices = Map.of_pairs(@own_prices.map((combination, price) => (change(combination), price)))
+}

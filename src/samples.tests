@@ -1,0 +1,40 @@
+// Products and helpers that several modules' tests share.
+import ./catalog { Product }
+import ./draft { Draft, Edit }
+import ./pricing { Rule }
+import ./review { publish }
+
+// The ids of the T-shirt's values.
+pub const small = 1
+pub const medium = 2
+pub const red = 3
+pub const blue = 4
+
+// Returns the draft that these edits make of a saved product.
+pub fn edited(product: Product, changes: List<Edit>) -> Draft {
+  var draft = Draft.new(product)
+  for change in changes { draft.apply(change) }
+  draft
+}
+
+pub fn saved_after(product: Product, changes: List<Edit>) -> Product {
+  publish(edited(product, changes))
+}
+
+// TEE-001 to TEE-004 are S / Red, S / Blue, M / Red and M / Blue.
+pub fn tee() -> Product {
+  saved_after(Product.blank("TEE"), [
+    :rename_product("T-shirt"),
+    :add_option("Size", ["S", "M"], 0),
+    :add_option("Color", ["Red", "Blue"], 0),
+    :add_rule(Rule { values: [], price: 20 }),
+  ])
+}
+
+// Has a line for each variant, such as "TEE-001 S / Red 20.00".
+pub fn summary(product: Product) -> List<Text> {
+  product.variants.map(variant => match variant.status {
+    :on_sale(listing) => "{variant.code} {variant.description} {listing.price}"
+    :retired => "{variant.code} retired"
+  })
+}
