@@ -17,5 +17,14 @@ pub fn matches(pattern: [ValueId], combination: [ValueId]) -> Bool {
   pattern.all(id => combination.has(id))
 }
 
+pub fn substitute(combination: [ValueId], from: ValueId, to: ValueId) -> Combination {
+  combination.map(id => if id == from { to } else { id }).sorted()
+}
+
+pub fn without(ids: [ValueId], dropped: ValueId) -> List<ValueId> {
+  ids.filter(id => id != dropped)
+}
+
+expect substitute([1, 4], 1, 7) == [4, 7] and substitute([2, 4], 1, 7) == [2, 4]
 expect matches([], [1, 4]) and matches([4], [1, 4]) and matches([1, 4], [1, 4])
 expect not matches([1, 5], [1, 4])

@@ -1,12 +1,15 @@
 // A product as it's being edited. A draft follows each saved variant through the changes to the
 // form, so that the variant keeps its code.
 import ./catalog { Product, Variant }
-import ./combination { Combination, Pattern, ValueId }
+import ./combination { Combination, Pattern, ValueId, substitute, without }
 import ./form { Form, clean_name }
 import ./pricing { Price, Rule }
 
-// Where a saved variant stands now. The form may no longer make that combination.
-pub type Place = at(Combination) | nowhere
+// Where a saved variant stands now.
+pub type Place =
+  | at(Combination)           // It continues, provided that the form still makes this combination.
+  | merged_into(Combination)  // A merge gave it this combination, which another variant had.
+  | nowhere
 
 pub data Holding { place: Place }
 
@@ -28,6 +31,10 @@ pub type Edit =
   // The variants that are already there take the value at `inherited`.
   | add_option(name: Text, values: List<Text>, inherited: Size)
   | add_values(option: Size, names: List<Text>)
+  | remove_value(option: Size, value: Size)
+  | merge_values(option: Size, merged: Size, kept: Size)
+  // Merges all of the option's values into one, and then drops the option.
+  | remove_option(option: Size, kept: Size)
   | add_exclusion(Pattern)
   | replace_exclusion(Size, Pattern)
   | remove_exclusion(Size)
@@ -71,6 +78,9 @@ pub fn Draft.apply(edit self, change: Edit) {
     :swap_values(option, first, second) => @form.swap_values(option, first, second)
     :add_option(name, values, inherited) => @add_option(name, values, inherited)
     :add_values(option, names) => @form.add_values(option, names)
+    :remove_value(option, value) => @form.remove_value(option, value)
+    :merge_values(option, merged, kept) => @merge_values(option, merged, kept)
+    :remove_option(option, kept) => @remove_option(option, kept)
     :add_exclusion(pattern) => @form.exclusions.push(pattern)
     :replace_exclusion(at, pattern) => @form.exclusions[at] = pattern
     :remove_exclusion(at) => _ = @form.exclusions.remove(at)
@@ -90,10 +100,52 @@ fn Draft.add_option(edit self, name: Str, values: [Text], inherited: Size) {
   @rewrite(combination => combination + [id])
 }
 
+// Where two variants become one, the one that already had the kept value keeps its code and price.
+fn Draft.merge_values(edit self, option: Size, merged: Size, kept: Size) {
+  require merged != kept
+
+  from = @form.options[option].values[merged].id
+  to = @form.options[option].values[kept].id
+  held = Set.of(@holdings.filter_map(holding => holding.combination()))
+  for edit holding in @holdings {
+    :at(combination) = holding.place else continue
+    if combination.has(from) and held.has(substitute(combination, from, to)) {
+      holding.place = :merged_into(combination)
+    }
+  }
+
+  @own_prices = @own_prices.filter((combination, _) => {
+    target = substitute(combination, from, to)
+    not combination.has(from) or not (held.has(target) or @own_prices.has(target))
+  })
+
+  @rewrite(combination => substitute(combination, from, to))
+  @form.remove_value(option, merged)
+}
+
+fn Holding.combination(self) -> Combination? {
+  if @place is :at(combination) { combination } else { none }
+}
+
+fn Draft.remove_option(edit self, option: Size, kept: Size) {
+  id = @form.options[option].values[kept].id
+
+  // With the kept value first, the next one to merge is always the second.
+  kept_value = @form.options[option].values.remove(kept)
+  @form.options[option].values.insert(0, kept_value)
+  while @form.options[option].values.size > 1 { @merge_values(option, 1, 0) }
+
+  @form.remove_option(option)
+  @rewrite(combination => without(combination, id))
+}
+
 // Changes every combination that the draft has stored outside its form.
 fn Draft.rewrite(edit self, change: fn([ValueId]) -> Combination) {
   for edit holding in @holdings {
-    if holding.place is :at(combination) { holding.place = :at(change(combination)) }
+    match edit holding.place {
+      :at(combination) | :merged_into(combination) => combination = change(combination)
+      :nowhere => {}
+    }
   }
 
   @own_prices = Map.of_pairs(@own_prices.map((combination, price) => (change(combination), price)))

@@ -1,6 +1,6 @@
 // How staff describe a product: its options, the combinations that aren't made and its price rules.
 import unicode
-import ./combination { Combination, Pattern, ValueId, matches }
+import ./combination { Combination, Pattern, ValueId, matches, without }
 import ./pricing { Rule }
 
 pub data Value { id: ValueId, name: Text }
@@ -82,6 +82,24 @@ fn new_values(option: Option, names: [Text], first_id: ValueId) -> List<Value> {
   }
 
   added
+}
+
+// The exclusions and price rules that name the value go with it.
+pub fn Form.remove_value(edit self, option: Size, value: Size) {
+  require option < @options.size and @options[option].values.size > 1
+
+  id = @options[option].values.remove(value).id
+  @exclusions.retain(pattern => not pattern.has(id))
+  @rules.retain(rule => not rule.values.has(id))
+}
+
+// Removes an option that's down to one value, which no exclusion or rule then needs to name.
+pub fn Form.remove_option(edit self, option: Size) {
+  require option < @options.size and @options[option].values.size == 1
+
+  id = @options.remove(option).values[0].id
+  for edit pattern in @exclusions { pattern = without(pattern, id) }
+  for edit rule in @rules { rule.values = without(rule.values, id) }
 }
 
 pub fn Form.rename_option(edit self, option: Size, name: Str) {

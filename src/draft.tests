@@ -1,0 +1,72 @@
+import ./review { Unsettled }
+import ./samples { blue, edited, medium, red, saved_after, small, summary, tee }
+
+const small_into_medium = Edit.merge_values(0, 0, 1)
+
+test "in a merge, the variants of the kept value continue, and the others retire" {
+  expect summary(saved_after(tee(), [small_into_medium]))
+    == ["TEE-001 retired", "TEE-002 retired", "TEE-003 M / Red 20.00", "TEE-004 M / Blue 20.00"]
+  expect edited(tee(), [small_into_medium]).holdings[0].place == :merged_into([medium, red])
+}
+
+test "merging into a new value keeps the first variants' codes and own prices" {
+  product = saved_after(tee(), [
+    :set_own_price([small, red], 18),
+    :set_own_price([medium, red], 19),
+    :add_values(0, ["One size"]),
+    :merge_values(0, 0, 2),
+    :merge_values(0, 0, 1),
+  ])
+  expect summary(product) == [
+    "TEE-001 One size / Red 18.00",
+    "TEE-002 One size / Blue 20.00",
+    "TEE-003 retired",
+    "TEE-004 retired",
+  ]
+}
+
+test "a merge doesn't change the prices or the exclusions of the kept value" {
+  product = saved_after(tee(), [
+    :add_rule(Rule { values: [small], price: 15 }),
+    :set_own_price([small, red], 1),
+    :add_exclusion([small, blue]),
+    small_into_medium,
+  ])
+  expect summary(product)[2..] == ["TEE-003 M / Red 20.00", "TEE-004 M / Blue 20.00"]
+  expect product.form.rules.size == 1 and product.form.exclusions.is_empty()
+}
+
+test "a value that's removed and typed again is a new value" {
+  product = saved_after(tee(), [:remove_value(1, 0), :add_values(1, ["Red"])])
+  expect summary(product) == [
+    "TEE-001 retired",
+    "TEE-002 S / Blue 20.00",
+    "TEE-003 retired",
+    "TEE-004 M / Blue 20.00",
+    "TEE-005 S / Red 20.00",
+    "TEE-006 M / Red 20.00",
+  ]
+}
+
+test "removing an option keeps the chosen value's variants, with their prices" {
+  product = saved_after(tee(), [
+    :add_rule(Rule { values: [medium, blue], price: 30 }),
+    :set_own_price([small, blue], 18),
+    :remove_option(1, 1),
+  ])
+  expect summary(product)
+    == ["TEE-001 retired", "TEE-002 S 18.00", "TEE-003 retired", "TEE-004 M 30.00"]
+}
+
+test "removing an option can leave two rules tied" {
+  expect saved_after(tee(), [
+    :add_rule(Rule { values: [blue], price: 30 }),
+    :remove_option(1, 1),
+  ]) fails Unsettled { problems: 2 }
+}
+
+test "a variant keeps its code as the last option goes and another comes" {
+  plain = saved_after(tee(), [:remove_option(1, 0), :remove_option(0, 1)])
+  expect summary(plain)[2] == "TEE-003 T-shirt 20.00"
+  expect summary(saved_after(plain, [:add_option("Fit", ["Slim"], 0)]))[2] == "TEE-003 Slim 20.00"
+}
