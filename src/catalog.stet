@@ -10,13 +10,31 @@ fn is_prefix(text: Str) -> Bool {
   not text.is_empty() and text.bytes.all(byte => byte is 'A'..='Z' | '0'..='9')
 }
 
-pub data Listing { values: Combination, price: Price, has_own_price: Bool }
-pub type Status = on_sale(Listing) | retired
+pub type Stock = Int where it >= 0
+
+pub data Listing { values: Combination, price: Price, has_own_price: Bool, stock: Stock }
+
+// What became of the stock that a variant had when it retired.
+pub data Retirement { written_off: Stock? = none, moved: Move? = none }
+pub data Move { units: Stock, to: Text }
+
+pub type Status = on_sale(Listing) | retired(Retirement)
 pub data Variant { code: Text, description: Text, status: Status }
 
 // A variant's code comes from its position in `variants`. That list only grows, and a retired
 // variant stays in it, which is what keeps its code from being used again.
 pub data Product { prefix: Prefix, form: Form, variants: List<Variant> }
+
+pub fn Variant.stock(self) -> Stock {
+  if @status is :on_sale(listing) { listing.stock } else { 0 }
+}
+
+// Any of a product's stock may be moved into one variant, so the whole of it has to fit in an Int.
+pub fn is_countable(stocks: [Stock]) -> Bool {
+  var total = 0
+  for stock in stocks { total = total.checked_add(stock) else return false }
+  true
+}
 
 // A product that has never been saved.
 pub fn Product.blank(take prefix: Prefix) -> Product {

@@ -1,6 +1,6 @@
 // A product as it's being edited. A draft follows each saved variant through the changes to the
 // form, so that the variant keeps its code.
-import ./catalog { Product, Variant }
+import ./catalog { Product, Stock, Variant, is_countable }
 import ./combination { Combination, Pattern, ValueId, substitute, without }
 import ./form { Form, clean_name }
 import ./pricing { Price, Rule }
@@ -11,7 +11,12 @@ pub type Place =
   | merged_into(Combination)  // A merge gave it this combination, which another variant had.
   | nowhere
 
-pub data Holding { place: Place }
+// What staff want done with the stock of a variant that retires.
+pub type Decision = write_off | move_to(Combination)
+
+pub data Holding { place: Place, stock: Stock, decision: Decision? = none }
+
+pub data TooMuchStock {}
 
 pub type Draft {
   pub readonly saved: Frozen<Product>,
@@ -21,7 +26,8 @@ pub type Draft {
 }
   claim @holdings.size == @saved.variants.size
 
-// Options, values, exclusions and rules are given by their positions in the form.
+// Options, values, exclusions and rules are given by their positions in the form, and saved
+// variants by theirs in the product.
 pub type Edit =
   | rename_product(Text)
   | rename_option(option: Size, name: Text)
@@ -42,6 +48,10 @@ pub type Edit =
   | replace_rule(Size, Rule)
   | remove_rule(Size)
   | set_own_price(Combination, Price?)
+  | count_stock(variant: Size, Stock)
+  | decide(variant: Size, Decision?)
+  // Sends each merged variant's stock to the variant that took its place, unless it's been decided.
+  | move_merged_stock
 
 pub fn Draft.new(take saved: Product) -> Draft {
   var own_prices = Map<Combination, Price>()
@@ -57,8 +67,8 @@ pub fn Draft.new(take saved: Product) -> Draft {
 
 fn holding_of(variant: Variant) -> Holding {
   match variant.status {
-    :on_sale(listing) => Holding { place: :at(listing.values) }
-    :retired => Holding { place: :nowhere }
+    :on_sale(listing) => Holding { place: :at(listing.values), stock: listing.stock }
+    :retired(_) => Holding { place: :nowhere, stock: 0 }
   }
 }
 
@@ -89,6 +99,36 @@ pub fn Draft.apply(edit self, change: Edit) {
     :remove_rule(at) => _ = @form.rules.remove(at)
     :set_own_price(combination, some(price)) => @own_prices[combination] = price
     :set_own_price(combination, none) => @own_prices.swap_remove(combination)
+    :count_stock(variant, stock) => @count_stock(variant, stock)
+    :decide(variant, decision) => @holdings[variant].decision = decision
+    :move_merged_stock => @move_merged_stock()
+  }
+
+  @drop_moot_decisions()
+}
+
+// A variant that's been reprieved needs a new decision if it's retired again.
+fn Draft.drop_moot_decisions(edit self) {
+  for position in 0..@holdings.size {
+    if @holdings[position].decision is not none and @continues_as(position) is not none {
+      @holdings[position].decision = none
+    }
+  }
+}
+
+fn Draft.count_stock(edit self, variant: Size, stock: Stock) {
+  require variant < @holdings.size and @continues_as(variant) is not none
+
+  var stocks = @holdings.map(holding => holding.stock)
+  stocks[variant] = stock
+  if not is_countable(stocks) { fail TooMuchStock {} }
+  @holdings[variant].stock = stock
+}
+
+fn Draft.move_merged_stock(edit self) {
+  for edit holding in @holdings {
+    :merged_into(target) = holding.place else continue
+    if holding.stock > 0 and holding.decision is none { holding.decision = :move_to(target) }
   }
 }
 
@@ -146,6 +186,8 @@ fn Draft.rewrite(edit self, change: fn([ValueId]) -> Combination) {
       :at(combination) | :merged_into(combination) => combination = change(combination)
       :nowhere => {}
     }
+
+    if edit holding.decision is some(:move_to(target)) { target = change(target) }
   }
 
   @own_prices = Map.of_pairs(@own_prices.map((combination, price) => (change(combination), price)))

@@ -1,16 +1,22 @@
 // Works out what saving a draft would do to each variant, and makes the product that's saved.
-import ./catalog { Listing, Product, Variant }
+import ./catalog { Listing, Move, Product, Retirement, Stock, Variant }
 import ./combination { Combination }
-import ./draft { Draft }
+import ./draft { Decision, Draft }
 import ./pricing { Price, Ruling, ruling }
 
 pub type Pricing = own(Price) | shared(Ruling)
 pub data Offer { values: Combination, pricing: Pricing }
 
-pub type Fate = continues(Offer) | appears(Offer) | retires | already_retired
+// What happens to the stock of a variant that retires. A move names its target's position.
+pub type Disposal = no_stock | undecided | written_off | moved_to(Size)
 
-// `fates` has an entry for each code, in order: first the saved variants, and then the new ones.
-pub data Review { fates: List<Fate> }
+pub type Fate = continues(Offer) | appears(Offer) | retires(Disposal) | already_retired
+
+// Each list has an entry for each code, in order: first the saved variants, and then the new ones.
+pub data Review {
+  fates: List<Fate>,
+  stocks: List<Stock>,  // After the decisions have been carried out.
+}
 
 // The draft can't be saved until the review's problems have been settled.
 pub data Unsettled { problems: Size }
@@ -18,7 +24,7 @@ pub data Unsettled { problems: Size }
 pub fn Fate.offer(self) -> read Offer? {
   match self {
     :continues(offer) | :appears(offer) => offer
-    :retires | :already_retired => none
+    :retires(_) | :already_retired => none
   }
 }
 
@@ -31,7 +37,13 @@ pub fn Offer.price(self, draft: Draft) -> Price? {
   }
 }
 
-pub fn Fate.is_problem(self) -> Bool { @offer()?.pricing is some(:shared(:tied(_, _) | :no_rule)) }
+pub fn Fate.is_problem(self) -> Bool {
+  match self {
+    :continues(offer) | :appears(offer) => offer.pricing is :shared(:tied(_, _) | :no_rule)
+    :retires(disposal) => disposal is :undecided
+    :already_retired => false
+  }
+}
 
 pub fn Review.of(draft: Draft) -> Review {
   var fates = List.filled_by(draft.holdings.size, position => saved_fate(draft, position))
@@ -40,13 +52,55 @@ pub fn Review.of(draft: Draft) -> Review {
     if not taken.has(combination) { fates.push(:appears(offer_for(draft, combination))) }
   }
 
-  Review { fates }
+  // Stock may move to a new variant, so the decisions wait until every variant has its position.
+  positions = positions_on_sale(fates)
+  for position, holding in draft.holdings {
+    if fates[position] is :retires(:undecided) {
+      fates[position] = :retires(disposal(holding.decision, positions))
+    }
+  }
+
+  Review { stocks: stocks_after(draft, fates), fates }
 }
 
 fn saved_fate(draft: Draft, position: Size) -> Fate {
-  if draft.saved.variants[position].status is :retired { return :already_retired }
-  combination = draft.continues_as(position) else return :retires
-  :continues(offer_for(draft, combination))
+  saved = draft.saved.variants[position]
+  if saved.status is :retired(_) { return :already_retired }
+  if draft.continues_as(position) is some(values) { return :continues(offer_for(draft, values)) }
+
+  // Counting a variant down to nothing is no way around the question.
+  has_stock = saved.stock() > 0 or draft.holdings[position].stock > 0
+  :retires(if has_stock { :undecided } else { :no_stock })
+}
+
+fn positions_on_sale(fates: [Fate]) -> Map<Combination, Size> {
+  var positions = Map<Combination, Size>()
+  for position, fate in fates {
+    if fate.offer() is some(offer) { positions[offer.values] = position }
+  }
+
+  positions
+}
+
+// A move to a variant that's no longer made decides nothing.
+fn disposal(decision: Decision?, positions: Map<Combination, Size>) -> Disposal {
+  match decision {
+    none => :undecided
+    some(:write_off) => :written_off
+    some(:move_to(target)) => :moved_to(positions.get(target) else return :undecided)
+  }
+}
+
+fn stocks_after(draft: Draft, fates: [Fate]) -> List<Stock> {
+  var stocks: List<Stock> = draft.holdings.map(holding => holding.stock)
+  stocks.grow_to(fates.size, 0)
+  for position, holding in draft.holdings {
+    :retires(disposal) = fates[position] else continue
+    if disposal is :moved_to(target) { stocks[target] += holding.stock }
+    if disposal is not :undecided { stocks[position] = 0 }
+  }
+
+  stocks
 }
 
 fn offer_for(draft: Draft, values: Combination) -> Offer {
@@ -69,15 +123,27 @@ pub fn publish(draft: Draft) -> Product {
 fn Review.variant_at(self, draft: Draft, position: Size) -> Variant {
   saved = draft.saved.variants
   match @fates[position] {
-    :continues(offer) => on_sale(draft, saved[position].code, offer)
-    :appears(offer) => on_sale(draft, draft.saved.code_at(position), offer)
-    :retires => Variant { ..saved[position], status: :retired }
+    :continues(offer) => on_sale(draft, saved[position].code, offer, @stocks[position])
+    :appears(offer) => on_sale(draft, draft.saved.code_at(position), offer, @stocks[position])
+    :retires(disposal) => retired(draft, position, disposal)
     :already_retired => saved[position]
   }
 }
 
-fn on_sale(draft: Draft, code: Str, offer: Offer) -> Variant {
+fn on_sale(draft: Draft, code: Str, offer: Offer, stock: Stock) -> Variant {
   price = offer.price(draft) else panic("a variant with no price is a problem, which stops a save")
-  listing = Listing { values: offer.values, price, has_own_price: offer.pricing is :own(_) }
+  listing = Listing { values: offer.values, price, has_own_price: offer.pricing is :own(_), stock }
   Variant { code, description: draft.form.describe(offer.values), status: :on_sale(listing) }
+}
+
+fn retired(draft: Draft, position: Size, disposal: Disposal) -> Variant {
+  units = draft.holdings[position].stock
+  retirement = match disposal {
+    :no_stock => Retirement {}
+    :written_off => Retirement { written_off: units }
+    :moved_to(target) => Retirement { moved: Move { units, to: draft.saved.code_at(target) } }
+    :undecided => panic("undecided stock is a problem, which stops a save")
+  }
+
+  Variant { ..draft.saved.variants[position], status: :retired(retirement) }
 }

@@ -1,5 +1,7 @@
 import ./pricing { Rule }
-import ./samples { blue, edited, medium, red, saved_after, small, summary, tee }
+import ./samples {
+  blue, edited, medium, red, saved_after, small, stocked_tee, stocks, summary, tee,
+}
 
 test "new variants get codes in the form's order" {
   expect summary(tee()) == [
@@ -75,4 +77,82 @@ test "a variant with no price stops the save" {
 test "a variant goes back to the rules when its own price is cleared" {
   product = saved_after(tee(), [:set_own_price([small, red], 18)])
   expect saved_after(product, [:set_own_price([small, red], none)]) == tee()
+}
+
+test "a variant with stock can't retire without a decision, however it goes" {
+  change: draft.Edit =
+    each(:add_exclusion([small]), :remove_value(0, 0), :merge_values(0, 0, 1), :remove_option(0, 1))
+  expect saved_after(stocked_tee(), [change]) fails Unsettled { problems: 1 }
+
+  product = saved_after(stocked_tee(), [change, :decide(0, :write_off)])
+  expect stocks(product) == [0, 0, 7, 1]
+  expect product.variants[0].status == :retired(Retirement { written_off: 5 })
+  expect product.variants[1].status == :retired(Retirement {})
+}
+
+test "stock needs a decision whether it's in the file or has just been counted" {
+  expect saved_after(stocked_tee(), [
+    :count_stock(0, 0),
+    :add_exclusion([small, red]),
+  ]) fails Unsettled { problems: 1 }
+  expect saved_after(tee(), [:count_stock(0, 3), :add_exclusion([small, red])]) fails Unsettled {
+    problems: 1,
+  }
+}
+
+test "several variants' stock can move to one that's new" {
+  large = 5
+  product = saved_after(stocked_tee(), [
+    :add_values(0, ["L"]),
+    :add_exclusion([small, red]),
+    :add_exclusion([medium, red]),
+    :decide(0, :move_to([red, large])),
+    :decide(2, :move_to([red, large])),
+  ])
+  expect stocks(product) == [0, 0, 0, 1, 12, 0]
+  expect product.variants[0].status
+    == :retired(Retirement { moved: Move { units: 5, to: "TEE-005" } })
+}
+
+test "a move is open again if its target retires too" {
+  expect saved_after(stocked_tee(), [
+    :add_exclusion([small, red]),
+    :decide(0, :move_to([small, blue])),
+    :add_exclusion([small, blue]),
+  ]) fails Unsettled { problems: 1 }
+}
+
+test "a move follows its target through a merge and a new option" {
+  product = saved_after(stocked_tee(), [
+    :add_exclusion([small, red]),
+    :decide(0, :move_to([small, blue])),
+    :merge_values(0, 0, 1),
+    :add_option("Fit", ["Slim"], 0),
+  ])
+  expect stocks(product) == [0, 0, 7, 6]
+}
+
+test "merged stock moves all at once, apart from what's been decided" {
+  merge: draft.Edit = :merge_values(1, 0, 1)
+  expect stocks(saved_after(stocked_tee(), [merge, :move_merged_stock])) == [0, 5, 0, 8]
+  expect stocks(saved_after(stocked_tee(), [merge, :decide(0, :write_off), :move_merged_stock]))
+    == [0, 0, 0, 8]
+}
+
+test "a decision is forgotten once its variant is back" {
+  expect saved_after(stocked_tee(), [
+    :add_exclusion([small]),
+    :decide(0, :write_off),
+    :remove_exclusion(0),
+    :add_exclusion([small]),
+  ]) fails Unsettled { problems: 1 }
+}
+
+test "a count is refused if the product's stock couldn't be added up" {
+  most = Int.max_value() - 8
+  expect edited(stocked_tee(), [:count_stock(0, most + 1)]) fails draft.TooMuchStock {}
+
+  product =
+    saved_after(stocked_tee(), [:count_stock(0, most), :merge_values(0, 0, 1), :move_merged_stock])
+  expect stocks(product) == [0, 0, most + 7, 1]
 }

@@ -31,10 +31,17 @@ pub fn tee() -> Product {
   ])
 }
 
+// The T-shirt, with 5 of TEE-001, none of TEE-002, 7 of TEE-003 and 1 of TEE-004.
+pub fn stocked_tee() -> Product {
+  saved_after(tee(), [:count_stock(0, 5), :count_stock(2, 7), :count_stock(3, 1)])
+}
+
+pub fn stocks(product: Product) -> List<Int> { product.variants.map(variant => variant.stock()) }
+
 // Has a line for each variant, such as "TEE-001 S / Red 20.00".
 pub fn summary(product: Product) -> List<Text> {
   product.variants.map(variant => match variant.status {
     :on_sale(listing) => "{variant.code} {variant.description} {listing.price}"
-    :retired => "{variant.code} retired"
+    :retired(_) => "{variant.code} retired"
   })
 }
