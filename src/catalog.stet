@@ -1,4 +1,5 @@
 // What the catalog holds: products, and every variant that each has ever had.
+import json { Json }
 import ./combination { Combination }
 import ./form { Form }
 import ./pricing { Price }
@@ -25,6 +26,9 @@ pub data Variant { code: Text, description: Text, status: Status }
 // variant stays in it, which is what keeps its code from being used again.
 pub data Product { prefix: Prefix, form: Form, variants: List<Variant> }
 
+pub data Catalog { products: List<Product> }
+pub Catalog is Json { is_saved = true }
+
 pub fn Variant.stock(self) -> Stock {
   if @status is :on_sale(listing) { listing.stock } else { 0 }
 }
@@ -42,6 +46,18 @@ pub fn Product.blank(take prefix: Prefix) -> Product {
 }
 
 pub fn Product.code_at(self, position: Size) -> Text { "{@prefix}-{(position + 1).zero_pad(3)}" }
+
+// Returns a blank product if none has this prefix.
+pub fn Catalog.product(self, prefix: Prefix) -> Product {
+  @products.first_where(product => product.prefix == prefix) else Product.blank(prefix)
+}
+
+pub fn Catalog.put(edit self, take product: Product) {
+  match @products.find_where(other => other.prefix == product.prefix) {
+    some(at) => @products[at] = product
+    none => @products.push(product)
+  }
+}
 
 expect Product.blank("TEE").code_at(0) == "TEE-001"
 expect Product.blank("TEE").code_at(999) == "TEE-1000"

@@ -1,0 +1,65 @@
+import system { FakeDisk }
+import tasks
+import ./catalog { Product }
+import ./catalog_format { Damaged }
+import ./pricing { Rule }
+import ./review { Unsettled }
+import ./samples { edited, stocked_tee, summary }
+
+with Fs, Disk, FileInfo, FileControl = FakeDisk.new()
+
+const file = "catalog.json"
+
+fn start_with_tee() { io.save(file, encode(Catalog { products: [stocked_tee()] })) }
+
+fn new_mug() -> Draft {
+  edited(Product.blank("MUG"), [:rename_product("Mug"), :add_rule(Rule { values: [], price: 8 })])
+}
+
+fn adding_size(name: Str) -> Draft { edited(stocked_tee(), [:add_values(0, [name])]) }
+
+test "the first save makes the file" {
+  expect load(file).products.is_empty()
+  expect save(file, new_mug()) == load(file)
+  expect summary(load(file).product("MUG")) == ["MUG-001 Mug 8.00"]
+}
+
+test "a draft with a problem isn't saved" {
+  start_with_tee()
+  expect save(file, edited(stocked_tee(), [:remove_value(0, 0)])) fails Unsettled { problems: 1 }
+  expect load(file).products == [stocked_tee()]
+}
+
+test "a file that's been damaged is left alone" {
+  io.save(file, "shopping list")
+  expect save(file, new_mug()) fails Damaged { .. }
+  expect io.read_text(file) == "shopping list"
+}
+
+test "a save can be repeated" {
+  start_with_tee()
+  expect save(file, adding_size("L")) == save(file, adding_size("L"))
+}
+
+fn is_saved(draft: Draft) -> Bool {
+  _ = save(file, draft) catch Outdated(_) { return false }
+  true
+}
+
+test "of three people who save at once, only one can give out a product's next code" {
+  start_with_tee()
+  drafts = [adding_size("L"), adding_size("XL"), new_mug()]
+  saved = tasks.map(drafts, draft => is_saved(draft))
+  expect saved[0] != saved[1] and saved[2]
+  expect load(file).products == [publish(drafts[if saved[0] { 0 } else { 1 }]), publish(drafts[2])]
+}
+
+test "a power cut leaves the old catalog or the new one, and the new one after a success" {
+  start_with_tee()
+  draft = adding_size("L")
+  Disk.power_loss_after = each(0..12)
+  succeeded = is_saved(draft) catch io.Error(_) { false }
+  Disk.restart(each(0..10))
+  products = load(file).products
+  expect products == [publish(draft)] or (products == [stocked_tee()] and not succeeded)
+}

@@ -1,0 +1,76 @@
+// The catalog as JSON. Other programs and people may edit the file, so whatever the editor relies
+// on is checked as it's read.
+import json
+import ./catalog { Catalog, Product, is_countable }
+import ./combination { ValueId }
+import ./form { Form }
+
+pub data Damaged { reason: Text }
+
+pub fn encode(catalog: Catalog) -> List<u8> {
+  (json.pretty(json.encode(catalog)) + "\n").into_bytes()
+}
+
+pub fn decode(contents: [u8]) -> Catalog {
+  catalog = json.decode_saved<Catalog>(contents) catch e { fail Damaged { reason: "{e}" } }
+  var prefixes = Set<Text>()
+  for product in catalog.products {
+    if not prefixes.add(product.prefix) {
+      fail Damaged { reason: "{product.prefix} is listed twice" }
+    }
+
+    if (form_fault(product.form) else variant_fault(product)) is some(fault) {
+      fail Damaged { reason: "in {product.prefix}, {fault}" }
+    }
+  }
+
+  catalog
+}
+
+fn form_fault(form: Form) -> Text? {
+  var ids = Set<ValueId>()
+  for option in form.options {
+    if option.values.is_empty() { return "the option {option.name} has no values" }
+    for value in option.values {
+      if not ids.add(value.id) { return "two values have the id {value.id}" }
+      if value.id >= form.next_id { return "the id {value.id} isn't below next_id" }
+    }
+  }
+
+  if not form.exclusions.all(pattern => is_pattern(form, pattern)) {
+    return "an exclusion doesn't fit the options"
+  }
+
+  if not form.rules.all(rule => is_pattern(form, rule.values)) {
+    return "a price rule doesn't fit the options"
+  }
+
+  none
+}
+
+// There are as many options with a value here as there are ids, so each id is a different option's.
+fn is_pattern(form: Form, ids: [ValueId]) -> Bool {
+  ids.is_sorted() and form.options.count(option => option.find_in(ids) is not none) == ids.size
+}
+
+fn variant_fault(product: Product) -> Text? {
+  var on_sale = Set<List<ValueId>>()
+  for position, variant in product.variants {
+    if variant.code != product.code_at(position) {
+      return "{variant.code} is where {product.code_at(position)} should be"
+    }
+
+    :on_sale(listing) = variant.status else continue
+    if not listing.values.is_sorted() or not product.form.makes(listing.values) {
+      return "{variant.code} isn't a combination that's made"
+    }
+
+    if not on_sale.add(listing.values) { return "{variant.code} repeats another variant" }
+  }
+
+  if not is_countable(product.variants.map(variant => variant.stock())) {
+    return "there's too much stock to add up"
+  }
+
+  none
+}
