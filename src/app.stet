@@ -1,6 +1,79 @@
-// The state of the interface. This module knows nothing about the screen or the disk.
-import ./form { Form }
+// The state of the whole program: the catalog's products, and the one that's open.
+import io
+import ./catalog { Catalog, Prefix, Product }
+import ./catalog_file
+import ./catalog_format { Damaged }
+import ./draft { Draft }
+import ./editor { Editor }
+import ./form { clean_name }
+import ./wording { Refused, explained }
 
-pub data App { form: Form }
+// A new product is asked for its name, and then for its prefix.
+pub data NewProduct { name: Text? = none, typed: Text = "", error: Text = "" }
 
-pub fn App.new() -> App { App { form: Form { name: "New product" } } }
+pub data App {
+  path: Path,
+  catalog: Frozen<Catalog>,
+  selected: Size = 0,
+  notice: Text = "",
+  new_product: NewProduct? = none,
+  editor: Editor? = none,
+}
+
+pub fn App.new(take path: Path) -> App { App { catalog: Frozen.of(read_catalog(path)), path } }
+
+fn read_catalog(path: Path) -> Catalog {
+  catalog_file.load(path) catch e {
+    reason = match e {
+      io.Error(error) => "{error}"
+      Damaged(damage) => damage.reason
+    }
+
+    fail Refused { reason: "Can't read the catalog: {reason}" }
+  }
+}
+
+// Reads the file again first, since the list may have been on the screen for hours.
+pub fn App.open_selected(edit self) {
+  prefix = @catalog.products[@selected].prefix
+  @catalog = Frozen.of(read_catalog(@path) catch refused {
+    @notice = refused.reason
+    return
+  })
+
+  if @catalog.has(prefix) {
+    @editor = Editor.new(Draft.new(@catalog.product(prefix)))
+  } else {
+    @notice = "{prefix} is no longer in the catalog."
+  }
+}
+
+// Takes the answer to whichever question the new product is at.
+pub fn App.answer_new_product(edit self) {
+  edit asked = @new_product else return
+  name = asked.name else {
+    cleaned = explained(() => clean_name(asked.typed, []))
+    asked = NewProduct { name: cleaned, typed: suggested_prefix(cleaned) }
+    return
+  }
+
+  var draft = Draft.new(Product.blank(free_prefix(@catalog.value, asked.typed)))
+  explained(() => draft.apply(:rename_product(name)))
+  @editor = Editor.new(draft)
+  @new_product = none
+}
+
+fn suggested_prefix(name: Str) -> Text {
+  letters = name.upper_ascii().bytes.filter(byte => byte.is_letter() or byte.is_digit())
+  letters.first_items(3).utf8_lossy()
+}
+
+fn free_prefix(catalog: Catalog, typed: Str) -> Prefix {
+  prefix = Prefix.of(typed.trim().upper_ascii())
+    else fail Refused { reason: "Use the letters A to Z and digits, as in TEE." }
+  if catalog.has(prefix) {
+    fail Refused { reason: "Another product's codes begin with {prefix}." }
+  }
+
+  prefix
+}

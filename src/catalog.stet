@@ -47,6 +47,8 @@ pub fn Product.blank(take prefix: Prefix) -> Product {
 
 pub fn Product.code_at(self, position: Size) -> Text { "{@prefix}-{(position + 1).zero_pad(3)}" }
 
+pub fn Catalog.has(self, prefix: Str) -> Bool { @products.any(product => product.prefix == prefix) }
+
 // Returns a blank product if none has this prefix.
 pub fn Catalog.product(self, prefix: Prefix) -> Product {
   @products.first_where(product => product.prefix == prefix) else Product.blank(prefix)

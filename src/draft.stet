@@ -72,6 +72,8 @@ fn holding_of(variant: Variant) -> Holding {
   }
 }
 
+pub fn Draft.has_changes(self) -> Bool { self != Draft.new(@saved.value) }
+
 // Returns the combination under which the saved variant at this position continues, if it does.
 pub fn Draft.continues_as(self, position: Size) -> Combination? {
   :at(combination) = @holdings[position].place else return none
