@@ -6,6 +6,7 @@ import ./app { App }
 import ./catalog { Catalog, Product }
 import ./catalog_file
 import ./catalog_format
+import ./review { publish }
 import ./view
 
 pub const up = "\x1b[A"
@@ -45,4 +46,10 @@ pub fn Driver.render(edit self) -> Frame {
 pub fn Driver.press(edit self, keys: Str) -> ignorable Text {
   @session.send_keys(keys, uses_alt: false)
   @render().text().lines().map(line => line.words().list().join(" ")).join("\n")
+}
+
+// Returns what a save would make of the product that's open.
+pub fn Driver.published(self) -> Product {
+  editor = @app.editor else panic("no product is open")
+  publish(editor.draft.value)
 }

@@ -1,7 +1,17 @@
 // The state of the form for one product. This module knows nothing about the screen or the disk.
+import ./dialog { Dialog, Prompt }
 import ./draft { Draft, Edit }
+import ./form { Form }
 import ./review { Review }
 import ./wording { explained }
+
+pub table Page | key: Char | title: Str {
+  options      | '1'       | "Options"
+}
+
+// Options multiply, so a slip could make more variants than memory holds. Above this, staff are
+// asked.
+const many_combinations = 100_000
 
 // The interface copies its state at every key, so whatever can be large is frozen.
 pub data Editor {
@@ -9,6 +19,9 @@ pub data Editor {
   review: Frozen<Review>,
   has_changes: Bool,
   earlier: List<Frozen<Draft>> = [],
+  page: Page = :options,
+  selected_rows: Map<Page, Size> = Map(),
+  dialog: Dialog? = none,
   notice: Text = "",
 }
 
@@ -20,6 +33,11 @@ pub fn Editor.new(take draft: Draft) -> Editor {
   }
 }
 
+// The row that's selected on the open page. After an edit it may be past the end, until it's drawn.
+pub fn Editor.row(self) -> Size { @selected_rows.get(@page) else 0 }
+
+pub fn Editor.select(edit self, row: Size) { @selected_rows[@page] = row }
+
 // Every draft comes through here, so the review on the screen is never out of date.
 fn Editor.set_draft(edit self, take draft: Frozen<Draft>) {
   @review = Frozen.of(Review.of(draft.value))
@@ -27,20 +45,63 @@ fn Editor.set_draft(edit self, take draft: Frozen<Draft>) {
   @draft = draft
 }
 
-pub fn Editor.apply(edit self, change: Edit) {
-  var next = copy @draft.value
-  explained(() => next.apply(change))
-  if next == @draft.value { return }
-  @earlier.push(@draft)
-  @set_draft(Frozen.of(next))
+// Makes an edit, or says in the notice why it can't.
+pub fn Editor.perform(edit self, change: Edit) {
+  @apply(change) catch refused { @notice = refused.reason }
 }
 
-pub fn Editor.undo(edit self) {
-  previous = @earlier.pop() else {
-    @notice = "There's nothing to undo."
+// Closes the dialog, unless the edit is refused or has to be confirmed.
+fn Editor.apply(edit self, change: Edit) {
+  var next = copy @draft.value
+  explained(() => next.apply(change))
+  if next.form.combination_count() > max(many_combinations, @draft.form.combination_count()) {
+    @dialog = :very_large(Frozen.of(next))
     return
   }
 
-  @set_draft(previous)
+  if change is :remove_value(_, _) | :merge_values(_, _, _) | :remove_option(_, _) {
+    @notice = side_effects(@draft.form, next.form)
+  }
+
+  @accept(Frozen.of(next))
+}
+
+fn side_effects(before: Form, after: Form) -> Text {
+  rules = before.rules.size - after.rules.size
+  exclusions = before.exclusions.size - after.exclusions.size
+  var lost = List<Text>()
+  if rules > 0 { lost.push(rules.with_noun("price rule", "price rules")) }
+  if exclusions > 0 { lost.push(exclusions.with_noun("exclusion", "exclusions")) }
+  if lost.is_empty() { "" } else { "That also removed {lost.join(" and ")}." }
+}
+
+fn Editor.accept(edit self, take next: Frozen<Draft>) {
+  @dialog = none
+  if next.value == @draft.value { return }
+  @earlier.push(@draft)
+  @set_draft(next)
+}
+
+pub fn Editor.undo(edit self) {
+  @set_draft(@earlier.pop() else return)
   @notice = "Undone."
+}
+
+// Acts on what has been typed or chosen in the dialog.
+pub fn Editor.submit_dialog(edit self) {
+  match copy @dialog {
+    some(:prompt(prompt)) => @answer(prompt) catch refused {
+      @dialog = :prompt(Prompt { ..prompt, error: refused.reason })
+    }
+    some(:menu(menu)) => @perform(menu.choices[menu.selected].change)
+    some(:very_large(next)) => @accept(next)
+    some(:leaving) | none => {}
+  }
+}
+
+fn Editor.answer(edit self, prompt: Prompt) {
+  match prompt.outcome(@draft.value) {
+    :change(change) => @apply(change)
+    :ask(next) => @dialog = next
+  }
 }

@@ -1,19 +1,50 @@
-// The form for one product.
+// The form for one product: a heading, a row of tabs, and the page that's open.
 import extra/term_ui as ui
-import ./editor { Editor }
-import ./widgets { footer, strong }
+import ./dialog_view
+import ./editor { Editor, Page }
+import ./options_page
+import ./widgets { footer, strong, warning }
 import ./wording { variant_count }
 
 // What the editor needs the rest of the program to do.
 pub type Request = close
 
 pub fn show(edit editor: Editor) -> Request? {
+  heading(editor)
+  tabs(edit editor)
+  ui.separator()
+  match editor.page {
+    :options => options_page.show(edit editor)
+  }
+
+  ui.separator()
+  if not editor.earlier.is_empty() and ui.is_pressed(:char('u'), help: "undo") { editor.undo() }
+
+  // Ctrl-C asks too if there's work to lose. Pressed again in the dialog, it ends the program.
   var request: Request? = none
-  ui.label("{editor.draft.form.name} ({editor.draft.saved.prefix})", style: strong)
-  ui.label(variant_count(editor.review.fates.count(fate => fate.offer() is not none)))
-  ui.spacer()
-  if ui.is_pressed(:char('u'), help: "undo") { editor.undo() }
-  if ui.is_pressed(:char('q'), help: "close") { request = :close }
+  if ui.is_pressed(:char('q'), help: "close")
+      or (editor.has_changes and ui.is_pressed(:char('c'), mods: :ctrl)) {
+    if editor.has_changes { editor.dialog = :leaving } else { request = :close }
+  }
+
   footer(edit editor.notice)
-  request
+  dialog_view.show(edit editor) else request
+}
+
+fn heading(editor: Editor) {
+  ui.row(gap: 2, () => {
+    ui.label("{editor.draft.form.name} ({editor.draft.saved.prefix})", style: strong, width: :fill)
+    ui.label(variant_count(editor.review.fates.count(fate => fate.offer() is not none)))
+    if editor.has_changes { ui.label("not saved", style: warning) }
+  })
+}
+
+fn tabs(edit editor: Editor) {
+  var at: Size = Int(editor.page)
+  titles = Page.all.map(page => "{page.key} {page.title}")
+  ui.tabs("pages", titles.map(title => title[..]), edit at, takes_focus: false)
+  editor.page = Page.all[at]
+  for page in Page.all {
+    if ui.is_pressed(:char(page.key)) { editor.page = page }
+  }
 }

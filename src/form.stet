@@ -52,15 +52,26 @@ pub fn Form.expand(self) -> List<Combination> {
   all.filter(combination => not @exclusions.any(pattern => matches(pattern, combination)))
 }
 
+// Counts the excluded ones too.
+pub fn Form.combination_count(self) -> Int {
+  var count = 1
+  for option in @options { count *= option.values.size }
+  count
+}
+
 // Names the values in the order of their options, as in "M / Red".
 pub fn Form.describe(self, combination: [ValueId]) -> Text {
   if @options.is_empty() { return @name }
   @options.filter_map(option => option.values[try option.find_in(combination)].name).join(" / ")
 }
 
+pub fn Form.new_option_name(self, typed: Str) -> Text {
+  clean_name(typed, @options.map(option => option.name))
+}
+
 // Adds an option after the others. It needs a value, or the form would make nothing.
 pub fn Form.add_option(edit self, name: Str, value_names: [Text]) {
-  var option = Option { name: clean_name(name, @options.map(other => other.name)), values: [] }
+  var option = Option { name: @new_option_name(name), values: [] }
   if value_names.is_empty() { fail NameError.blank }
   option.values = new_values(option, value_names, @next_id)
   @next_id += value_names.size

@@ -1,0 +1,118 @@
+// The questions that the editor can ask, and the edits that their answers stand for.
+import ./draft { Draft, Edit }
+import ./form { Form }
+import ./wording { explained }
+
+// Options and values are given by their positions.
+pub type Question =
+  | product_name
+  | option_name(Size)
+  | value_name(option: Size, value: Size)
+  | new_option_name
+  | new_option_values(name: Text)
+  | more_values(option: Size)
+
+pub data Prompt { question: Question, typed: Text = "", error: Text = "" }
+
+pub data Choice { label: Text, change: Edit }
+pub data Menu { title: Text, hint: Text, choices: Frozen<List<Choice>>, selected: Size = 0 }
+
+pub type Dialog =
+  | prompt(Prompt)
+  | menu(Menu)
+  | very_large(Frozen<Draft>)  // This draft is waiting to be confirmed.
+  | leaving
+
+// What an answer leads to.
+pub type Outcome = change(Edit) | ask(Dialog)
+
+pub fn ask(take question: Question, typed: Str = "") -> Dialog {
+  :prompt(Prompt { question, typed })
+}
+
+// Returns the dialog's title, and a line of help.
+pub fn Question.wording(self, draft: Draft) -> (Text, Text) {
+  options = draft.form.options
+  match self {
+    :product_name => ("Rename the product", "Stock codes stay as they are.")
+    :option_name(option) => ("Rename {options[option].name}", "Stock codes stay as they are.")
+    :value_name(option, value) =>
+      ("Rename {options[option].values[value].name}", "Stock codes stay as they are.")
+    :new_option_name => ("New option", "Its name, such as Size, Color or Material.")
+    :new_option_values(name) => ("Values of {name}", "Put commas between them, as in S, M, L.")
+    :more_values(option) => ("Add to {options[option].name}", "Put commas between several values.")
+  }
+}
+
+pub fn Prompt.outcome(self, draft: Draft) -> Outcome {
+  match @question {
+    :product_name => :change(:rename_product(@typed))
+    :option_name(option) => :change(:rename_option(option, @typed))
+    :value_name(option, value) => :change(:rename_value(option, value, @typed))
+    :new_option_name =>
+      :ask(ask(:new_option_values(explained(() => draft.form.new_option_name(@typed)))))
+    :new_option_values(name) => new_option(draft, name, split_names(@typed))
+    :more_values(option) => :change(:add_values(option, split_names(@typed)))
+  }
+}
+
+// A comma at the end is harmless, so it's ignored.
+fn split_names(typed: Str) -> List<Text> {
+  typed.trim().trim_suffix(",").split(',').map(name => copy name.trim())
+}
+
+fn new_option(draft: Draft, name: Str, values: List<Text>) -> Outcome {
+  // A mistake in the names is reported now, while they can still be corrected.
+  var trial = copy draft.form
+  explained(() => trial.add_option(name, values))
+
+  has_variants = draft.holdings.any(holding => holding.place is not :nowhere)
+  if values.size == 1 or not (has_variants or draft.own_prices.size > 0) {
+    return :change(:add_option(name, values, 0))
+  }
+
+  choices = List.filled_by(values.size, at => Choice {
+    label: values[at],
+    change: :add_option(name, values, at),
+  })
+
+  :ask(
+    menu(
+      "Which {name} are the existing variants?",
+      "They keep their codes, prices and stock. The other values make new variants.",
+      choices,
+    )
+  )
+}
+
+fn menu(title: Str, hint: Str, take choices: List<Choice>) -> Dialog {
+  :menu(Menu { title, hint, choices: Frozen.of(choices) })
+}
+
+pub fn merge_menu(form: Form, option: Size, merged: Size) -> Dialog {
+  values = form.options[option].values
+  var choices = List<Choice>()
+  for kept, value in values {
+    if kept != merged {
+      choices.push(Choice { label: value.name, change: :merge_values(option, merged, kept) })
+    }
+  }
+
+  menu(
+    "Merge {values[merged].name} into",
+    "The value that you choose keeps its name, codes, prices and exclusions.",
+    choices,
+  )
+}
+
+pub fn remove_option_menu(form: Form, option: Size) -> Dialog {
+  values = form.options[option].values
+  menu(
+    "Remove {form.options[option].name}",
+    "Whose variants continue? The others are merged into them.",
+    List.filled_by(values.size, kept => Choice {
+      label: values[kept].name,
+      change: :remove_option(option, kept),
+    }),
+  )
+}

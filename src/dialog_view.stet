@@ -1,0 +1,65 @@
+// Draws the editor's dialog, if one is open.
+import extra/term_ui as ui
+import ./dialog { Menu }
+import ./editor { Editor }
+import ./editor_view { Request }
+import ./widgets { Reply, dialog_width, muted, prompt }
+
+const most_menu_rows = 10
+
+pub fn show(edit editor: Editor) -> Request? {
+  edit open = editor.dialog else return none
+  reply = match edit open {
+    :prompt(asked) => {
+      (title, hint) = asked.question.wording(editor.draft.value)
+      prompt(title, hint, edit asked.typed, asked.error)
+    }
+    :menu(menu) => choose(edit menu)
+    :very_large(next) => confirm(
+      "That's a lot of variants",
+      "The options would make {next.form.combination_count().with_commas()} combinations, "
+        + "which may take a long time and a lot of memory.",
+      "go ahead",
+    )
+    :leaving => confirm("Discard your changes?", "They haven't been saved.", "discard")
+  }
+
+  match reply {
+    :waiting => {}
+    :canceled => editor.dialog = none
+    :submitted if editor.dialog is some(:leaving) => return :close
+    :submitted => editor.submit_dialog()
+  }
+
+  none
+}
+
+fn choose(edit menu: Menu) -> Reply {
+  var reply = Reply.waiting
+  ui.dialog("menu", menu.title, width: dialog_width, () => {
+    ui.text(menu.hint, style: muted)
+    choices = menu.choices
+    height = ui.Length.fixed(min(choices.size, most_menu_rows))
+    menu.selected = ui.list("choices", choices.size, menu.selected, height: height, at => {
+      ui.label(choices[at].label)
+    })
+
+    if ui.is_pressed(:enter, help: "choose") { reply = :submitted }
+    if ui.is_pressed(:escape, help: "cancel") { reply = :canceled }
+    ui.key_help()
+  })
+
+  reply
+}
+
+fn confirm(title: Str, message: Str, action: Str) -> Reply {
+  var reply = Reply.waiting
+  ui.dialog("confirm", title, width: dialog_width, () => {
+    ui.text(message)
+    if ui.is_pressed(:char('y'), help: action) { reply = :submitted }
+    if ui.is_pressed(:escape, help: "go back") or ui.is_pressed(:char('n')) { reply = :canceled }
+    ui.key_help()
+  })
+
+  reply
+}

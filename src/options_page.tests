@@ -1,0 +1,82 @@
+import system { FakeDisk }
+import ./catalog { Product }
+import ./driver { Driver, clear, down, escape }
+import ./pricing { Rule }
+import ./samples { saved_after, small, summary, tee }
+
+with Fs, Disk, FileInfo, FileControl = FakeDisk.new()
+
+// The keys that select each of the T-shirt's rows.
+const to_size = down
+const to_small = down.repeat(2)
+const to_red = down.repeat(5)
+
+fn result_of(keys: Str) -> Product {
+  var driver = Driver.editing(tee())
+  driver.press(keys)
+  driver.published()
+}
+
+test "a new product's options are typed with commas between the values" {
+  var driver = Driver.new()
+  screen = driver.press("nCap\r\roSize\rS, M,\roColor\rRed,Blue,Sea green\r")
+  expect screen.contains("Cap (CAP) 6 variants not saved")
+  expect screen.contains("Product: Cap\nSize\nS\nM\nColor\nRed\nBlue\nSea green\n")
+}
+
+test "the product, an option and a value can be renamed" {
+  product = result_of("r{clear}Vest\r{to_size}r{clear}Fit\r{down}\r{clear}Small, slim\r")
+  expect product.form.name == "Vest" and product.form.options[0].name == "Fit"
+  expect summary(product)[0] == "TEE-001 Small, slim / Red 20.00"
+}
+
+test "a name that's refused stays in its dialog, to be corrected" {
+  var driver = Driver.editing(tee())
+  expect driver.press("osize\r").contains("Size is already there.")
+  expect driver.press("s\rA, a\r").contains("A is already there.")
+  expect not driver.press(escape).contains("not saved")
+}
+
+test "the selection stays with what's moved" {
+  expect summary(result_of("{to_size}]"))[0] == "TEE-001 Red / S 20.00"
+  expect result_of("{to_size}]][") == tee() and result_of("{to_small}]][") == tee()
+}
+
+test "a new option asks which value the existing variants have" {
+  expect summary(result_of("oMaterial\rLinen, Cotton\r{down}\r"))[0]
+    == "TEE-001 S / Red / Cotton 20.00"
+}
+
+test "values are added, merged and deleted, and an option is deleted" {
+  expect summary(result_of("{to_small}aL\r"))[4] == "TEE-005 L / Red 20.00"
+  expect result_of("{to_small}m\r") == saved_after(tee(), [:merge_values(0, 0, 1)])
+  expect result_of("{to_red}d") == saved_after(tee(), [:remove_value(1, 0)])
+  expect result_of("{to_size}d{down}\r") == saved_after(tee(), [:remove_option(0, 1)])
+}
+
+test "an option's last value can't be deleted" {
+  var driver = Driver.editing(tee())
+  expect driver.press("{to_small}dd").contains("An option needs a value.")
+}
+
+test "a merge says what it took with it, and can be undone" {
+  product = saved_after(tee(), [:add_rule(Rule { values: [small], price: 15 })])
+  var driver = Driver.editing(product)
+  expect driver.press("{to_small}m\r").contains("That also removed 1 price rule.")
+  expect not driver.press("u").contains("not saved") and driver.published() == product
+}
+
+test "a huge number of combinations has to be confirmed" {
+  var driver = Driver.new()
+  values = List.filled_by(317, at => "{at}").join(",")
+  expect driver.press("nCap\r\roA\r\x1b[200~{values}\x1b[201~\roB\r\x1b[200~{values}\x1b[201~\r")
+    .contains("100,489 combinations")
+  expect driver.press("n").contains("317 variants")
+}
+
+test "closing asks before it discards changes" {
+  var driver = Driver.editing(tee())
+  expect driver.press("{to_red}d{each("q", "\x03")}").contains("Discard your changes?")
+  expect driver.press(escape).contains("2 variants not saved")
+  expect driver.press("qy\r").contains("4 variants")
+}
