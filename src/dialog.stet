@@ -1,7 +1,9 @@
 // The questions that the editor can ask, and the edits that their answers stand for.
+import ./combination { Pattern, ValueId }
 import ./draft { Draft, Edit }
 import ./form { Form }
-import ./wording { explained }
+import ./pricing { Price, Rule, parse_price }
+import ./wording { Refused, explained, pattern_text }
 
 // Options and values are given by their positions.
 pub type Question =
@@ -11,15 +13,23 @@ pub type Question =
   | new_option_name
   | new_option_values(name: Text)
   | more_values(option: Size)
+  | rule_price(replaced: Size?, Pattern)
 
 pub data Prompt { question: Question, typed: Text = "", error: Text = "" }
 
 pub data Choice { label: Text, change: Edit }
 pub data Menu { title: Text, hint: Text, choices: Frozen<List<Choice>>, selected: Size = 0 }
 
+// What a pattern is for, with the position of the exclusion or rule that it replaces, if any.
+pub type Purpose = exclusion(Size?) | rule(Size?)
+
+// `chosen` has an entry for each option: the position of a value, or none for any value.
+pub data Picker { purpose: Purpose, chosen: List<Size?>, selected: Size = 0 }
+
 pub type Dialog =
   | prompt(Prompt)
   | menu(Menu)
+  | picker(Picker)
   | very_large(Frozen<Draft>)  // This draft is waiting to be confirmed.
   | leaving
 
@@ -41,6 +51,7 @@ pub fn Question.wording(self, draft: Draft) -> (Text, Text) {
     :new_option_name => ("New option", "Its name, such as Size, Color or Material.")
     :new_option_values(name) => ("Values of {name}", "Put commas between them, as in S, M, L.")
     :more_values(option) => ("Add to {options[option].name}", "Put commas between several values.")
+    :rule_price(_, pattern) => ("Price", pattern_text(draft.form, pattern))
   }
 }
 
@@ -53,7 +64,15 @@ pub fn Prompt.outcome(self, draft: Draft) -> Outcome {
       :ask(ask(:new_option_values(explained(() => draft.form.new_option_name(@typed)))))
     :new_option_values(name) => new_option(draft, name, split_names(@typed))
     :more_values(option) => :change(:add_values(option, split_names(@typed)))
+    :rule_price(none, values) => :change(:add_rule(Rule { values, price: read_price(@typed) }))
+    :rule_price(some(at), values) =>
+      :change(:replace_rule(at, Rule { values, price: read_price(@typed) }))
   }
+}
+
+fn read_price(typed: Str) -> Price {
+  parse_price(typed)
+    else fail Refused { reason: "Type an amount of 0 or more, such as 19 or 19.50." }
 }
 
 // A comma at the end is harmless, so it's ignored.
@@ -115,4 +134,31 @@ pub fn remove_option_menu(form: Form, option: Size) -> Dialog {
       change: :remove_option(option, kept),
     }),
   )
+}
+
+pub fn pick_pattern(form: Form, purpose: Purpose, start: [ValueId]) -> Dialog {
+  :picker(Picker { purpose, chosen: form.options.map(option => option.find_in(start)) })
+}
+
+// Steps the selected option forward or back through a ring of "any" and its values.
+pub fn Picker.turn(edit self, form: Form, step: Int) {
+  option = form.options.get(@selected) else return
+  current = @chosen[@selected].map(value => value + 1) else 0
+  next = (current + step).floor_mod(option.values.size + 1)
+  @chosen[@selected] = if next == 0 { none } else { next - 1 }
+}
+
+pub fn Picker.outcome(self, form: Form) -> Outcome {
+  var pattern = Pattern()
+  for option, chosen in @chosen {
+    if chosen is some(value) { pattern.push(form.options[option].values[value].id) }
+  }
+
+  pattern.sort()
+  match @purpose {
+    :exclusion(none) => :change(:add_exclusion(pattern))
+    :exclusion(some(at)) => :change(:replace_exclusion(at, pattern))
+    :rule(none) => :ask(ask(:rule_price(none, pattern)))
+    :rule(some(at)) => :ask(ask(:rule_price(at, pattern), "{form.rules[at].price}"))
+  }
 }

@@ -1,8 +1,9 @@
 // Draws the editor's dialog, if one is open.
 import extra/term_ui as ui
-import ./dialog { Menu }
+import ./dialog { Menu, Picker }
 import ./editor { Editor }
 import ./editor_view { Request }
+import ./form { Form }
 import ./widgets { Reply, dialog_width, muted, prompt }
 
 const most_menu_rows = 10
@@ -15,6 +16,7 @@ pub fn show(edit editor: Editor) -> Request? {
       prompt(title, hint, edit asked.typed, asked.error)
     }
     :menu(menu) => choose(edit menu)
+    :picker(picker) => pick(edit picker, editor.draft.form)
     :very_large(next) => confirm(
       "That's a lot of variants",
       "The options would make {next.form.combination_count().with_commas()} combinations, "
@@ -45,6 +47,43 @@ fn choose(edit menu: Menu) -> Reply {
     })
 
     if ui.is_pressed(:enter, help: "choose") { reply = :submitted }
+    if ui.is_pressed(:escape, help: "cancel") { reply = :canceled }
+    ui.key_help()
+  })
+
+  reply
+}
+
+fn pick(edit picker: Picker, form: Form) -> Reply {
+  var reply = Reply.waiting
+  title = match picker.purpose {
+    :exclusion(_) => "What isn't made?"
+    :rule(_) => "Which variants is the price for?"
+  }
+
+  ui.dialog("picker", title, width: dialog_width, () => {
+    options = form.options
+    if options.is_empty() {
+      ui.text("There are no options, so this is the whole product.")
+    }
+
+    height = ui.Length.fixed(min(options.size, most_menu_rows))
+    picker.selected = ui.list("options", options.size, picker.selected, height: height, at => {
+      value = if picker.chosen[at] is some(chosen) {
+        options[at].values[chosen].name[..]
+      } else {
+        "(any)"
+      }
+
+      ui.row(gap: 1, () => {
+        ui.label(options[at].name, width: :percent(30))
+        ui.label("‹ {value} ›", width: :fill)
+      })
+    })
+
+    if ui.is_pressed(:left, help: "previous") { picker.turn(form, -1) }
+    if ui.is_pressed(:right, help: "next") { picker.turn(form, 1) }
+    if ui.is_pressed(:enter, help: "accept") { reply = :submitted }
     if ui.is_pressed(:escape, help: "cancel") { reply = :canceled }
     ui.key_help()
   })

@@ -1,5 +1,5 @@
 // The state of the form for one product. This module knows nothing about the screen or the disk.
-import ./dialog { Dialog, Prompt }
+import ./dialog { Dialog, Outcome }
 import ./draft { Draft, Edit }
 import ./form { Form }
 import ./review { Review }
@@ -7,6 +7,8 @@ import ./wording { explained }
 
 pub table Page | key: Char | title: Str {
   options      | '1'       | "Options"
+  exclusions   | '2'       | "Not made"
+  prices       | '3'       | "Prices"
 }
 
 // Options multiply, so a slip could make more variants than memory holds. Above this, staff are
@@ -89,18 +91,25 @@ pub fn Editor.undo(edit self) {
 
 // Acts on what has been typed or chosen in the dialog.
 pub fn Editor.submit_dialog(edit self) {
-  match copy @dialog {
-    some(:prompt(prompt)) => @answer(prompt) catch refused {
-      @dialog = :prompt(Prompt { ..prompt, error: refused.reason })
+  @follow_dialog() catch refused {
+    if edit @dialog is some(:prompt(prompt)) {
+      prompt.error = refused.reason
+    } else {
+      @notice = refused.reason
     }
-    some(:menu(menu)) => @perform(menu.choices[menu.selected].change)
-    some(:very_large(next)) => @accept(next)
-    some(:leaving) | none => {}
   }
 }
 
-fn Editor.answer(edit self, prompt: Prompt) {
-  match prompt.outcome(@draft.value) {
+fn Editor.follow_dialog(edit self) {
+  outcome: Outcome = match copy @dialog {
+    some(:prompt(prompt)) => prompt.outcome(@draft.value)
+    some(:menu(menu)) => :change(menu.choices[menu.selected].change)
+    some(:picker(picker)) => picker.outcome(@draft.form)
+    some(:very_large(next)) => return @accept(next)
+    some(:leaving) | none => return
+  }
+
+  match outcome {
     :change(change) => @apply(change)
     :ask(next) => @dialog = next
   }

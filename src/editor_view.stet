@@ -3,6 +3,7 @@ import extra/term_ui as ui
 import ./dialog_view
 import ./editor { Editor, Page }
 import ./options_page
+import ./rule_pages
 import ./widgets { footer, strong, warning }
 import ./wording { variant_count }
 
@@ -15,6 +16,8 @@ pub fn show(edit editor: Editor) -> Request? {
   ui.separator()
   match editor.page {
     :options => options_page.show(edit editor)
+    :exclusions => rule_pages.show_exclusions(edit editor)
+    :prices => rule_pages.show_prices(edit editor)
   }
 
   ui.separator()

@@ -1,6 +1,7 @@
 // Puts the model's values and refusals into words for the screen.
+import ./combination { ValueId }
 import ./draft { TooMuchStock }
-import ./form { NameError }
+import ./form { Form, NameError }
 
 // An answer or an edit that can't be used, and why.
 pub data Refused { reason: Text }
@@ -20,3 +21,11 @@ pub fn explained<T>(action: fn() -> T fails NameError | TooMuchStock) -> T {
 }
 
 pub fn variant_count(count: Int) -> Text { count.with_noun("variant", "variants") }
+
+// Names the options too, as in "Size M + Color Red".
+pub fn pattern_text(form: Form, pattern: [ValueId]) -> Text {
+  if pattern.is_empty() { return "Every variant" }
+  form.options
+    .filter_map(option => "{option.name} {option.values[try option.find_in(pattern)].name}")
+    .join(" + ")
+}

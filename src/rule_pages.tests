@@ -1,0 +1,50 @@
+import system { FakeDisk }
+import ./driver { Driver, clear, down, escape, left, right }
+import ./samples { blue, small, summary, tee }
+
+with Fs, Disk, FileInfo, FileControl = FakeDisk.new()
+
+test "an exclusion is added, changed and deleted" {
+  var driver = Driver.editing(tee())
+  expect driver.press("2a{right}{down}{left}\r").contains("Size S + Color Blue")
+  expect driver.published().form.exclusions == [[small, blue]]
+  expect driver.press("\r{left}\r").contains("2 variants")
+  expect driver.published().form.exclusions == [[blue]]
+  expect driver.press("d").contains("Every combination is made.") and driver.published() == tee()
+}
+
+test "a pattern means the same whatever order the options are in" {
+  var driver = Driver.editing(tee())
+  driver.press("{down}]2a{left}{down}{right}\r")
+  expect driver.published().form.exclusions == [[small, blue]]
+}
+
+test "a rule is picked and then priced" {
+  var driver = Driver.editing(tee())
+  expect driver.press("3a{left}\r2.555\r").contains("Type an amount")
+  screen = driver.press("{clear}25\r")
+  expect screen.contains("Every variant 20.00 prices 2 variants\nSize M 25.00 prices 2 variants")
+  expect driver.press("{down}\r\r{clear}26\r").contains("Size M 26.00")
+  expect summary(driver.published())[2] == "TEE-003 M / Red 26.00"
+  expect not driver.press("d").contains("not saved")
+}
+
+test "rules that disagree are marked until they're settled" {
+  var driver = Driver.editing(tee())
+  screen = driver.press("3a{left}\r25\ra{down}{right}\r22\r")
+  expect screen.contains(
+    "Size M 25.00 disagrees on 1 variant\nColor Red 22.00 disagrees on 1 variant"
+  )
+  expect not driver.press("a{left}{down}{right}\r27\r").contains("disagrees")
+}
+
+test "Esc at the price drops the whole rule" {
+  var driver = Driver.editing(tee())
+  expect not driver.press("3a{left}\r25{escape}").contains("not saved")
+}
+
+test "a product with no options can have a price" {
+  var driver = Driver.new()
+  driver.press("nMug\r\r3a{right}\r8\r")
+  expect summary(driver.published()) == ["MUG-001 Mug 8.00"]
+}
