@@ -1,5 +1,6 @@
 // The questions that the editor can ask, and the edits that their answers stand for.
-import ./combination { Pattern, ValueId }
+import ./catalog { Stock }
+import ./combination { Combination, Pattern, ValueId }
 import ./draft { Draft, Edit }
 import ./form { Form }
 import ./pricing { Price, Rule, parse_price }
@@ -14,6 +15,8 @@ pub type Question =
   | new_option_values(name: Text)
   | more_values(option: Size)
   | rule_price(replaced: Size?, Pattern)
+  | own_price(Combination)
+  | stock(variant: Size)
 
 pub data Prompt { question: Question, typed: Text = "", error: Text = "" }
 
@@ -40,6 +43,10 @@ pub fn ask(take question: Question, typed: Str = "") -> Dialog {
   :prompt(Prompt { question, typed })
 }
 
+pub fn ask_own_price(draft: Draft, values: Combination) -> Dialog {
+  ask(:own_price(values), draft.own_prices.get(values).map(price => "{price}") else "")
+}
+
 // Returns the dialog's title, and a line of help.
 pub fn Question.wording(self, draft: Draft) -> (Text, Text) {
   options = draft.form.options
@@ -52,6 +59,12 @@ pub fn Question.wording(self, draft: Draft) -> (Text, Text) {
     :new_option_values(name) => ("Values of {name}", "Put commas between them, as in S, M, L.")
     :more_values(option) => ("Add to {options[option].name}", "Put commas between several values.")
     :rule_price(_, pattern) => ("Price", pattern_text(draft.form, pattern))
+    :own_price(values) =>
+      ("Price of {draft.form.describe(values)}", "Leave it blank to follow the price rules.")
+    :stock(variant) => (
+      "Stock of {draft.saved.code_at(variant)}",
+      "How many are there? The count so far is {draft.holdings[variant].stock}.",
+    )
   }
 }
 
@@ -67,7 +80,15 @@ pub fn Prompt.outcome(self, draft: Draft) -> Outcome {
     :rule_price(none, values) => :change(:add_rule(Rule { values, price: read_price(@typed) }))
     :rule_price(some(at), values) =>
       :change(:replace_rule(at, Rule { values, price: read_price(@typed) }))
+    :own_price(values) if @typed.is_blank() => :change(:set_own_price(values, none))
+    :own_price(values) => :change(:set_own_price(values, read_price(@typed)))
+    :stock(variant) => :change(:count_stock(variant, read_stock(@typed)))
   }
+}
+
+fn read_stock(typed: Str) -> Stock {
+  if typed.trim().to_int() is some(count) and Stock.of(count) is some(stock) { return stock }
+  fail Refused { reason: "Type a whole number of 0 or more." }
 }
 
 fn read_price(typed: Str) -> Price {

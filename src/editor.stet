@@ -9,6 +9,7 @@ pub table Page | key: Char | title: Str {
   options      | '1'       | "Options"
   exclusions   | '2'       | "Not made"
   prices       | '3'       | "Prices"
+  variants     | '4'       | "Variants"
 }
 
 // Options multiply, so a slip could make more variants than memory holds. Above this, staff are
@@ -19,6 +20,7 @@ const many_combinations = 100_000
 pub data Editor {
   draft: Frozen<Draft>,
   review: Frozen<Review>,
+  listed: Frozen<List<Size>>,  // The positions of the variants on sale, in the form's order.
   has_changes: Bool,
   earlier: List<Frozen<Draft>> = [],
   page: Page = :options,
@@ -28,8 +30,10 @@ pub data Editor {
 }
 
 pub fn Editor.new(take draft: Draft) -> Editor {
+  review = Review.of(draft)
   Editor {
-    review: Frozen.of(Review.of(draft)),
+    listed: Frozen.of(review.in_form_order(draft)),
+    review: Frozen.of(review),
     has_changes: draft.has_changes(),
     draft: Frozen.of(draft),
   }
@@ -43,6 +47,7 @@ pub fn Editor.select(edit self, row: Size) { @selected_rows[@page] = row }
 // Every draft comes through here, so the review on the screen is never out of date.
 fn Editor.set_draft(edit self, take draft: Frozen<Draft>) {
   @review = Frozen.of(Review.of(draft.value))
+  @listed = Frozen.of(@review.in_form_order(draft.value))
   @has_changes = draft.has_changes()
   @draft = draft
 }

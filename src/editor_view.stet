@@ -4,6 +4,7 @@ import ./dialog_view
 import ./editor { Editor, Page }
 import ./options_page
 import ./rule_pages
+import ./variants_page
 import ./widgets { footer, strong, warning }
 import ./wording { variant_count }
 
@@ -18,6 +19,7 @@ pub fn show(edit editor: Editor) -> Request? {
     :options => options_page.show(edit editor)
     :exclusions => rule_pages.show_exclusions(edit editor)
     :prices => rule_pages.show_prices(edit editor)
+    :variants => variants_page.show(edit editor)
   }
 
   ui.separator()
@@ -37,7 +39,7 @@ pub fn show(edit editor: Editor) -> Request? {
 fn heading(editor: Editor) {
   ui.row(gap: 2, () => {
     ui.label("{editor.draft.form.name} ({editor.draft.saved.prefix})", style: strong, width: :fill)
-    ui.label(variant_count(editor.review.fates.count(fate => fate.offer() is not none)))
+    ui.label(variant_count(editor.listed.size))
     if editor.has_changes { ui.label("not saved", style: warning) }
   })
 }

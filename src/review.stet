@@ -108,6 +108,12 @@ fn offer_for(draft: Draft, values: Combination) -> Offer {
   Offer { values, pricing: :shared(ruling(draft.form.rules, values)) }
 }
 
+// Returns the positions of the variants that will be on sale, in the order of the form's options.
+pub fn Review.in_form_order(self, draft: Draft) -> List<Size> {
+  positions = positions_on_sale(@fates)
+  draft.form.expand().map(combination => positions[combination])
+}
+
 pub fn Review.problem_count(self) -> Size { @fates.count(fate => fate.is_problem()) }
 
 // Returns the product as it would be saved.

@@ -1,7 +1,8 @@
 // Puts the model's values and refusals into words for the screen.
 import ./combination { ValueId }
-import ./draft { TooMuchStock }
+import ./draft { Draft, TooMuchStock }
 import ./form { Form, NameError }
+import ./review { Offer, Pricing }
 
 // An answer or an edit that can't be used, and why.
 pub data Refused { reason: Text }
@@ -28,4 +29,24 @@ pub fn pattern_text(form: Form, pattern: [ValueId]) -> Text {
   form.options
     .filter_map(option => "{option.name} {option.values[try option.find_in(pattern)].name}")
     .join(" + ")
+}
+
+pub fn price_text(draft: Draft, offer: Offer) -> Text {
+  if offer.price(draft) is some(price) { return "{price}" }
+  if offer.pricing is :shared(:no_rule) { "no price" } else { "tied" }
+}
+
+// Says where a variant's price comes from, or why it has none.
+pub fn price_source(form: Form, pricing: Pricing) -> Text {
+  match pricing {
+    :own(_) => "It has its own price."
+    :shared(:set_by(at)) => "Priced by the rule for {pattern_text(form, form.rules[at].values)}."
+    :shared(:tied(first, second)) =>
+      "Rules disagree: {rule_text(form, first)}, and {rule_text(form, second)}."
+    :shared(:no_rule) => "No price rule matches it. Add one on page 3, or give it its own price."
+  }
+}
+
+fn rule_text(form: Form, at: Size) -> Text {
+  "{form.rules[at].price} for {pattern_text(form, form.rules[at].values)}"
 }
