@@ -4,6 +4,7 @@ import ./combination { Combination, Pattern, ValueId }
 import ./draft { Draft, Edit }
 import ./form { Form }
 import ./pricing { Price, Rule, parse_price }
+import ./review { Review }
 import ./wording { Refused, explained, pattern_text }
 
 // Options and values are given by their positions.
@@ -125,8 +126,8 @@ fn new_option(draft: Draft, name: Str, values: List<Text>) -> Outcome {
   )
 }
 
-fn menu(title: Str, hint: Str, take choices: List<Choice>) -> Dialog {
-  :menu(Menu { title, hint, choices: Frozen.of(choices) })
+fn menu(title: Str, hint: Str, take choices: List<Choice>, selected: Size = 0) -> Dialog {
+  :menu(Menu { title, hint, choices: Frozen.of(choices), selected })
 }
 
 pub fn merge_menu(form: Form, option: Size, merged: Size) -> Dialog {
@@ -154,6 +155,28 @@ pub fn remove_option_menu(form: Form, option: Size) -> Dialog {
       label: values[kept].name,
       change: :remove_option(option, kept),
     }),
+  )
+}
+
+// Starts at the variant that took this one's place, if it was merged.
+pub fn move_stock_menu(draft: Draft, review: Review, variant: Size) -> Dialog {
+  holding = draft.holdings[variant]
+  var choices = List<Choice>(), selected: Size = 0
+  for position in review.in_form_order(draft) {
+    values = review.offer_at(position).values
+    if holding.place == :merged_into(values) { selected = choices.size }
+    choices.push(Choice {
+      label: "{draft.saved.code_at(position)}  {draft.form.describe(values)}",
+      change: :decide(variant, :move_to(values)),
+    })
+  }
+
+  saved = draft.saved.variants[variant]
+  menu(
+    "Move the stock of {saved.code}",
+    "Sell {holding.stock} of {saved.description} as:",
+    choices,
+    selected,
   )
 }
 

@@ -130,8 +130,12 @@ fn Draft.count_stock(edit self, variant: Size, stock: Stock) {
 fn Draft.move_merged_stock(edit self) {
   for edit holding in @holdings {
     :merged_into(target) = holding.place else continue
-    if holding.stock > 0 and holding.decision is none { holding.decision = :move_to(target) }
+    if holding.awaits_merged_move() { holding.decision = :move_to(target) }
   }
+}
+
+pub fn Holding.awaits_merged_move(self) -> Bool {
+  @place is :merged_into(_) and @stock > 0 and @decision is none
 }
 
 fn Draft.add_option(edit self, name: Str, values: [Text], inherited: Size) {

@@ -10,6 +10,7 @@ pub table Page | key: Char | title: Str {
   exclusions   | '2'       | "Not made"
   prices       | '3'       | "Prices"
   variants     | '4'       | "Variants"
+  review       | '5'       | "Review"
 }
 
 // Options multiply, so a slip could make more variants than memory holds. Above this, staff are
@@ -19,9 +20,11 @@ const many_combinations = 100_000
 // The interface copies its state at every key, so whatever can be large is frozen.
 pub data Editor {
   draft: Frozen<Draft>,
-  review: Frozen<Review>,
-  listed: Frozen<List<Size>>,  // The positions of the variants on sale, in the form's order.
-  has_changes: Bool,
+  review: Frozen<Review> = Frozen.of(Review { fates: [], stocks: [] }),
+  // The rows of the variants page and the review page, as positions in the review.
+  listed: Frozen<List<Size>> = Frozen.of([]),
+  reviewed: Frozen<List<Size>> = Frozen.of([]),
+  has_changes: Bool = false,
   earlier: List<Frozen<Draft>> = [],
   page: Page = :options,
   selected_rows: Map<Page, Size> = Map(),
@@ -30,13 +33,9 @@ pub data Editor {
 }
 
 pub fn Editor.new(take draft: Draft) -> Editor {
-  review = Review.of(draft)
-  Editor {
-    listed: Frozen.of(review.in_form_order(draft)),
-    review: Frozen.of(review),
-    has_changes: draft.has_changes(),
-    draft: Frozen.of(draft),
-  }
+  var editor = Editor { draft: Frozen.of(draft) }
+  editor.set_draft(editor.draft)
+  editor
 }
 
 // The row that's selected on the open page. After an edit it may be past the end, until it's drawn.
@@ -48,8 +47,22 @@ pub fn Editor.select(edit self, row: Size) { @selected_rows[@page] = row }
 fn Editor.set_draft(edit self, take draft: Frozen<Draft>) {
   @review = Frozen.of(Review.of(draft.value))
   @listed = Frozen.of(@review.in_form_order(draft.value))
+  @reviewed = Frozen.of(review_rows(@review.value, @listed.value))
   @has_changes = draft.has_changes()
   @draft = draft
+}
+
+// What most needs a look comes first. A decision about stock doesn't move its row.
+fn review_rows(review: Review, listed: [Size]) -> List<Size> {
+  var rows = List<Size>()
+  for position, fate in review.fates {
+    if fate is :retires(_) { rows.push(position) }
+  }
+
+  rows + listed.sorted_by(position => {
+    fate = review.fates[position]
+    (not fate.is_problem(), fate is :continues(_))
+  })
 }
 
 // Makes an edit, or says in the notice why it can't.

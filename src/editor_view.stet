@@ -3,9 +3,10 @@ import extra/term_ui as ui
 import ./dialog_view
 import ./editor { Editor, Page }
 import ./options_page
+import ./review_page
 import ./rule_pages
 import ./variants_page
-import ./widgets { footer, strong, warning }
+import ./widgets { alarm, footer, strong, warning }
 import ./wording { variant_count }
 
 // What the editor needs the rest of the program to do.
@@ -20,6 +21,7 @@ pub fn show(edit editor: Editor) -> Request? {
     :exclusions => rule_pages.show_exclusions(edit editor)
     :prices => rule_pages.show_prices(edit editor)
     :variants => variants_page.show(edit editor)
+    :review => review_page.show(edit editor)
   }
 
   ui.separator()
@@ -40,6 +42,8 @@ fn heading(editor: Editor) {
   ui.row(gap: 2, () => {
     ui.label("{editor.draft.form.name} ({editor.draft.saved.prefix})", style: strong, width: :fill)
     ui.label(variant_count(editor.listed.size))
+    problems = editor.review.problem_count()
+    if problems > 0 { ui.label("{problems} to settle", style: alarm) }
     if editor.has_changes { ui.label("not saved", style: warning) }
   })
 }

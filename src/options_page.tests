@@ -20,7 +20,7 @@ fn result_of(keys: Str) -> Product {
 test "a new product's options are typed with commas between the values" {
   var driver = Driver.new()
   screen = driver.press("nCap\r\roSize\rS, M,\roColor\rRed,Blue,Sea green\r")
-  expect screen.contains("Cap (CAP) 6 variants not saved")
+  expect screen.contains("Cap (CAP) 6 variants 6 to settle not saved")
   expect screen.contains("Product: Cap\nSize\nS\nM\nColor\nRed\nBlue\nSea green\n")
 }
 

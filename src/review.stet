@@ -114,6 +114,10 @@ pub fn Review.in_form_order(self, draft: Draft) -> List<Size> {
   draft.form.expand().map(combination => positions[combination])
 }
 
+pub fn Review.offer_at(self, position: Size) -> read Offer {
+  @fates[position].offer() else panic("the caller names a variant that's on sale")
+}
+
 pub fn Review.problem_count(self) -> Size { @fates.count(fate => fate.is_problem()) }
 
 // Returns the product as it would be saved.

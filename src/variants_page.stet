@@ -3,7 +3,6 @@ import extra/term_ui as ui
 import extra/tui { Style }
 import ./dialog { ask, ask_own_price }
 import ./editor { Editor }
-import ./review { Offer }
 import ./widgets { alarm, muted }
 import ./wording { price_source, price_text }
 
@@ -31,7 +30,7 @@ pub fn show(edit editor: Editor) {
   editor.select(selected)
 
   position = listed[selected]
-  offer = offer_at(editor, position)
+  offer = copy editor.review.offer_at(position)
   ui.text(price_source(editor.draft.form, offer.pricing), style: muted)
   if ui.is_pressed(:char('p'), help: "own price") {
     editor.dialog = ask_own_price(editor.draft.value, offer.values)
@@ -48,13 +47,9 @@ pub fn show(edit editor: Editor) {
   if ui.is_pressed(:char('x'), help: "not made") { editor.perform(:add_exclusion(offer.values)) }
 }
 
-fn offer_at(editor: Editor, position: Size) -> Offer {
-  editor.review.fates[position].offer() else panic("only variants on sale are listed")
-}
-
 fn cell_text(editor: Editor, position: Size, column: Size) -> Text {
   draft = editor.draft
-  offer = offer_at(editor, position)
+  offer = editor.review.offer_at(position)
   is_new = position >= draft.holdings.size
   match column {
     0 => draft.saved.code_at(position)
