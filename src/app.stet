@@ -1,11 +1,12 @@
 // The state of the whole program: the catalog's products, and the one that's open.
 import io
 import ./catalog { Catalog, Prefix, Product }
-import ./catalog_file
+import ./catalog_file { Outdated }
 import ./catalog_format { Damaged }
 import ./draft { Draft }
 import ./editor { Editor }
 import ./form { clean_name }
+import ./review { Unsettled }
 import ./wording { Refused, explained }
 
 // A new product is asked for its name, and then for its prefix.
@@ -46,6 +47,29 @@ pub fn App.open_selected(edit self) {
   } else {
     @notice = "{prefix} is no longer in the catalog."
   }
+}
+
+// Writes the product that's open to the file. If that can't be done, the draft stays as it is.
+pub fn App.save(edit self) {
+  edit editor = @editor else return
+  @catalog = Frozen.of(catalog_file.save(@path, editor.draft.value) catch e {
+    match e {
+      Unsettled(unsettled) => editor.notice = "Not saved: {unsettled.problems} still to settle."
+      io.Error(error) => editor.notice = "Not saved: {error}"
+      Damaged(damage) => editor.notice = "Not saved, since the file is damaged: {damage.reason}"
+      Outdated(outdated) => {
+        @catalog = Frozen.of(outdated.catalog)
+        editor.dialog = :outdated
+      }
+    }
+
+    return
+  })
+
+  // The codes are final now, so undo can't go back past this point.
+  editor = Editor.new(Draft.new(@catalog.product(editor.draft.saved.prefix)))
+  editor.page = :review
+  editor.notice = "Saved to {@path.display()}."
 }
 
 // Takes the answer to whichever question the new product is at.

@@ -36,6 +36,7 @@ pub type Dialog =
   | picker(Picker)
   | very_large(Frozen<Draft>)  // This draft is waiting to be confirmed.
   | leaving
+  | outdated  // Somebody else has changed the product in the file.
 
 // What an answer leads to.
 pub type Outcome = change(Edit) | ask(Dialog)

@@ -24,12 +24,17 @@ pub fn show(edit editor: Editor) -> Request? {
       "go ahead",
     )
     :leaving => confirm("Discard your changes?", "They haven't been saved.", "discard")
+    :outdated => confirm(
+      "Not saved",
+      "Somebody else has changed this product since you opened it. To save, you'll have to close it and open their version.",
+      "discard my changes",
+    )
   }
 
   match reply {
     :waiting => {}
     :canceled => editor.dialog = none
-    :submitted if editor.dialog is some(:leaving) => return :close
+    :submitted if editor.dialog is some(:leaving | :outdated) => return :close
     :submitted => editor.submit_dialog()
   }
 

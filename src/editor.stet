@@ -11,6 +11,7 @@ pub table Page | key: Char | title: Str {
   prices       | '3'       | "Prices"
   variants     | '4'       | "Variants"
   review       | '5'       | "Review"
+  retired      | '6'       | "Retired"
 }
 
 // Options multiply, so a slip could make more variants than memory holds. Above this, staff are
@@ -124,7 +125,7 @@ fn Editor.follow_dialog(edit self) {
     some(:menu(menu)) => :change(menu.choices[menu.selected].change)
     some(:picker(picker)) => picker.outcome(@draft.form)
     some(:very_large(next)) => return @accept(next)
-    some(:leaving) | none => return
+    some(:leaving | :outdated) | none => return
   }
 
   match outcome {

@@ -3,6 +3,7 @@ import extra/term_ui as ui
 import ./dialog_view
 import ./editor { Editor, Page }
 import ./options_page
+import ./retired_page
 import ./review_page
 import ./rule_pages
 import ./variants_page
@@ -10,7 +11,7 @@ import ./widgets { alarm, footer, strong, warning }
 import ./wording { variant_count }
 
 // What the editor needs the rest of the program to do.
-pub type Request = close
+pub type Request = save | close
 
 pub fn show(edit editor: Editor) -> Request? {
   heading(editor)
@@ -22,13 +23,21 @@ pub fn show(edit editor: Editor) -> Request? {
     :prices => rule_pages.show_prices(edit editor)
     :variants => variants_page.show(edit editor)
     :review => review_page.show(edit editor)
+    :retired => retired_page.show(edit editor)
   }
 
   ui.separator()
   if not editor.earlier.is_empty() and ui.is_pressed(:char('u'), help: "undo") { editor.undo() }
 
-  // Ctrl-C asks too if there's work to lose. Pressed again in the dialog, it ends the program.
+  // The file is only written from the review page, so nobody saves what they haven't been shown.
   var request: Request? = none
+  if editor.page is :review {
+    if ui.is_pressed(:char('s'), help: "save") { request = :save }
+  } else if ui.is_pressed(:char('s'), help: "review and save") {
+    editor.page = :review
+  }
+
+  // Ctrl-C asks too if there's work to lose. Pressed again in the dialog, it ends the program.
   if ui.is_pressed(:char('q'), help: "close")
       or (editor.has_changes and ui.is_pressed(:char('c'), mods: :ctrl)) {
     if editor.has_changes { editor.dialog = :leaving } else { request = :close }

@@ -17,6 +17,7 @@ pub fn show(edit app: App) {
   edit editor = app.editor else return product_list(edit app)
   match editor_view.show(edit editor) {
     none => {}
+    some(:save) => app.save()
     some(:close) => app.editor = none
   }
 }

@@ -1,7 +1,7 @@
 import io
 import system { FakeDisk }
-import ./driver { Driver, clear, escape, file, write_catalog }
-import ./samples { saved_after, stocked_tee }
+import ./driver { Driver, clear, down, escape, file, saved_products, write_catalog }
+import ./samples { saved_after, stocked_tee, stocks, summary }
 
 with Fs, Disk, FileInfo, FileControl = FakeDisk.new()
 
@@ -37,4 +37,41 @@ test "Esc drops a new product" {
   var driver = Driver.new()
   expect driver.press("nMug\r{escape}").contains("There are none yet.")
   expect driver.app.new_product is none and driver.app.editor is none
+}
+
+test "the file is written only from the review page" {
+  var driver = Driver.new()
+  expect driver.press("nCap\r\roSize\rS, M\r3a\r9\rs").contains("appears CAP-002 M 9.00 0")
+  expect not io.exists(file)
+  screen = driver.press("s")
+  expect screen.contains("Saved to catalog.json.") and not screen.contains("not saved")
+  expect saved_products().map(product => summary(product)) == [["CAP-001 S 9.00", "CAP-002 M 9.00"]]
+  expect driver.press("q").contains("CAP Cap 2 0")
+}
+
+test "a save waits for the stock to be settled, and then can't be undone" {
+  var driver = Driver.editing(stocked_tee())
+  expect driver.press("{down}{down}dss").contains("Not saved: 1 still to settle.")
+  expect saved_products() == [stocked_tee()]
+  expect driver.press("m\rsu6")
+    .contains("TEE-001 S / Red 5 moved to TEE-003\nTEE-002 S / Blue none")
+  expect stocks(saved_products()[0]) == [0, 0, 12, 1] and driver.published() == saved_products()[0]
+}
+
+test "after a full disk, the draft can still be saved" {
+  var driver = Driver.editing(stocked_tee())
+  room = Fs.free_bytes
+  Fs.free_bytes = 0
+  expect driver.press("r{clear}Vest\rss").contains("Not saved")
+  expect saved_products() == [stocked_tee()]
+  Fs.free_bytes = room
+  expect driver.press("s").contains("Saved to") and saved_products()[0].form.name == "Vest"
+}
+
+test "the second of two people to save a product is told, and overwrites nothing" {
+  var first = Driver.editing(stocked_tee()), second = Driver.editing(stocked_tee())
+  first.press("{down}aL\rss")
+  expect second.press("{down}aXL\rss").contains("Somebody else has changed this product")
+  expect saved_products() == [first.published()]
+  expect second.press("y\r4").contains("TEE-005 L / Red")
 }
