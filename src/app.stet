@@ -3,6 +3,7 @@ import io
 import ./catalog { Catalog, Prefix, Product }
 import ./catalog_file { Outdated }
 import ./catalog_format { Damaged }
+import ./dialog { read_prefix }
 import ./draft { Draft }
 import ./editor { Editor }
 import ./form { clean_name }
@@ -59,17 +60,15 @@ pub fn App.save(edit self) {
       Damaged(damage) => editor.notice = "Not saved, since the file is damaged: {damage.reason}"
       Outdated(outdated) => {
         @catalog = Frozen.of(outdated.catalog)
-        editor.dialog = :outdated
+        editor.catch_up(@catalog.product(editor.draft.saved.prefix))
       }
     }
 
     return
   })
 
-  // The codes are final now, so undo can't go back past this point.
-  editor = Editor.new(Draft.new(@catalog.product(editor.draft.saved.prefix)))
-  editor.page = :review
-  editor.notice = "Saved to {@path.display()}."
+  saved = @catalog.product(editor.draft.saved.prefix)
+  editor.restart(Draft.new(saved), "Saved to {@path.display()}.")
 }
 
 // Takes the answer to whichever question the new product is at.
@@ -93,8 +92,7 @@ fn suggested_prefix(name: Str) -> Text {
 }
 
 fn free_prefix(catalog: Catalog, typed: Str) -> Prefix {
-  prefix = Prefix.of(typed.trim().upper_ascii())
-    else fail Refused { reason: "Use the letters A to Z and digits, as in TEE." }
+  prefix = read_prefix(typed)
   if catalog.has(prefix) {
     fail Refused { reason: "Another product's codes begin with {prefix}." }
   }

@@ -45,6 +45,17 @@ pub fn Product.blank(take prefix: Prefix) -> Product {
   Product { prefix, form: Form {}, variants: [] }
 }
 
+pub fn Product.is_blank(self) -> Bool { self == Product.blank(@prefix) }
+
+pub fn Product.without_stock(self) -> Product {
+  var product = copy self
+  for edit variant in product.variants {
+    if edit variant.status is :on_sale(listing) { listing.stock = 0 }
+  }
+
+  product
+}
+
 pub fn Product.code_at(self, position: Size) -> Text { "{@prefix}-{(position + 1).zero_pad(3)}" }
 
 pub fn Catalog.has(self, prefix: Str) -> Bool { @products.any(product => product.prefix == prefix) }

@@ -1,5 +1,5 @@
 // The questions that the editor can ask, and the edits that their answers stand for.
-import ./catalog { Stock }
+import ./catalog { Prefix, Stock }
 import ./combination { Combination, Pattern, ValueId }
 import ./draft { Draft, Edit }
 import ./form { Form }
@@ -10,6 +10,7 @@ import ./wording { Refused, explained, pattern_text }
 // Options and values are given by their positions.
 pub type Question =
   | product_name
+  | another_prefix
   | option_name(Size)
   | value_name(option: Size, value: Size)
   | new_option_name
@@ -39,7 +40,7 @@ pub type Dialog =
   | outdated  // Somebody else has changed the product in the file.
 
 // What an answer leads to.
-pub type Outcome = change(Edit) | ask(Dialog)
+pub type Outcome = change(Edit) | ask(Dialog) | use_prefix(Prefix)
 
 pub fn ask(take question: Question, typed: Str = "") -> Dialog {
   :prompt(Prompt { question, typed })
@@ -54,6 +55,8 @@ pub fn Question.wording(self, draft: Draft) -> (Text, Text) {
   options = draft.form.options
   match self {
     :product_name => ("Rename the product", "Stock codes stay as they are.")
+    :another_prefix =>
+      ("Not saved", "Somebody else has just taken the prefix {draft.saved.prefix}. Choose another.")
     :option_name(option) => ("Rename {options[option].name}", "Stock codes stay as they are.")
     :value_name(option, value) =>
       ("Rename {options[option].values[value].name}", "Stock codes stay as they are.")
@@ -73,6 +76,7 @@ pub fn Question.wording(self, draft: Draft) -> (Text, Text) {
 pub fn Prompt.outcome(self, draft: Draft) -> Outcome {
   match @question {
     :product_name => :change(:rename_product(@typed))
+    :another_prefix => :use_prefix(read_prefix(@typed))
     :option_name(option) => :change(:rename_option(option, @typed))
     :value_name(option, value) => :change(:rename_value(option, value, @typed))
     :new_option_name =>
@@ -86,6 +90,11 @@ pub fn Prompt.outcome(self, draft: Draft) -> Outcome {
     :own_price(values) => :change(:set_own_price(values, read_price(@typed)))
     :stock(variant) => :change(:count_stock(variant, read_stock(@typed)))
   }
+}
+
+pub fn read_prefix(typed: Str) -> Prefix {
+  Prefix.of(typed.trim().upper_ascii())
+    else fail Refused { reason: "Use the letters A to Z and digits, as in TEE." }
 }
 
 fn read_stock(typed: Str) -> Stock {

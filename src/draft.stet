@@ -1,6 +1,6 @@
 // A product as it's being edited. A draft follows each saved variant through the changes to the
 // form, so that the variant keeps its code.
-import ./catalog { Product, Stock, Variant, is_countable }
+import ./catalog { Prefix, Product, Stock, Variant, is_countable }
 import ./combination { Combination, Pattern, ValueId, substitute, without }
 import ./form { Form, clean_name }
 import ./pricing { Price, Rule }
@@ -73,6 +73,31 @@ fn holding_of(variant: Variant) -> Holding {
 }
 
 pub fn Draft.has_changes(self) -> Bool { self != Draft.new(@saved.value) }
+
+// Carries the edits over to a newer copy of the product, if only its stock differs. Where that has
+// changed, the file's figure replaces a count, and a decision has to be made again.
+pub fn Draft.with_stock_of(self, current: Product) -> Draft? {
+  if current.variants.size != @holdings.size { return none }
+  if current.without_stock() != @saved.without_stock() { return none }
+
+  var holdings = copy @holdings
+  for position, variant in current.variants {
+    if variant.stock() != @saved.variants[position].stock() {
+      holdings[position].stock = variant.stock()
+      holdings[position].decision = none
+    }
+  }
+
+  if not is_countable(holdings.map(holding => holding.stock)) { return none }
+  Draft { ..self, saved: Frozen.of(current), holdings }
+}
+
+// Only a product that has never been saved can change its prefix.
+pub fn Draft.with_prefix(self, take prefix: Prefix) -> Draft {
+  require @saved.is_blank()
+
+  Draft { ..self, saved: Frozen.of(Product.blank(prefix)) }
+}
 
 // Returns the combination under which the saved variant at this position continues, if it does.
 pub fn Draft.continues_as(self, position: Size) -> Combination? {

@@ -1,5 +1,6 @@
 // The state of the form for one product. This module knows nothing about the screen or the disk.
-import ./dialog { Dialog, Outcome }
+import ./catalog { Product }
+import ./dialog { Dialog, Outcome, ask }
 import ./draft { Draft, Edit }
 import ./form { Form }
 import ./review { Review }
@@ -108,6 +109,27 @@ pub fn Editor.undo(edit self) {
   @notice = "Undone."
 }
 
+// Goes on from a draft that's based on another saved product. Undo can't go back past this point.
+pub fn Editor.restart(edit self, take draft: Draft, notice: Str) {
+  self = Editor.new(draft)
+  @page = :review
+  @notice = notice
+}
+
+// A save has found this in the file, in place of the product that the draft began from.
+pub fn Editor.catch_up(edit self, current: Product) {
+  if @draft.saved.is_blank() {
+    @dialog = ask(:another_prefix)
+  } else if @draft.with_stock_of(current) is some(draft) {
+    @restart(
+      draft,
+      "Not saved: the stock in the file has changed. Check these figures, and save again.",
+    )
+  } else {
+    @dialog = :outdated
+  }
+}
+
 // Acts on what has been typed or chosen in the dialog.
 pub fn Editor.submit_dialog(edit self) {
   @follow_dialog() catch refused {
@@ -131,5 +153,7 @@ fn Editor.follow_dialog(edit self) {
   match outcome {
     :change(change) => @apply(change)
     :ask(next) => @dialog = next
+    :use_prefix(prefix) =>
+      @restart(@draft.with_prefix(prefix), "The codes have changed. Save again.")
   }
 }

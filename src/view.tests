@@ -75,3 +75,24 @@ test "the second of two people to save a product is told, and overwrites nothing
   expect saved_products() == [first.published()]
   expect second.press("y\r4").contains("TEE-005 L / Red")
 }
+
+test "stock that arrives during an edit needs a decision, and the edits are kept" {
+  var driver = Driver.editing(stocked_tee())
+  driver.press("4{down.repeat(2)}c9\r1{down}{down}d5w")
+  write_catalog([saved_after(stocked_tee(), [:count_stock(0, 6), :count_stock(1, 2)])])
+  screen = driver.press("s")
+  expect screen.contains("the stock in the file has changed")
+  expect screen.contains("TEE-001 S / Red 6 undecided\nretires! TEE-002 S / Blue 2 undecided")
+  expect driver.press("w{down}m\rs").contains("Saved to")
+  expect stocks(saved_products()[0]) == [0, 0, 11, 1]
+}
+
+test "a new product whose prefix has been taken meanwhile is given another" {
+  var driver = Driver.new()
+  driver.press("nTeeth\r\r3a\r9\r")
+  write_catalog([stocked_tee()])
+  expect driver.press("ss").contains("taken the prefix TEE")
+  expect driver.press("tth\rs").contains("Saved to")
+  expect saved_products()[0] == stocked_tee()
+    and summary(saved_products()[1]) == ["TTH-001 Teeth 9.00"]
+}
