@@ -1,0 +1,307 @@
+// Compares long runs of edits and saves with a slow model, which knows values only by their names.
+import ./catalog { Catalog, Product }
+import ./catalog_format
+import ./draft { Draft, Edit }
+import ./pricing { Price, Rule }
+import ./review { Unsettled, publish }
+import ./samples { stocked_tee }
+
+// A number picks an item, counting round and round the list.
+type Step =
+  | add_option(u8)
+  | add_value(u8)
+  | rename(u8, u8)
+  | swap_options(u8)
+  | swap_values(u8, u8)
+  | remove_value(u8, u8)
+  | merge(u8, u8, u8)
+  | remove_option(u8, u8)
+  | exclude(u8, u8)
+  | include(u8)
+  | add_rule(u8, u8, u8)
+  | own_price(u8, u8)
+  | count(u8, u8)
+  | save(u8)
+
+type Names = List<Text>  // Sorted. No two values ever have the same name.
+
+// `names` is none once the variant has retired, or lost a merge.
+data Item { names: Names?, stock: Int, had_stock: Bool }
+
+data Model {
+  options: List<Names> = [["S", "M"], ["Red", "Blue"]],
+  exclusions: List<Names> = [],
+  rules: List<(Names, Price)> = [([], 20)],
+  own_prices: Map<Names, Price> = Map(),
+  items: List<Item> = [
+    Item { names: ["Red", "S"], stock: 5, had_stock: true },
+    Item { names: ["Blue", "S"], stock: 0, had_stock: false },
+    Item { names: ["M", "Red"], stock: 7, had_stock: true },
+    Item { names: ["Blue", "M"], stock: 1, had_stock: true },
+  ],
+  names_used: Int = 0,
+}
+
+fn Model.fresh_name(edit self) -> Text {
+  @names_used += 1
+  "n{@names_used}"
+}
+
+fn covers(pattern: Names, names: Names) -> Bool { pattern.all(name => names.has(name)) }
+
+fn Model.made(self) -> List<Names> {
+  var made = List<Names>(), count = 1
+  for option in @options { count *= option.size }
+  for number in 0..count {
+    var names = Names(), rest = number
+    for option in reverse @options {
+      names.push(option[rest % option.size])
+      rest /= option.size
+    }
+
+    if not @exclusions.any(pattern => covers(pattern, names)) { made.push(names.sorted()) }
+  }
+
+  made
+}
+
+fn Model.price(self, names: Names) -> Price? {
+  if @own_prices.get(names) is some(price) { return price }
+  for size in reverse 0..=names.size {
+    prices =
+      @rules.filter(rule => rule.0.size == size and covers(rule.0, names)).map(rule => rule.1)
+    if prices.is_empty() { continue }
+    return if prices.all(price => price == prices[0]) { prices[0] } else { none }
+  }
+
+  none
+}
+
+fn Model.position(self, names: Names) -> Size? { @items.find_where(item => item.names == names) }
+
+fn replaced(names: Names, name: Str, by: Names) -> Names {
+  if names.has(name) { (names.filter(other => other != name) + by).sorted() } else { names }
+}
+
+fn Model.replace(edit self, name: Str, by: Names) {
+  for edit item in @items {
+    item.names = item.names.map(names => replaced(names, name, by))
+  }
+
+  for edit pattern in @exclusions { pattern = replaced(pattern, name, by) }
+  for edit rule in @rules { rule.0 = replaced(rule.0, name, by) }
+  @own_prices = Map.of_pairs(@own_prices.map((names, price) => (replaced(names, name, by), price)))
+}
+
+fn Model.forget(edit self, option: Size, name: Str) {
+  @options[option].retain(other => other != name)
+  @exclusions.retain(pattern => not pattern.has(name))
+  @rules.retain(rule => not rule.0.has(name))
+}
+
+fn Model.merge(edit self, option: Size, name: Str, kept: Str) {
+  before = copy self
+  @forget(option, name)
+  for edit item in @items {
+    names = item.names else continue
+    if names.has(name) and before.position(replaced(names, name, [kept])) is not none {
+      item.names = none
+    }
+  }
+
+  for names, _ in before.own_prices {
+    target = replaced(names, name, [kept])
+    is_taken = before.position(target) is not none or before.own_prices.has(target)
+    if names.has(name) and is_taken { @own_prices.swap_remove(names) }
+  }
+
+  @replace(name, [kept])
+}
+
+// The bits of `mask` choose which of a variant's values the pattern has.
+fn Model.pattern(self, pick: u8, mask: u8) -> Names {
+  var names = Names()
+  for at, option in @options {
+    if ((mask >> at) & 1) == 1 { names.push(option[(Int(pick) >> at) % option.size]) }
+  }
+
+  names.sorted()
+}
+
+fn ids_of(draft: Draft, names: Names) -> List<Size> {
+  values = draft.form.options.flat_map(option => option.values)
+  values.filter(value => names.has(value.name)).map(value => value.id).sorted()
+}
+
+// Takes the step in the model, and returns the edit that should do the same to the draft.
+fn Model.edit_options(edit self, step: Step) -> Edit? {
+  if step is :add_option(pick) {
+    if @options.size == 4 { return none }  // This keeps the model quick.
+    values: Names = [@fresh_name(), @fresh_name()]
+    inherited = values[pick % 2]
+    @options.push(values)
+    for edit item in @items {
+      item.names = item.names.map(names => (names + [inherited]).sorted())
+    }
+
+    @own_prices =
+      Map.of_pairs(@own_prices.map((names, price) => ((names + [inherited]).sorted(), price)))
+    return :add_option(@fresh_name(), values, pick % 2)
+  }
+
+  if @options.is_empty() { return none }
+  (option_pick, value_pick) = match step {
+    :add_value(a) | :swap_options(a) => (a, u8(0))
+    :rename(a, b)
+      | :swap_values(a, b)
+      | :remove_value(a, b)
+      | :merge(a, b, _)
+      | :remove_option(a, b) => (a, b)
+    else => return none
+  }
+
+  option = Int(option_pick) % @options.size
+  values = copy @options[option]
+  value = Int(value_pick) % values.size
+  name = values[value]
+  match step {
+    :add_value(_) if values.size < 4 => {
+      added = @fresh_name()
+      @options[option].push(added)
+      :add_values(option, [added])
+    }
+    :rename(_, _) => {
+      renamed = @fresh_name()
+      @options[option][value] = renamed
+      @replace(name, [renamed])
+      :rename_value(option, value, renamed)
+    }
+    :swap_options(_) => {
+      @options.swap(0, option)
+      :swap_options(0, option)
+    }
+    :swap_values(_, _) => {
+      @options[option].swap(0, value)
+      :swap_values(option, 0, value)
+    }
+    :remove_value(_, _) if values.size > 1 => {
+      @forget(option, name)
+      :remove_value(option, value)
+    }
+    :merge(_, _, pick) if values.size > 1 => {
+      kept = (value + 1 + Int(pick) % (values.size - 1)) % values.size
+      @merge(option, name, values[kept])
+      :merge_values(option, value, kept)
+    }
+    :remove_option(_, _) => {
+      for other in values {
+        if other != name { @merge(option, other, name) }
+      }
+
+      _ = @options.remove(option)
+      @replace(name, [])
+      :remove_option(option, value)
+    }
+    else => none
+  }
+}
+
+fn Model.edit_for(edit self, draft: Draft, step: Step) -> Edit? {
+  made = @made()
+  match step {
+    :exclude(pick, mask) => {
+      pattern = @pattern(pick, mask | 1)
+      @exclusions.push(pattern)
+      :add_exclusion(ids_of(draft, pattern))
+    }
+    :include(pick) if not @exclusions.is_empty() => {
+      at = Int(pick) % @exclusions.size
+      _ = @exclusions.remove(at)
+      :remove_exclusion(at)
+    }
+    :add_rule(pick, mask, amount) => {
+      pattern = @pattern(pick, mask)
+      price = cents(amount % 3)
+      @rules.push((pattern, price))
+      :add_rule(Rule { values: ids_of(draft, pattern), price })
+    }
+    :own_price(pick, amount) if not made.is_empty() => {
+      names = made[Int(pick) % made.size]
+      @own_prices[names] = cents(amount)
+      :set_own_price(ids_of(draft, names), cents(amount))
+    }
+    :count(pick, units) if not made.is_empty() => {
+      position = try @position(made[Int(pick) % made.size])
+      @items[position].stock = units
+      :count_stock(position, units)
+    }
+    else => @edit_options(step)
+  }
+}
+
+fn cents(amount: u8) -> Price { pricing.Money.units(amount) }
+
+// Settles each problem in turn, and expects the save to be refused until the last is gone.
+fn Model.save(edit self, edit draft: Draft, pick: u8) -> Product {
+  made = @made()
+  for names in made {
+    if @position(names) is none { @items.push(Item { names, stock: 0, had_stock: false }) }
+    if @price(names) is not none { continue }
+    expect publish(draft) fails Unsettled { .. }
+    @own_prices[names] = 99
+    draft.apply(:set_own_price(ids_of(draft, names), 99))
+  }
+
+  for position in 0..@items.size {
+    item = copy @items[position]
+    if item.names is some(names) and made.has(names) { continue }
+    @items[position] = Item { names: none, stock: 0, had_stock: false }
+    if item.stock == 0 and not item.had_stock { continue }
+    expect publish(draft) fails Unsettled { .. }
+    target = made.get((pick + position) % (made.size + 1)) else {
+      draft.apply(:decide(position, :write_off))
+      continue
+    }
+
+    @items[@position(target) else panic("it's made")].stock += item.stock
+    draft.apply(:decide(position, :move_to(ids_of(draft, target))))
+  }
+
+  for edit item in @items { item.had_stock = item.stock > 0 }
+  @own_prices.retain((names, _) => made.has(names))
+  publish(draft)
+}
+
+fn Model.check(self, product: Product) {
+  expect product.variants.size == @items.size
+  for position, item in @items {
+    variant = product.variants[position]
+    expect variant.code == "TEE-{(position + 1).zero_pad(3)}"
+    names = item.names else {
+      expect variant.status is :retired(_)
+      continue
+    }
+
+    :on_sale(listing) = variant.status else panic("{variant.code} should be on sale")
+    shown = @options.flat_map(option => option.filter(name => names.has(name))).join(" / ")
+    expect variant.description == if names.is_empty() { "T-shirt" } else { shown }
+    expect listing.stock == item.stock and listing.price == @price(names)
+  }
+}
+
+test "edits and saves agree with the model" (steps: List<Step>, last: u8) {
+  var model = Model {}, draft = Draft.new(stocked_tee())
+  for step in steps + [:save(last)] {
+    :save(pick) = step else {
+      if model.edit_for(draft, step) is some(change) { draft.apply(change) }
+      continue
+    }
+
+    product = model.save(edit draft, pick)
+    model.check(product)
+
+    // The next draft starts from the file, which has to pass the checks that it's read with.
+    written = catalog_format.encode(Catalog { products: [product] })
+    draft = Draft.new(catalog_format.decode(written).products[0])
+  }
+}
