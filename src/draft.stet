@@ -53,6 +53,14 @@ pub type Edit =
   // Sends each merged variant's stock to the variant that took its place, unless it's been decided.
   | move_merged_stock
 
+spec fn Edit.is_cosmetic(self) -> Bool {
+  self is :rename_product(_)
+    | :rename_option(_, _)
+    | :rename_value(_, _, _)
+    | :swap_options(_, _)
+    | :swap_values(_, _, _)
+}
+
 pub fn Draft.new(take saved: Product) -> Draft {
   var own_prices = Map<Combination, Price>()
   for variant in saved.variants {
@@ -107,6 +115,21 @@ pub fn Draft.continues_as(self, position: Size) -> Combination? {
 
 // Nothing changes if the edit is refused.
 pub fn Draft.apply(edit self, change: Edit) {
+  claim @saved.value == old @saved.value
+
+  // Renaming and reordering neither retire a variant nor change which one it is.
+  claim if change.is_cosmetic() {
+    every position in 0..@holdings.size {
+      @continues_as(position) == (old self).continues_as(position)
+    }
+  }
+
+  claim if change is not :count_stock(_, _) {
+    every position in 0..@holdings.size {
+      @holdings[position].stock == (old @holdings)[position].stock
+    }
+  }
+
   match change {
     :rename_product(name) => @form.name = clean_name(name, [])
     :rename_option(option, name) => @form.rename_option(option, name)

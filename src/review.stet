@@ -1,8 +1,10 @@
 // Works out what saving a draft would do to each variant, and makes the product that's saved.
+part review_proofs
+
 import ./catalog { Listing, Move, Product, Retirement, Stock, Variant }
 import ./combination { Combination }
 import ./draft { Decision, Draft }
-import ./pricing { Price, Ruling, ruling }
+import ./pricing { Price, Ruling, governs, ruling }
 
 pub type Pricing = own(Price) | shared(Ruling)
 pub data Offer { values: Combination, pricing: Pricing }
@@ -46,24 +48,34 @@ pub fn Fate.is_problem(self) -> Bool {
 }
 
 pub fn Review.of(draft: Draft) -> Review {
-  var fates = List.filled_by(draft.holdings.size, position => saved_fate(draft, position))
-  taken = Set.of(fates.filter_map(fate => fate.offer()?.values))
-  for combination in draft.form.expand() {
-    if not taken.has(combination) { fates.push(:appears(offer_for(draft, combination))) }
-  }
+  claim are_right_fates(draft, result.fates) and result.stocks.size == result.fates.size
 
   // Stock may move to a new variant, so the decisions wait until every variant has its position.
-  positions = positions_on_sale(fates)
-  for position, holding in draft.holdings {
-    if fates[position] is :retires(:undecided) {
-      fates[position] = :retires(disposal(holding.decision, positions))
-    }
-  }
+  open = fates_before_decisions(draft)
+  positions = positions_on_sale(open)
+  fates = List.filled_by(open.size, position => match open[position] {
+    :retires(:undecided) => Fate.retires(disposal(draft.holdings[position].decision, positions))
+    else => open[position]
+  })
 
   Review { stocks: stocks_after(draft, fates), fates }
 }
 
+fn fates_before_decisions(draft: Draft) -> List<Fate> {
+  claim result.size >= draft.holdings.size
+  claim every position, fate in result {
+    is_right_fate(draft, position, fate) and fate is not :retires(:moved_to(_))
+  }
+
+  saved = List.filled_by(draft.holdings.size, position => saved_fate(draft, position))
+  taken = Set.of(saved.filter_map(fate => fate.offer()?.values))
+  appearing = draft.form.expand().filter(values => not taken.has(values))
+  saved + appearing.map(values => Fate.appears(offer_for(draft, values)))
+}
+
 fn saved_fate(draft: Draft, position: Size) -> Fate {
+  claim is_right_fate(draft, position, result) and result is not :retires(:moved_to(_))
+
   saved = draft.saved.variants[position]
   if saved.status is :retired(_) { return :already_retired }
   if draft.continues_as(position) is some(values) { return :continues(offer_for(draft, values)) }
@@ -74,6 +86,10 @@ fn saved_fate(draft: Draft, position: Size) -> Fate {
 }
 
 fn positions_on_sale(fates: [Fate]) -> Map<Combination, Size> {
+  claim every values, position in result {
+    position < fates.size and fates[position].offer()?.values == values
+  }
+
   var positions = Map<Combination, Size>()
   for position, fate in fates {
     if fate.offer() is some(offer) { positions[offer.values] = position }
@@ -104,6 +120,8 @@ fn stocks_after(draft: Draft, fates: [Fate]) -> List<Stock> {
 }
 
 fn offer_for(draft: Draft, values: Combination) -> Offer {
+  claim result.values == values and is_right_offer(draft, result)
+
   if draft.own_prices.get(values) is some(price) { return Offer { values, pricing: :own(price) } }
   Offer { values, pricing: :shared(ruling(draft.form.rules, values)) }
 }
@@ -122,6 +140,25 @@ pub fn Review.problem_count(self) -> Size { @fates.count(fate => fate.is_problem
 
 // Returns the product as it would be saved.
 pub fn publish(draft: Draft) -> Product {
+  claim if succeeds { keeps_codes(draft.saved.variants, result.variants) }
+  claim if succeeds {
+    every position in draft.holdings.size..result.variants.size {
+      result.variants[position].code == draft.saved.code_at(position)
+    }
+  }
+
+  claim if succeeds {
+    every position in 0..draft.holdings.size {
+      follows_draft(draft, position, result.variants[position])
+    }
+  }
+
+  claim if succeeds {
+    every variant in result.variants {
+      if variant.status is :on_sale(listing) { is_fair_price(draft, listing.values, listing.price) }
+    }
+  }
+
   review = Review.of(draft)
   problems = review.problem_count()
   if problems > 0 { fail Unsettled { problems } }

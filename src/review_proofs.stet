@@ -1,0 +1,80 @@
+// The terms in which the review's claims are stated.
+part of review
+
+// No variant is dropped or has its code changed, and one that has retired stays exactly as it was.
+spec fn keeps_codes(before: [Variant], after: [Variant]) -> Bool {
+  after.size >= before.size and every position in 0..before.size {
+    after[position].code == before[position].code
+      and if before[position].status is :retired(_) { after[position] == before[position] }
+  }
+}
+
+// A variant that was on sale stays on sale if the draft still makes it. Otherwise it retires, and
+// any stock has had a decision, which is on record.
+spec fn follows_draft(draft: Draft, position: Size, after: Variant) -> Bool {
+  if draft.saved.variants[position].status is :retired(_) { return true }
+  holding = draft.holdings[position]
+  match after.status {
+    :on_sale(listing) => draft.continues_as(position) == listing.values
+    :retired(retirement) => draft.continues_as(position) is none
+      and if has_stock(draft, position) {
+        match holding.decision {
+          none => false
+          some(:write_off) => retirement.written_off == holding.stock
+          some(:move_to(_)) => retirement.moved?.units == holding.stock
+        }
+      }
+  }
+}
+
+spec fn has_stock(draft: Draft, position: Size) -> Bool {
+  draft.holdings[position].stock > 0
+    or (draft.saved.variants[position].status is :on_sale(listing) and listing.stock > 0)
+}
+
+// It's the variant's own price, or else there are most specific rules, and they all give it.
+spec fn is_fair_price(draft: Draft, values: Combination, price: Price) -> Bool {
+  if draft.own_prices.get(values) is some(own) { return price == own }
+  rules = draft.form.rules
+  (any rule in rules { governs(rule, rules, values) }) and every rule in rules {
+    if governs(rule, rules, values) { rule.price == price }
+  }
+}
+
+spec fn is_right_offer(draft: Draft, offer: Offer) -> Bool {
+  match offer.pricing {
+    :own(price) => is_fair_price(draft, offer.values, price)
+    :shared(:set_by(rule)) => rule < draft.form.rules.size
+      and is_fair_price(draft, offer.values, draft.form.rules[rule].price)
+    :shared(:tied(_, _) | :no_rule) => true
+  }
+}
+
+spec fn are_right_fates(draft: Draft, fates: [Fate]) -> Bool {
+  fates.size >= draft.holdings.size and every position, fate in fates {
+    is_right_fate(draft, position, fate)
+      and if fate is :retires(:moved_to(target)) {
+        target < fates.size
+          and fates[target].offer() is some(offer)
+          and draft.holdings[position].decision == :move_to(offer.values)
+      }
+  }
+}
+
+spec fn is_right_fate(draft: Draft, position: Size, fate: Fate) -> Bool {
+  if position >= draft.holdings.size {
+    return fate is :appears(offer) and is_right_offer(draft, offer)
+  }
+
+  if draft.saved.variants[position].status is :retired(_) { return fate is :already_retired }
+  if draft.continues_as(position) is some(values) {
+    return fate is :continues(offer) and offer.values == values and is_right_offer(draft, offer)
+  }
+
+  :retires(disposal) = fate else return false
+  match disposal {
+    :no_stock => not has_stock(draft, position)
+    :undecided | :moved_to(_) => has_stock(draft, position)
+    :written_off => draft.holdings[position].decision == :write_off
+  }
+}
