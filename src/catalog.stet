@@ -60,6 +60,10 @@ pub fn Product.code_at(self, position: Size) -> Text { "{@prefix}-{(position + 1
 
 pub fn Catalog.has(self, prefix: Str) -> Bool { @products.any(product => product.prefix == prefix) }
 
+pub proof fn codes_differ(product: Product, first: Size, second: Size) {
+  claim if first != second { product.code_at(first) != product.code_at(second) }
+}
+
 // Returns a blank product if none has this prefix.
 pub fn Catalog.product(self, prefix: Prefix) -> Product {
   @products.first_where(product => product.prefix == prefix) else Product.blank(prefix)

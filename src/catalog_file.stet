@@ -23,6 +23,8 @@ pub fn load(path: Path) -> Catalog {
 // Saves the draft's product, and leaves the others as they are in the file. Returns the catalog
 // that it wrote.
 pub fn save(path: Path, draft: Draft) -> Catalog {
+  claim before io.update { publish(draft) returned _ }
+
   product = publish(draft)
   var catalog = Catalog { products: [] }
   io.update(path, wait: time_to_wait, contents => {

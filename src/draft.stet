@@ -62,6 +62,14 @@ spec fn Edit.is_cosmetic(self) -> Bool {
 }
 
 pub fn Draft.new(take saved: Product) -> Draft {
+  claim every position, variant in result.saved.variants {
+    holding = result.holdings[position]
+    holding.decision is none
+      and if variant.status is :on_sale(listing) {
+        holding.place == :at(listing.values) and holding.stock == listing.stock
+      }
+  }
+
   var own_prices = Map<Combination, Price>()
   for variant in saved.variants {
     if variant.status is :on_sale(listing) and listing.has_own_price {

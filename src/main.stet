@@ -8,7 +8,11 @@ import system
 import terminal
 import extra/term_ui as ui
 import ./app { App }
+import ./catalog_file
 import ./view
+
+// Nothing else writes to a file.
+claim never uses files except [files.read, catalog_file.save]
 
 // Edits the products in the catalog FILE, which is created at the first save.
 data Options { file: cli.File }

@@ -48,7 +48,8 @@ pub fn Fate.is_problem(self) -> Bool {
 }
 
 pub fn Review.of(draft: Draft) -> Review {
-  claim are_right_fates(draft, result.fates) and result.stocks.size == result.fates.size
+  claim are_right_fates(draft, result.fates)
+    and are_right_stocks(draft, result.fates, result.stocks)
 
   // Stock may move to a new variant, so the decisions wait until every variant has its position.
   open = fates_before_decisions(draft)
@@ -108,11 +109,29 @@ fn disposal(decision: Decision?, positions: Map<Combination, Size>) -> Disposal 
 }
 
 fn stocks_after(draft: Draft, fates: [Fate]) -> List<Stock> {
-  var stocks: List<Stock> = draft.holdings.map(holding => holding.stock)
-  stocks.grow_to(fates.size, 0)
-  for position, holding in draft.holdings {
-    :retires(disposal) = fates[position] else continue
-    if disposal is :moved_to(target) { stocks[target] += holding.stock }
+  proved require are_right_fates(draft, fates)
+  claim are_right_stocks(draft, fates, result)
+
+  var stocks: List<Stock> = List.filled_by(fates.size, position => {
+    if fates[position] is :continues(_) | :retires(_) { draft.holdings[position].stock } else { 0 }
+  })
+
+  proof same_sum(stocks, stocks.size, stock => stock, position => counted(draft, position))
+
+  for position, fate in fates {
+    invariant stocks.size == fates.size
+    invariant stocks.sum() + to_write_off(draft, fates, position)
+      == total_counted(draft, fates.size)
+    invariant every other in 0..fates.size {
+      if fates[other] is :retires(_) and other >= position {
+        stocks[other] == counted(draft, other)
+      } else if is_emptied(fates[other]) {
+        stocks[other] == 0
+      }
+    }
+
+    :retires(disposal) = fate else continue
+    if disposal is :moved_to(target) { stocks[target] += stocks[position] }
     if disposal is not :undecided { stocks[position] = 0 }
   }
 
@@ -159,11 +178,38 @@ pub fn publish(draft: Draft) -> Product {
     }
   }
 
+  // Every unit that was counted is still on sale, or was written off by this save.
+  claim if succeeds {
+    result.variants.sum(variant => variant.stock()) + range_list(0, result.variants.size)
+        .sum(position => written_off(draft, result.variants, position))
+      == total_counted(draft, result.variants.size)
+  }
+
+  // Only the review's problems stop a save.
+  claim fails == Review.of(draft).fates.any(fate => fate.is_problem())
+
   review = Review.of(draft)
   problems = review.problem_count()
   if problems > 0 { fail Unsettled { problems } }
 
   variants = List.filled_by(review.fates.size, position => review.variant_at(draft, position))
+  proof same_sum(
+    review.stocks,
+    variants.size,
+    stock => stock,
+    position => stock_at(variants, position),
+  )
+  proof same_sum(
+    variants,
+    variants.size,
+    variant => variant.stock(),
+    position => stock_at(variants, position),
+  )
+  proof sum_same(
+    range_list(0, variants.size),
+    position => written_off(draft, variants, position),
+    position => write_off_at(draft, review.fates, position),
+  )
   Product { prefix: draft.saved.prefix, form: draft.form, variants }
 }
 

@@ -78,3 +78,54 @@ spec fn is_right_fate(draft: Draft, position: Size, fate: Fate) -> Bool {
     :written_off => draft.holdings[position].decision == :write_off
   }
 }
+
+// The stock that the draft has for a variant that's on sale in the file.
+spec fn counted(draft: Draft, position: Int) -> Int {
+  is_on_sale =
+    0 <= position < draft.holdings.size and draft.saved.variants[position].status is :on_sale(_)
+  if is_on_sale { draft.holdings[position].stock } else { 0 }
+}
+
+spec fn total_counted(draft: Draft, end: Int) -> Int {
+  range_list(0, end).sum(position => counted(draft, position))
+}
+
+spec fn stock_at(variants: [Variant], position: Int) -> Int {
+  variants.get(position)?.stock() else 0
+}
+
+// What this save, and not an earlier one, records as written off.
+spec fn written_off(draft: Draft, after: [Variant], position: Int) -> Int {
+  some(:on_sale(_)) = draft.saved.variants.get(position)?.status else return 0
+  some(:retired(retirement)) = after.get(position)?.status else return 0
+  retirement.written_off else 0
+}
+
+spec fn write_off_at(draft: Draft, fates: [Fate], position: Int) -> Int {
+  if fates.get(position) is some(:retires(:written_off)) { counted(draft, position) } else { 0 }
+}
+
+spec fn to_write_off(draft: Draft, fates: [Fate], end: Int) -> Int {
+  range_list(0, end).sum(position => write_off_at(draft, fates, position))
+}
+
+spec fn is_emptied(fate: Fate) -> Bool {
+  fate is :already_retired | :retires(:no_stock | :written_off | :moved_to(_))
+}
+
+spec fn are_right_stocks(draft: Draft, fates: [Fate], stocks: [Stock]) -> Bool {
+  stocks.size == fates.size
+    and stocks.sum() + to_write_off(draft, fates, fates.size) == total_counted(draft, fates.size)
+    and every position, fate in fates {
+      if is_emptied(fate) { stocks[position] == 0 }
+    }
+}
+
+// Adding up a list's first items is the same as adding up a function of their positions.
+proof fn same_sum<T: Exact>(items: [T], end: Int, of_item: fn(T) -> Int, at: fn(Int) -> Int) {
+  require 0 <= end <= items.size
+  require every position in 0..end { of_item(items[position]) == at(position) }
+  claim items[..end].sum(of_item) == range_list(0, end).sum(at)
+
+  if end > 0 { same_sum(items, end - 1, of_item, at) }
+}
