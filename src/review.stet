@@ -119,7 +119,6 @@ fn stocks_after(draft: Draft, fates: [Fate]) -> List<Stock> {
   proof same_sum(stocks, stocks.size, stock => stock, position => counted(draft, position))
 
   for position, fate in fates {
-    invariant stocks.size == fates.size
     invariant stocks.sum() + to_write_off(draft, fates, position)
       == total_counted(draft, fates.size)
     invariant every other in 0..fates.size {
