@@ -1,21 +1,24 @@
-// Types into the built program, PROGRAM, on a terminal of its own, and checks what it draws.
-//
-// Keep this to starting, a key or two and quitting. Test whole screens with a ui.Session.
+// Types into the built program, PROGRAM, on a terminal of its own. It takes a product of 100,000
+// variants through a save, a restart, a merge and another save.
 import exec
+import io
 import net
 import settings
 import tasks
 import extra/tui
 
+const down = "\x1b[B"
+
 // Plays the program's output on `screen`, which is a terminal emulator, until that shows `text`.
 fn wait_for(terminal: net.Conn, edit screen: tui.Pane, text: Str) {
   while not screen.frame(0).text().contains(text) {
-    output = tasks.limit_waits(10s, () => terminal.next()) catch _ { none }
+    output = tasks.limit_waits(60s, () => terminal.next()) catch _ { none }
     _ = screen.push(output else panic("it didn't show {text}, but {screen.frame(0).text()}"))
   }
 }
 
-fn main() {
+// Each step has keys to type, and text that the screen should then show.
+fn run_session(steps: List<(Text, Text)>) {
   program = settings.program("PROGRAM") else panic("PROGRAM isn't set")
   options = exec.Start {
     input: :terminal,
@@ -29,9 +32,36 @@ fn main() {
   terminal = Exec.stream(child, :input) else panic("it has no terminal")
   var screen = tui.Pane.new(80, 24, 0)
   wait_for(terminal, edit screen, "Products in")
-  terminal.add("q".bytes)
+  for (keys, expected) in steps {
+    terminal.add(keys.bytes)
+    wait_for(terminal, edit screen, expected)
+  }
+
+  terminal.add("qq".bytes)
 
   // Read to the end, since it can't end while the terminal's buffer is full.
-  while tasks.limit_waits(10s, () => terminal.next()) is not none {}
+  while tasks.limit_waits(60s, () => terminal.next()) is not none {}
   if not exec.wait_for_end(child) is :exited(0) { panic("it didn't end cleanly") }
+}
+
+fn main() {
+  options = ["A", "B", "C", "D", "E"].map(name => "o{name}\r0,1,2,3,4,5,6,7,8,9\r").join("")
+  run_session([
+    ("nBolt\r\r{options}", "100,000 variants"),
+    ("3a\r2.50\rs", "0 continuing, 100000 appearing, 0 retiring"),
+    ("s", "Saved to"),
+    ("4c12\rs", "0 → 12"),
+    ("s", "Saved to"),
+  ])
+
+  run_session([
+    ("\r{down}{down}m\rs", "90000 continuing, 0 appearing, 10000 retiring"),
+    ("s", "Not saved: 1 still to settle."),
+    ("a", "12 to BOL-10001"),
+    ("s", "Saved to"),
+  ])
+
+  if not io.read_text("catalog.json").contains(`"to": "BOL-10001"`) {
+    panic("the move wasn't saved")
+  }
 }
