@@ -37,11 +37,18 @@ pub fn show(edit editor: Editor) -> Request? {
     editor.page = :review
   }
 
-  // Ctrl-C asks too if there's work to lose. Pressed again in the dialog, it ends the program.
-  if ui.is_pressed(:char('q'), help: "close")
-      or (editor.has_changes and ui.is_pressed(:char('c'), mods: :ctrl)) {
+  if ui.is_pressed(:char('q'), help: "close") {
     if editor.has_changes { editor.dialog = :leaving } else { request = :close }
   }
+
+  // Ctrl-C asks too if there's work to lose, even in a dialog. A second one ends the program.
+  ui.intercept_keys(event => {
+    asks = event is :key(:char('c'), :ctrl)
+      and editor.has_changes
+      and editor.dialog is not some(:leaving)
+    if asks { editor.dialog = :leaving }
+    asks
+  })
 
   footer(edit editor.notice)
   dialog_view.show(edit editor) else request

@@ -80,3 +80,11 @@ test "closing asks before it discards changes" {
   expect driver.press(escape).contains("2 variants not saved")
   expect driver.press("qy\r").contains("4 variants")
 }
+
+test "Ctrl-C in a dialog asks too, and a second one ends the program" {
+  var driver = Driver.editing(tee())
+  expect driver.press("{to_red}dr\x03").contains("Discard your changes?")
+  expect not driver.session.has_quit()
+  driver.press("\x03")
+  expect driver.session.has_quit()
+}
