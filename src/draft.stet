@@ -157,6 +157,7 @@ pub fn Draft.apply(edit self, change: Edit) {
     :remove_rule(at) => _ = @form.rules.remove(at)
     :set_own_price(combination, some(price)) => @own_prices[combination] = price
     :set_own_price(combination, none) => @own_prices.swap_remove(combination)
+    // allow(slow-guard): it looks through the options once for each count that's typed.
     :count_stock(variant, stock) => @count_stock(variant, stock)
     :decide(variant, decision) => @holdings[variant].decision = decision
     :move_merged_stock => @move_merged_stock()
