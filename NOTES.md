@@ -15,3 +15,32 @@
 5. Nothing is saved while a variant has no price, or its most specific price rules disagree.
 6. What's saved is what the review page showed.
 7. A save never damages the catalog file, or overwrites what somebody else saved there.
+
+## Other rules that a user would notice
+**Codes**
+- A code is the product's prefix and a number, counted from 001 in the form's order. A new variant's code is provisional until it's saved.
+- A prefix is capital letters and digits. It's chosen when the product is created, and is fixed once it's saved.
+- A combination that comes back after it retired gets a new code. So does a value that's deleted and typed again, even before a save. Undo, or removing an exclusion before the save, keeps the old code.
+- A product can't be deleted, since its codes would be free again. To discontinue it, exclude every variant.
+
+**Options**
+- An option always has a value. A product with no options is one variant.
+- Names can't be blank, or differ from a sibling's only in case. Values are added with commas between them, so a name gets a comma only by renaming.
+- A new option asks which of its values the existing variants have. Exclusions and price rules cover all of its values.
+- Deleting a value, or merging it into another, removes the exclusions and price rules that name it, and says so. The kept value's stay as they are.
+- In a merge, an own price is carried over unless the target is a saved variant or has its own price.
+- Deleting an option merges its values into the one that's chosen, in the order that they're listed. Exclusions and rules that named that value stay, without it, so they may then tie.
+- There's no limit on size, but an edit that takes a product to more than 100,000 combinations has to be confirmed.
+
+**Prices and stock**
+- A price is 0 or more, with two decimal places and no currency. A rule sets the whole price, and isn't a surcharge.
+- Stock is a whole number, 0 or more. Counting a variant down to 0 and retiring it in the same save still needs a decision.
+- A decision is asked for again if the variant comes back and retires again, or if the stock's destination is no longer made.
+
+**Saving**
+- Only a save writes anything. Closing or Ctrl-C asks before it discards changes, but a signal or a closed terminal loses them.
+- Undo goes back as far as the last time that the product was read from the file or saved.
+- Several people may save different products in one file. Other programs may change the `stock` figures in it.
+- If a save finds that only the product's stock has changed in the file, it keeps the edits and shows the review again. The file's figure replaces a count of that variant, and its decision is asked for again.
+- If anything else about the product has changed, the save is refused, and the edits have to be made again on the newer version.
+- An empty file is treated as damaged, and not as a new catalog.
