@@ -1,6 +1,6 @@
 // What the catalog holds: products, and every variant that each has ever had.
 import json { Json }
-import ./combination { Combination }
+import ./combination { Combination, ValueId }
 import ./form { Form }
 import ./pricing { Price }
 
@@ -33,8 +33,14 @@ pub fn Variant.stock(self) -> Stock {
   if @status is :on_sale(listing) { listing.stock } else { 0 }
 }
 
+pub spec fn Variant.sells(self, values: [ValueId]) -> Bool {
+  @status is :on_sale(listing) and listing.values == values
+}
+
 // Any of a product's stock may be moved into one variant, so the whole of it has to fit in an Int.
 pub fn is_countable(stocks: [Stock]) -> Bool {
+  claim result == (stocks.sum() <= Int.max_value())
+
   var total = 0
   for stock in stocks { total = total.checked_add(stock) else return false }
   true

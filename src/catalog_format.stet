@@ -1,37 +1,75 @@
 // The catalog as JSON. Other programs and people may edit the file, so whatever the editor relies
 // on is checked as it's read.
+part catalog_format_proofs
+
 import json
 import ./catalog { Catalog, Product, is_countable }
-import ./combination { ValueId }
+import ./combination { Combination, ValueId }
 import ./form { Form }
 
 pub data Damaged { reason: Text }
 
 pub fn encode(catalog: Catalog) -> List<u8> {
+  claim is_utf8(result) and json.means_as_saved(result, catalog)
+
   (json.pretty(json.encode(catalog)) + "\n").into_bytes()
 }
 
 pub fn decode(contents: [u8]) -> Catalog {
-  catalog = json.decode_saved<Catalog>(contents) catch e { fail Damaged { reason: "{e}" } }
+  claim if succeeds {
+    is_sound(result) and json.means_as_saved(json.unmarked(contents), result)
+  }
+
+  claim every catalog: Catalog {
+    if is_sound(catalog) and is_utf8(contents) and json.means_as_saved(contents, catalog) {
+      succeeds and result == catalog
+    }
+  }
+
+  found = json.decode_saved<Catalog>(contents) catch e { fail Damaged { reason: "{e}" } }
   var prefixes = Set<Text>()
-  for product in catalog.products {
+  for at, product in found.products {
+    invariant every prefix: Text {
+      prefixes.has(prefix) == any earlier in 0..at { found.products[earlier].prefix == prefix }
+    }
+
+    invariant found.products[..at].all_distinct(each => each.prefix)
+
     if not prefixes.add(product.prefix) {
       fail Damaged { reason: "{product.prefix} is listed twice" }
     }
 
-    if (form_fault(product.form) else variant_fault(product)) is some(fault) {
-      fail Damaged { reason: "in {product.prefix}, {fault}" }
-    }
+    check(product)
   }
 
-  catalog
+  found
+}
+
+fn check(product: Product) {
+  claim succeeds == is_sound_product(product)
+
+  if (form_fault(product.form) else variant_fault(product)) is some(fault) {
+    fail Damaged { reason: "in {product.prefix}, {fault}" }
+  }
 }
 
 fn form_fault(form: Form) -> Text? {
+  claim (result is none) == is_sound_form(form)
+
   var ids = Set<ValueId>()
-  for option in form.options {
+  for at, option in form.options {
+    invariant every id: ValueId {
+      ids.has(id) == any earlier in 0..at { form.options[earlier].has_id(id) }
+    }
+
     if option.values.is_empty() { return "the option {option.name} has no values" }
-    for value in option.values {
+    for done, value in option.values {
+      invariant every id: ValueId {
+        ids.has(id)
+          == ((any earlier in 0..at { form.options[earlier].has_id(id) })
+            or any earlier in 0..done { option.values[earlier].id == id })
+      }
+
       if not ids.add(value.id) { return "two values have the id {value.id}" }
       if value.id >= form.next_id { return "the id {value.id} isn't below next_id" }
     }
@@ -54,8 +92,14 @@ fn is_pattern(form: Form, ids: [ValueId]) -> Bool {
 }
 
 fn variant_fault(product: Product) -> Text? {
+  claim (result is none) == has_sound_variants(product)
+
   var on_sale = Set<List<ValueId>>()
   for position, variant in product.variants {
+    invariant every values: Combination {
+      on_sale.has(values) == any earlier in 0..position { product.variants[earlier].sells(values) }
+    }
+
     if variant.code != product.code_at(position) {
       return "{variant.code} is where {product.code_at(position)} should be"
     }

@@ -14,6 +14,19 @@ pub data Form {
   next_id: ValueId = 1,
 }
 
+// No id is used twice, in one option or in two.
+pub spec fn Form.has_distinct_ids(self) -> Bool {
+  every at, option in @options {
+    option.values.all_distinct(value => value.id) and every earlier in 0..at {
+      every value in option.values { not @options[earlier].has_id(value.id) }
+    }
+  }
+}
+
+pub spec fn Option.has_id(self, id: Int) -> Bool {
+  any value in @values { value.id == id }
+}
+
 pub type NameError = blank | unprintable | taken(Text)
 
 // Returns the name as it's stored, provided that it can be told from the `others`.
