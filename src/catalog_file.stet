@@ -1,6 +1,6 @@
 // Reads and writes the catalog file, which other people and programs may be changing too.
 import io
-import ./catalog { Catalog }
+import ./catalog { Catalog, Product }
 import ./catalog_format { decode, encode }
 import ./draft { Draft }
 import ./review { publish }
@@ -23,19 +23,72 @@ pub fn load(path: Path) -> Catalog {
 // Saves the draft's product, and leaves the others as they are in the file. Returns the catalog
 // that it wrote.
 pub fn save(path: Path, draft: Draft) -> Catalog {
-  claim before io.update { publish(draft) returned _ }
+  claim before io.update(written_to, _, _, _) { written_to == path and publish(draft) returned _ }
+  claim before updated(_, began_from, product) {
+    began_from == draft.saved.value and publish(draft) returned product
+  }
+
+  claim if succeeds { io.update returned _ and last updated returned result }
+  claim never uses files except [io.update]
 
   product = publish(draft)
   var catalog = Catalog { products: [] }
   io.update(path, wait: time_to_wait, contents => {
-    catalog = if contents is some(bytes) { decode(bytes) } else { Catalog { products: [] } }
+    // These are the bytes that the file has, and the bytes that replace them.
+    claim if succeeds {
+      result == encode(updated(contents, draft.saved.value, product))
+    }
 
-    // A save that was reported as failed may have reached the file, and can be tried again.
-    current = catalog.product(product.prefix)
-    if current != draft.saved.value and current != product { fail Outdated { catalog } }
-    catalog.put(product)
+    catalog = updated(contents, draft.saved.value, product)
     encode(catalog)
   })
 
   catalog
+}
+
+// Returns the catalog that a file with these contents should be given.
+fn updated(contents: [u8]?, began_from: Product, product: Product) -> Catalog {
+  require began_from.prefix == product.prefix
+
+  // Nobody's save is overwritten, and nothing else stops this one.
+  claim if catalog_in(contents) returns found {
+    succeeds == (has_version(found, began_from) or has_version(found, product))
+  } else {
+    fails
+  }
+
+  claim if succeeds { changes_only(catalog_in(contents), result, product) }
+  claim if fails Outdated(outdated) { outdated.catalog == catalog_in(contents) }
+
+  var catalog = catalog_in(contents)
+
+  // A save that was reported as failed may have reached the file, and can be tried again.
+  current = catalog.product(product.prefix)
+  if current != began_from and current != product { fail Outdated { catalog } }
+  catalog.put(product)
+  catalog
+}
+
+fn catalog_in(contents: [u8]?) -> Catalog {
+  if contents is some(bytes) { decode(bytes) } else { Catalog { products: [] } }
+}
+
+// The catalog has exactly this under its prefix. A product that has never been saved has nothing.
+spec fn has_version(catalog: Catalog, product: Product) -> Bool {
+  if catalog.products.any(other => other.prefix == product.prefix) {
+    catalog.products.has(product)
+  } else {
+    product.is_blank()
+  }
+}
+
+// The product takes the place of the one with its prefix, or else goes last. The others stay.
+spec fn changes_only(before: Catalog, after: Catalog, product: Product) -> Bool {
+  if before.products.all(other => other.prefix != product.prefix) {
+    return after.products == before.products + [product]
+  }
+
+  after.products.size == before.products.size and every at, other in before.products {
+    after.products[at] == if other.prefix == product.prefix { product } else { other }
+  }
 }

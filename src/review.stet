@@ -158,6 +158,10 @@ pub fn Review.problem_count(self) -> Size { @fates.count(fate => fate.is_problem
 
 // Returns the product as it would be saved.
 pub fn publish(draft: Draft) -> Product {
+  claim if succeeds {
+    result.prefix == draft.saved.prefix and result.form == draft.form
+  }
+
   claim if succeeds { keeps_codes(draft.saved.variants, result.variants) }
   claim if succeeds {
     every position in draft.holdings.size..result.variants.size {
