@@ -1,7 +1,7 @@
 // The state of the whole program: the catalog's products, and the one that's open.
 import io
 import ./catalog { Catalog, Prefix, Product }
-import ./catalog_file { Outdated }
+import ./catalog_file { Outdated, Unsound }
 import ./catalog_format { Damaged }
 import ./dialog { read_prefix }
 import ./draft { Draft }
@@ -58,6 +58,7 @@ pub fn App.save(edit self) {
       Unsettled(unsettled) => editor.notice = "Not saved: {unsettled.problems} still to settle."
       io.Error(error) => editor.notice = "Not saved: {error}"
       Damaged(damage) => editor.notice = "Not saved, since the file is damaged: {damage.reason}"
+      Unsound(unsound) => editor.notice = "Not saved, because of a bug: {unsound.fault}"
       Outdated(outdated) => {
         @catalog = Frozen.of(outdated.catalog)
         editor.catch_up(@catalog.product(editor.draft.saved.prefix))

@@ -1,7 +1,7 @@
 // Reads and writes the catalog file, which other people and programs may be changing too.
 import io
 import ./catalog { Catalog, Product }
-import ./catalog_format { decode, encode }
+import ./catalog_format { decode, encode, is_sound, is_sound_product, product_fault }
 import ./draft { Draft }
 import ./review { publish }
 
@@ -10,6 +10,9 @@ const time_to_wait = 5s
 
 // The file no longer has the product that the draft began from. This is what it holds now.
 pub data Outdated { catalog: Catalog }
+
+// The product would fail the checks that the file is read with. Only a bug can make one.
+pub data Unsound { fault: Text }
 
 // A missing file is an empty catalog.
 pub fn load(path: Path) -> Catalog {
@@ -50,15 +53,22 @@ pub fn save(path: Path, draft: Draft) -> Catalog {
 fn updated(contents: [u8]?, began_from: Product, product: Product) -> Catalog {
   require began_from.prefix == product.prefix
 
-  // Nobody's save is overwritten, and nothing else stops this one.
+  // Nobody's save is overwritten, and nothing else stops a sound product.
   claim if catalog_in(contents) returns found {
-    succeeds == (has_version(found, began_from) or has_version(found, product))
+    is_current = has_version(found, began_from) or has_version(found, product)
+    succeeds == (is_current and is_sound_product(product))
   } else {
     fails
   }
 
-  claim if succeeds { changes_only(catalog_in(contents), result, product) }
+  claim if succeeds {
+    changes_only(catalog_in(contents), result, product) and is_sound(result)
+  }
+
   claim if fails Outdated(outdated) { outdated.catalog == catalog_in(contents) }
+
+  // One unsound product would lock staff out of the whole catalog.
+  if product_fault(product) is some(fault) { fail Unsound { fault } }
 
   var catalog = catalog_in(contents)
 

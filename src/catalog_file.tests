@@ -36,6 +36,13 @@ test "a file that's been damaged is left alone" {
   expect io.read_text(file) == "shopping list"
 }
 
+test "a product that the file couldn't be read with isn't saved" {
+  start_with_tee()
+  draft = edited(stocked_tee(), [:add_exclusion([99])])
+  expect save(file, draft) fails Unsound { fault: "an exclusion doesn't fit the options" }
+  expect load(file).products == [stocked_tee()]
+}
+
 test "a save can be repeated" {
   start_with_tee()
   expect save(file, adding_size("L")) == save(file, adding_size("L"))

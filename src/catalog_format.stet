@@ -39,18 +39,19 @@ pub fn decode(contents: [u8]) -> Catalog {
       fail Damaged { reason: "{product.prefix} is listed twice" }
     }
 
-    check(product)
+    if product_fault(product) is some(fault) {
+      fail Damaged { reason: "in {product.prefix}, {fault}" }
+    }
   }
 
   found
 }
 
-fn check(product: Product) {
-  claim succeeds == is_sound_product(product)
+// Returns why a file with this product in it would be refused.
+pub fn product_fault(product: Product) -> Text? {
+  claim (result is none) == is_sound_product(product)
 
-  if (form_fault(product.form) else variant_fault(product)) is some(fault) {
-    fail Damaged { reason: "in {product.prefix}, {fault}" }
-  }
+  form_fault(product.form) else variant_fault(product)
 }
 
 fn form_fault(form: Form) -> Text? {
