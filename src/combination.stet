@@ -21,6 +21,20 @@ pub fn substitute(combination: [ValueId], from: ValueId, to: ValueId) -> Combina
   combination.map(id => if id == from { to } else { id }).sorted()
 }
 
+pub fn with_id(ids: [ValueId], added: ValueId) -> List<ValueId> {
+  claim result.is_sorted() and result.size == ids.size + 1
+  claim every id: ValueId { result.has(id) == (id == added or ids.has(id)) }
+
+  // Taking an id out of a combination and putting it back gives the same combination.
+  claim every whole: Combination {
+    every at, id in whole {
+      if whole.is_sorted() and id == added and whole.without(at) == ids { result == whole }
+    }
+  }
+
+  (ids + [added]).sorted()
+}
+
 pub fn without(ids: [ValueId], dropped: ValueId) -> List<ValueId> {
   ids.filter(id => id != dropped)
 }

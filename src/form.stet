@@ -1,6 +1,8 @@
 // How staff describe a product: its options, the combinations that aren't made and its price rules.
+part form_proofs
+
 import unicode
-import ./combination { Combination, Pattern, ValueId, matches, without }
+import ./combination { Combination, Pattern, ValueId, matches, with_id, without }
 import ./pricing { Rule }
 
 pub data Value { id: ValueId, name: Text }
@@ -57,9 +59,33 @@ pub fn Form.makes(self, combination: [ValueId]) -> Bool {
 
 // Lists every combination that's made. The first option changes most slowly.
 pub fn Form.expand(self) -> List<Combination> {
+  claim every combination in result { combination.is_sorted() and @makes(combination) }
+  claim every combination: Combination {
+    if @has_distinct_ids() and combination.is_sorted() and @makes(combination) {
+      result.has(combination)
+    }
+  }
+
   var all: List<Combination> = [[]]
-  for option in @options {
-    all = all.flat_map(start => option.values.map(value => (start + [value.id]).sorted()))
+  for done, option in @options {
+    invariant every start in all { is_choice(@options, done, start) }
+    invariant every start: Combination {
+      if @has_distinct_ids() and is_choice(@options, done, start) { all.has(start) }
+    }
+
+    spec shorter = all
+    all = all.flat_map(start => option.values.map(value => with_id(start, value.id)))
+    prove every ids: Combination {
+      if @has_distinct_ids() and is_choice(@options, done + 1, ids) { all.has(ids) }
+    } by {
+      if option.values.first_where(value => ids.has(value.id)) is some(value)
+          and ids.find(value.id) is some(at) {
+        start = ids.without(at)
+        shortens(self, done, ids, at)
+        prove shorter.has(start)
+        prove with_id(start, value.id) == ids
+      }
+    }
   }
 
   all.filter(combination => not @exclusions.any(pattern => matches(pattern, combination)))

@@ -4,6 +4,7 @@ part review_proofs
 import ./catalog { Listing, Move, Product, Retirement, Stock, Variant }
 import ./combination { Combination }
 import ./draft { Decision, Draft }
+import ./form { Form }
 import ./pricing { Price, Ruling, governs, ruling }
 
 pub type Pricing = own(Price) | shared(Ruling)
@@ -50,6 +51,7 @@ pub fn Fate.is_problem(self) -> Bool {
 pub fn Review.of(draft: Draft) -> Review {
   claim are_right_fates(draft, result.fates)
     and are_right_stocks(draft, result.fates, result.stocks)
+  claim offers_all(draft.form, result.fates)
 
   // Stock may move to a new variant, so the decisions wait until every variant has its position.
   open = fates_before_decisions(draft)
@@ -63,7 +65,7 @@ pub fn Review.of(draft: Draft) -> Review {
 }
 
 fn fates_before_decisions(draft: Draft) -> List<Fate> {
-  claim result.size >= draft.holdings.size
+  claim result.size >= draft.holdings.size and offers_all(draft.form, result)
   claim every position, fate in result {
     is_right_fate(draft, position, fate) and fate is not :retires(:moved_to(_))
   }
@@ -180,6 +182,8 @@ pub fn publish(draft: Draft) -> Product {
       if variant.status is :on_sale(listing) { is_fair_price(draft, listing.values, listing.price) }
     }
   }
+
+  claim if succeeds { sells_what_is_made(result) }
 
   // Every unit that was counted is still on sale, or was written off by this save.
   claim if succeeds {

@@ -27,6 +27,27 @@ spec fn follows_draft(draft: Draft, position: Size, after: Variant) -> Bool {
   }
 }
 
+// Nothing is on sale that isn't made, and nothing that's made is left out.
+spec fn sells_what_is_made(product: Product) -> Bool {
+  form = product.form
+  (every variant in product.variants {
+    if variant.status is :on_sale(listing) { form.makes(listing.values) }
+  })
+    and every values: Combination {
+      if form.has_distinct_ids() and values.is_sorted() and form.makes(values) {
+        any variant in product.variants { variant.sells(values) }
+      }
+    }
+}
+
+spec fn offers_all(form: Form, fates: [Fate]) -> Bool {
+  every values: Combination {
+    if form.has_distinct_ids() and values.is_sorted() and form.makes(values) {
+      any fate in fates { fate.offer()?.values == values }
+    }
+  }
+}
+
 spec fn has_stock(draft: Draft, position: Size) -> Bool {
   draft.holdings[position].stock > 0
     or (draft.saved.variants[position].status is :on_sale(listing) and listing.stock > 0)
@@ -63,7 +84,9 @@ spec fn are_right_fates(draft: Draft, fates: [Fate]) -> Bool {
 
 spec fn is_right_fate(draft: Draft, position: Size, fate: Fate) -> Bool {
   if position >= draft.holdings.size {
-    return fate is :appears(offer) and is_right_offer(draft, offer)
+    return fate is :appears(offer)
+      and draft.form.makes(offer.values)
+      and is_right_offer(draft, offer)
   }
 
   if draft.saved.variants[position].status is :retired(_) { return fate is :already_retired }
