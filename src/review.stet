@@ -1,7 +1,7 @@
 // Works out what saving a draft would do to each variant, and makes the product that's saved.
 part review_proofs
 
-import ./catalog { Listing, Move, Product, Retirement, Stock, Variant }
+import ./catalog { Listing, Move, Product, Retirement, Stock, Variant, codes_differ }
 import ./combination { Combination }
 import ./draft { Decision, Draft }
 import ./form { Form }
@@ -131,6 +131,12 @@ fn stocks_after(draft: Draft, fates: [Fate]) -> List<Stock> {
       }
     }
 
+    invariant every other in 0..fates.size {
+      if fates[other] is :continues(_) | :appears(_) {
+        stocks[other] == counted(draft, other) + to_move(draft, fates, position, other)
+      }
+    }
+
     :retires(disposal) = fate else continue
     if disposal is :moved_to(target) { stocks[target] += stocks[position] }
     if disposal is not :undecided { stocks[position] = 0 }
@@ -172,9 +178,7 @@ pub fn publish(draft: Draft) -> Product {
   }
 
   claim if succeeds {
-    every position in 0..draft.holdings.size {
-      follows_draft(draft, position, result.variants[position])
-    }
+    every position in 0..draft.holdings.size { follows_draft(draft, position, result.variants) }
   }
 
   claim if succeeds {
@@ -190,6 +194,15 @@ pub fn publish(draft: Draft) -> Product {
     result.variants.sum(variant => variant.stock()) + range_list(0, result.variants.size)
         .sum(position => written_off(draft, result.variants, position))
       == total_counted(draft, result.variants.size)
+  }
+
+  // Each variant on sale has its own count, and whatever this save records as moved to it.
+  claim if succeeds {
+    every position, variant in result.variants {
+      if variant.status is :on_sale(listing) {
+        listing.stock == counted(draft, position) + received(draft, result.variants, position)
+      }
+    }
   }
 
   // Only the review's problems stop a save.
@@ -217,6 +230,24 @@ pub fn publish(draft: Draft) -> Product {
     position => written_off(draft, variants, position),
     position => write_off_at(draft, review.fates, position),
   )
+  prove every target in 0..variants.size {
+    received(draft, variants, target) == to_move(draft, review.fates, variants.size, target)
+  } by {
+    prove every source in 0..variants.size {
+      recorded_move(draft, variants, source, target) == move_at(draft, review.fates, source, target)
+    } by {
+      if review.fates[source] is :retires(:moved_to(to)) {
+        codes_differ(draft.saved.value, to, target)
+      }
+    }
+
+    sum_same(
+      range_list(0, variants.size),
+      source => recorded_move(draft, variants, source, target),
+      source => move_at(draft, review.fates, source, target),
+    )
+  }
+
   Product { prefix: draft.saved.prefix, form: draft.form, variants }
 }
 

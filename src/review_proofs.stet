@@ -11,18 +11,35 @@ spec fn keeps_codes(before: [Variant], after: [Variant]) -> Bool {
 
 // A variant that was on sale stays on sale if the draft still makes it. Otherwise it retires, and
 // any stock has had a decision, which is on record.
-spec fn follows_draft(draft: Draft, position: Size, after: Variant) -> Bool {
+spec fn follows_draft(draft: Draft, position: Size, after: [Variant]) -> Bool {
   if draft.saved.variants[position].status is :retired(_) { return true }
-  holding = draft.holdings[position]
-  match after.status {
+  match after[position].status {
     :on_sale(listing) => draft.continues_as(position) == listing.values
-    :retired(retirement) => draft.continues_as(position) is none
-      and if has_stock(draft, position) {
-        match holding.decision {
-          none => false
-          some(:write_off) => retirement.written_off == holding.stock
-          some(:move_to(_)) => retirement.moved?.units == holding.stock
-        }
+    :retired(retirement) =>
+      draft.continues_as(position) is none and records_decision(draft, position, retirement, after)
+  }
+}
+
+// A move names the code of a variant that's on sale as the combination that was chosen.
+spec fn records_decision(
+  draft: Draft,
+  position: Size,
+  retirement: Retirement,
+  after: [Variant],
+) -> Bool {
+  if not has_stock(draft, position) {
+    return retirement.written_off is none and retirement.moved is none
+  }
+
+  holding = draft.holdings[position]
+  match holding.decision {
+    none => false
+    some(:write_off) => retirement.written_off == holding.stock and retirement.moved is none
+    some(:move_to(chosen)) => retirement.written_off is none
+      and retirement.moved is some(move)
+      and move.units == holding.stock
+      and any target, variant in after {
+        variant.sells(chosen) and move.to == draft.saved.code_at(target)
       }
   }
 }
@@ -98,7 +115,7 @@ spec fn is_right_fate(draft: Draft, position: Size, fate: Fate) -> Bool {
   match disposal {
     :no_stock => not has_stock(draft, position)
     :undecided | :moved_to(_) => has_stock(draft, position)
-    :written_off => draft.holdings[position].decision == :write_off
+    :written_off => has_stock(draft, position) and draft.holdings[position].decision == :write_off
   }
 }
 
@@ -124,6 +141,30 @@ spec fn written_off(draft: Draft, after: [Variant], position: Int) -> Int {
   retirement.written_off else 0
 }
 
+// What this save, and not an earlier one, records as moved to the code at `target`.
+spec fn received(draft: Draft, after: [Variant], target: Size) -> Int {
+  range_list(0, after.size).sum(source => recorded_move(draft, after, source, target))
+}
+
+spec fn recorded_move(draft: Draft, after: [Variant], source: Int, target: Size) -> Int {
+  some(:on_sale(_)) = draft.saved.variants.get(source)?.status else return 0
+  some(:retired(retirement)) = after.get(source)?.status else return 0
+  move = retirement.moved else return 0
+  if move.to == draft.saved.code_at(target) { move.units } else { 0 }
+}
+
+spec fn move_at(draft: Draft, fates: [Fate], source: Int, target: Int) -> Int {
+  if fates.get(source) is some(:retires(:moved_to(to))) and to == target {
+    counted(draft, source)
+  } else {
+    0
+  }
+}
+
+spec fn to_move(draft: Draft, fates: [Fate], end: Int, target: Int) -> Int {
+  range_list(0, end).sum(source => move_at(draft, fates, source, target))
+}
+
 spec fn write_off_at(draft: Draft, fates: [Fate], position: Int) -> Int {
   if fates.get(position) is some(:retires(:written_off)) { counted(draft, position) } else { 0 }
 }
@@ -140,7 +181,11 @@ spec fn are_right_stocks(draft: Draft, fates: [Fate], stocks: [Stock]) -> Bool {
   stocks.size == fates.size
     and stocks.sum() + to_write_off(draft, fates, fates.size) == total_counted(draft, fates.size)
     and every position, fate in fates {
-      if is_emptied(fate) { stocks[position] == 0 }
+      if is_emptied(fate) {
+        stocks[position] == 0
+      } else if fate is :continues(_) | :appears(_) {
+        stocks[position] == counted(draft, position) + to_move(draft, fates, fates.size, position)
+      }
     }
 }
 
