@@ -53,6 +53,21 @@ pub fn Product.blank(take prefix: Prefix) -> Product {
 
 pub fn Product.is_blank(self) -> Bool { self == Product.blank(@prefix) }
 
+pub spec fn Product.differs_only_in_stock(self, other: Product) -> Bool {
+  @prefix == other.prefix
+    and @form == other.form
+    and @variants.size == other.variants.size
+    and every position, variant in @variants {
+      variant.differs_only_in_stock(other.variants[position])
+    }
+}
+
+spec fn Variant.differs_only_in_stock(self, other: Variant) -> Bool {
+  :on_sale(listing) = @status else return self == other
+  other.status is :on_sale(theirs)
+    and other == Variant { ..self, status: :on_sale(Listing { ..listing, stock: theirs.stock }) }
+}
+
 pub fn Product.without_stock(self) -> Product {
   var product = copy self
   for edit variant in product.variants {

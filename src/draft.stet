@@ -4,6 +4,7 @@ import ./catalog { Prefix, Product, Stock, Variant, is_countable }
 import ./combination { Combination, Pattern, ValueId, substitute, without }
 import ./form { Form, clean_name }
 import ./pricing { Price, Rule }
+import ./sums { same_sum }
 
 // Where a saved variant stands now.
 pub type Place =
@@ -93,6 +94,26 @@ pub fn Draft.has_changes(self) -> Bool { self != Draft.new(@saved.value) }
 // Carries the edits over to a newer copy of the product, if only its stock differs. Where that has
 // changed, the file's figure replaces a count, and a decision has to be made again.
 pub fn Draft.with_stock_of(self, current: Product) -> Draft? {
+  claim (result is not none)
+    == (current.differs_only_in_stock(@saved.value)
+      and range_list(0, @holdings.size).sum(position => @newest_stock(current, position))
+        <= Int.max_value())
+  claim if result is some(draft) {
+    draft.saved.value == current
+      and draft.form == @form
+      and identical(draft.own_prices, @own_prices)
+  }
+
+  // No decision is kept that was made about a figure which has since changed.
+  claim if result is some(draft) {
+    every position, holding in draft.holdings {
+      is_same_figure = current.variants[position].stock() == @saved.variants[position].stock()
+      holding.place == @holdings[position].place
+        and holding.stock == @newest_stock(current, position)
+        and holding.decision == if is_same_figure { @holdings[position].decision } else { none }
+    }
+  }
+
   if current.variants.size != @holdings.size { return none }
   if current.without_stock() != @saved.without_stock() { return none }
 
@@ -104,8 +125,17 @@ pub fn Draft.with_stock_of(self, current: Product) -> Draft? {
     }
   }
 
-  if not is_countable(holdings.map(holding => holding.stock)) { return none }
+  stocks = holdings.map(holding => holding.stock)
+  proof same_sum(stocks, stocks.size, stock => stock, position => @newest_stock(current, position))
+  if not is_countable(stocks) { return none }
   Draft { ..self, saved: Frozen.of(current), holdings }
+}
+
+// The file's figure if that has changed, and otherwise the draft's.
+spec fn Draft.newest_stock(self, current: Product, position: Int) -> Int {
+  before = @saved.variants.get(position) else return 0
+  now = current.variants.get(position) else return 0
+  if now.stock() == before.stock() { @holdings[position].stock } else { now.stock() }
 }
 
 // Only a product that has never been saved can change its prefix.

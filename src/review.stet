@@ -6,6 +6,7 @@ import ./combination { Combination }
 import ./draft { Decision, Draft }
 import ./form { Form }
 import ./pricing { Price, Ruling, governs, ruling }
+import ./sums { same_sum }
 
 pub type Pricing = own(Price) | shared(Ruling)
 pub data Offer { values: Combination, pricing: Pricing }
