@@ -62,7 +62,24 @@ spec fn Edit.is_cosmetic(self) -> Bool {
     | :swap_values(_, _, _)
 }
 
+// The edit is staff's way of making this decision about the variant at `position`.
+spec fn Edit.decides(self, position: Size, holding: Holding, decision: Decision?) -> Bool {
+  match self {
+    :decide(variant, chosen) => variant == position and decision == chosen
+    :move_merged_stock => holding.decision is none
+      and holding.place is :merged_into(target)
+      and decision == :move_to(target)
+    else => false
+  }
+}
+
+// A move's target follows its variant through a merge or a change of options, so that may differ.
+spec fn is_same_kind(first: Decision?, second: Decision?) -> Bool {
+  (first, second) is (some(:write_off), some(:write_off)) | (some(:move_to(_)), some(:move_to(_)))
+}
+
 pub fn Draft.new(take saved: Product) -> Draft {
+  claim result.saved.value == saved and result.form == saved.form
   claim every position, variant in result.saved.variants {
     holding = result.holdings[position]
     holding.decision is none
@@ -168,6 +185,21 @@ pub fn Draft.apply(edit self, change: Edit) {
     }
   }
 
+  claim if change is :count_stock(variant, stock) {
+    every position, holding in @holdings {
+      is_counted = succeeds and position == variant
+      holding.stock == if is_counted { stock } else { (old @holdings)[position].stock }
+    }
+  }
+
+  // Only staff decide about stock. An edit may drop a decision, but can't make or reverse one.
+  claim every position, holding in @holdings {
+    before = (old @holdings)[position]
+    holding.decision is none
+      or is_same_kind(holding.decision, before.decision)
+      or change.decides(position, before, holding.decision)
+  }
+
   match change {
     :rename_product(name) => @form.name = clean_name(name, [])
     :rename_option(option, name) => @form.rename_option(option, name)
@@ -198,6 +230,12 @@ pub fn Draft.apply(edit self, change: Edit) {
 
 // A variant that's been reprieved needs a new decision if it's retired again.
 fn Draft.drop_moot_decisions(edit self) {
+  claim every position, holding in @holdings {
+    before = (old @holdings)[position]
+    holding
+      == if @continues_as(position) is none { before } else { Holding { ..before, decision: none } }
+  }
+
   for position in 0..@holdings.size {
     if @holdings[position].decision is not none and @continues_as(position) is not none {
       @holdings[position].decision = none
