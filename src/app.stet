@@ -52,6 +52,10 @@ pub fn App.open_selected(edit self) {
 
 // Writes the product that's open to the file. If that can't be done, the draft stays as it is.
 pub fn App.save(edit self) {
+  claim before catalog_file.save(path, draft) {
+    path == old @path and old @editor is some(shown) and identical(draft, shown.draft.value)
+  }
+
   edit editor = @editor else return
   @catalog = Frozen.of(catalog_file.save(@path, editor.draft.value) catch e {
     match e {

@@ -20,23 +20,25 @@ pub table Page | key: Char | title: Str {
 const many_combinations = 100_000
 
 // The interface copies its state at every key, so whatever can be large is frozen.
-pub data Editor {
-  draft: Frozen<Draft>,
-  review: Frozen<Review> = Frozen.of(Review { fates: [], stocks: [] }),
+pub type Editor {
+  pub readonly draft: Frozen<Draft>,
+  pub readonly review: Frozen<Review>,
   // The rows of the variants page and the review page, as positions in the review.
-  listed: Frozen<List<Size>> = Frozen.of([]),
-  reviewed: Frozen<List<Size>> = Frozen.of([]),
-  has_changes: Bool = false,
-  earlier: List<Frozen<Draft>> = [],
-  page: Page = :options,
-  selected_rows: Map<Page, Size> = Map(),
-  dialog: Dialog? = none,
-  notice: Text = "",
+  pub readonly listed: Frozen<List<Size>> = Frozen.of([]),
+  pub readonly reviewed: Frozen<List<Size>> = Frozen.of([]),
+  pub readonly has_changes: Bool = false,
+  pub readonly earlier: List<Frozen<Draft>> = [],
+  pub page: Page = :options,
+  pub selected_rows: Map<Page, Size> = Map(),
+  pub dialog: Dialog? = none,
+  pub notice: Text = "",
 }
+  // The review on the screen is never out of date.
+  claim @review.value == Review.of(@draft.value)
 
 pub fn Editor.new(take draft: Draft) -> Editor {
-  var editor = Editor { draft: Frozen.of(draft) }
-  editor.set_draft(editor.draft)
+  var editor = Editor { review: Frozen.of(Review.of(draft)), draft: Frozen.of(draft) }
+  editor.refresh()
   editor
 }
 
@@ -45,13 +47,17 @@ pub fn Editor.row(self) -> Size { @selected_rows.get(@page) else 0 }
 
 pub fn Editor.select(edit self, row: Size) { @selected_rows[@page] = row }
 
-// Every draft comes through here, so the review on the screen is never out of date.
 fn Editor.set_draft(edit self, take draft: Frozen<Draft>) {
   @review = Frozen.of(Review.of(draft.value))
-  @listed = Frozen.of(@review.in_form_order(draft.value))
-  @reviewed = Frozen.of(review_rows(@review.value, @listed.value))
-  @has_changes = draft.has_changes()
   @draft = draft
+  @refresh()
+}
+
+// Works out the rest of what the screen shows of a new draft.
+fn Editor.refresh(edit self) {
+  @listed = Frozen.of(@review.in_form_order(@draft.value))
+  @reviewed = Frozen.of(review_rows(@review.value, @listed.value))
+  @has_changes = @draft.has_changes()
 }
 
 // What most needs a look comes first. A decision about stock doesn't move its row.

@@ -206,6 +206,8 @@ pub fn publish(draft: Draft) -> Product {
     }
   }
 
+  claim if succeeds { is_as_reviewed(draft, Review.of(draft), result.variants) }
+
   // Only the review's problems stop a save.
   claim fails == Review.of(draft).fates.any(fate => fate.is_problem())
 

@@ -57,6 +57,27 @@ spec fn sells_what_is_made(product: Product) -> Bool {
     }
 }
 
+// Each variant has the fate, the price and the stock that the review gives it.
+spec fn is_as_reviewed(draft: Draft, review: Review, after: [Variant]) -> Bool {
+  after.size == review.fates.size and every position, variant in after {
+    match review.fates[position] {
+      :continues(offer) | :appears(offer) => variant.status is :on_sale(listing)
+        and listing.values == offer.values
+        and listing.price == offer.price(draft)
+        and listing.has_own_price == (offer.pricing is :own(_))
+        and listing.stock == review.stocks[position]
+      :retires(disposal) => variant.status is :retired(retirement)
+        and (retirement.written_off is not none) == (disposal is :written_off)
+        and if disposal is :moved_to(target) {
+          retirement.moved?.to == draft.saved.code_at(target)
+        } else {
+          retirement.moved is none
+        }
+      :already_retired => variant.status is :retired(_)
+    }
+  }
+}
+
 spec fn offers_all(form: Form, fates: [Fate]) -> Bool {
   every values: Combination {
     if form.has_distinct_ids() and values.is_sorted() and form.makes(values) {
