@@ -1,5 +1,7 @@
 import ./review { Unsettled }
-import ./samples { blue, edited, medium, red, saved_after, small, summary, tee }
+import ./samples {
+  blue, edited, medium, red, restocked, saved_after, small, stocked_tee, summary, tee,
+}
 
 const small_into_medium = Edit.merge_values(0, 0, 1)
 
@@ -69,4 +71,19 @@ test "a variant keeps its code as the last option goes and another comes" {
   plain = saved_after(tee(), [:remove_option(1, 0), :remove_option(0, 1)])
   expect summary(plain)[2] == "TEE-003 T-shirt 20.00"
   expect summary(saved_after(plain, [:add_option("Fit", ["Slim"], 0)]))[2] == "TEE-003 Slim 20.00"
+}
+
+test "a draft isn't carried over to a product in which more than the stock has changed" {
+  change: Edit = each(
+    :rename_value(1, 0, "Wine"),
+    :set_own_price([small, red], 20),
+    :add_exclusion([small, blue]),
+  )
+  expect Draft.new(stocked_tee()).with_stock_of(saved_after(stocked_tee(), [change])) is none
+}
+
+test "a draft isn't carried over if its counts and the file's couldn't be added up" {
+  counted = edited(tee(), [:count_stock(0, Int.max_value() - 1)])
+  expect counted.with_stock_of(restocked(tee(), 1, 1)) is not none
+  expect counted.with_stock_of(restocked(tee(), 1, 2)) is none
 }

@@ -1,10 +1,10 @@
 // Compares long runs of edits and saves with a slow model, which knows values only by their names.
-import ./catalog { Catalog, Product }
+import ./catalog { Catalog, Move, Product, Retirement }
 import ./catalog_format
 import ./draft { Draft, Edit }
 import ./pricing { Price, Rule }
 import ./review { Unsettled, publish }
-import ./samples { stocked_tee }
+import ./samples { restocked, stocked_tee }
 
 // A number picks an item, counting round and round the list.
 type Step =
@@ -21,12 +21,23 @@ type Step =
   | add_rule(u8, u8, u8)
   | own_price(u8, u8)
   | count(u8, u8)
+  | decide(u8, u8)
+  | move_merged_stock
+  | restock(u8, u8)  // Another program changes a figure in the file.
   | save(u8)
 
 type Names = List<Text>  // Sorted. No two values ever have the same name.
 
-// `names` is none once the variant has retired, or lost a merge.
-data Item { names: Names?, stock: Int, had_stock: Bool }
+type Choice = write_off | move_to(Names)
+
+data Item {
+  names: Names?,  // This is none once the variant has retired, or lost a merge.
+  stock: Int = 0,
+  stock_in_file: Int = 0,
+  merged_into: Names? = none,
+  choice: Choice? = none,
+  retirement: Retirement? = none,
+}
 
 data Model {
   options: List<Names> = [["S", "M"], ["Red", "Blue"]],
@@ -34,10 +45,10 @@ data Model {
   rules: List<(Names, Price)> = [([], 20)],
   own_prices: Map<Names, Price> = Map(),
   items: List<Item> = [
-    Item { names: ["Red", "S"], stock: 5, had_stock: true },
-    Item { names: ["Blue", "S"], stock: 0, had_stock: false },
-    Item { names: ["M", "Red"], stock: 7, had_stock: true },
-    Item { names: ["Blue", "M"], stock: 1, had_stock: true },
+    Item { names: ["Red", "S"], stock: 5, stock_in_file: 5 },
+    Item { names: ["Blue", "S"] },
+    Item { names: ["M", "Red"], stock: 7, stock_in_file: 7 },
+    Item { names: ["Blue", "M"], stock: 1, stock_in_file: 1 },
   ],
   names_used: Int = 0,
 }
@@ -83,11 +94,20 @@ fn replaced(names: Names, name: Str, by: Names) -> Names {
   if names.has(name) { (names.filter(other => other != name) + by).sorted() } else { names }
 }
 
-fn Model.replace(edit self, name: Str, by: Names) {
-  for edit item in @items {
-    item.names = item.names.map(names => replaced(names, name, by))
-  }
+fn Item.rewrite(edit self, change: fn(Names) -> Names) {
+  @names = @names.map(names => change(names))
+  @merged_into = @merged_into.map(names => change(names))
+  if @choice is some(:move_to(target)) { @choice = :move_to(change(target)) }
+}
 
+fn Item.is_made(self, made: [Names]) -> Bool { @names is some(names) and made.has(names) }
+
+fn Item.needs_choice(self, made: [Names]) -> Bool {
+  not @is_made(made) and (@stock > 0 or @stock_in_file > 0)
+}
+
+fn Model.replace(edit self, name: Str, by: Names) {
+  for edit item in @items { item.rewrite(names => replaced(names, name, by)) }
   for edit pattern in @exclusions { pattern = replaced(pattern, name, by) }
   for edit rule in @rules { rule.0 = replaced(rule.0, name, by) }
   @own_prices = Map.of_pairs(@own_prices.map((names, price) => (replaced(names, name, by), price)))
@@ -106,6 +126,7 @@ fn Model.merge(edit self, option: Size, name: Str, kept: Str) {
     names = item.names else continue
     if names.has(name) and before.position(replaced(names, name, [kept])) is not none {
       item.names = none
+      item.merged_into = replaced(names, name, [kept])
     }
   }
 
@@ -140,10 +161,7 @@ fn Model.edit_options(edit self, step: Step) -> Edit? {
     values: Names = [@fresh_name(), @fresh_name()]
     inherited = values[pick % 2]
     @options.push(values)
-    for edit item in @items {
-      item.names = item.names.map(names => (names + [inherited]).sorted())
-    }
-
+    for edit item in @items { item.rewrite(names => (names + [inherited]).sorted()) }
     @own_prices =
       Map.of_pairs(@own_prices.map((names, price) => ((names + [inherited]).sorted(), price)))
     return :add_option(@fresh_name(), values, pick % 2)
@@ -235,9 +253,57 @@ fn Model.edit_for(edit self, draft: Draft, step: Step) -> Edit? {
       @items[position].stock = units
       :count_stock(position, units)
     }
+    :decide(pick, target) => {
+      waiting = List.filled_by(@items.size, at => at).filter(at => @items[at].needs_choice(made))
+      if waiting.is_empty() { return none }
+      @decide(draft, waiting[Int(pick) % waiting.size], target)
+    }
+    :move_merged_stock => {
+      for edit item in @items {
+        target = item.merged_into else continue
+        if item.stock > 0 and item.choice is none { item.choice = :move_to(target) }
+      }
+
+      :move_merged_stock
+    }
     else => @edit_options(step)
   }
 }
+
+// Moves the stock to one of the variants that are made, or writes it off.
+fn Model.decide(edit self, draft: Draft, position: Size, pick: Int) -> Edit {
+  made = @made()
+  target = made.get(pick % (made.size + 1)) else {
+    @items[position].choice = :write_off
+    return :decide(position, :write_off)
+  }
+
+  @items[position].choice = :move_to(target)
+  :decide(position, :move_to(ids_of(draft, target)))
+}
+
+// Changes the stock in the file, and carries the draft over to it.
+fn Model.restock(edit self, edit draft: Draft, pick: u8, units: u8) {
+  position = Int(pick) % @items.size
+  edit item = @items[position]
+  if item.retirement is not none { return }
+  if item.stock_in_file != units {
+    item = Item { ..item, stock: units, stock_in_file: units, choice: none }
+  }
+
+  draft = draft.with_stock_of(restocked(draft.saved.value, position, units))
+    else panic("only the stock has changed")
+}
+
+fn Model.edit_draft(edit self, edit draft: Draft, step: Step) {
+  draft.apply(@edit_for(draft, step) else return)
+  made = @made()
+  for edit item in @items {
+    if item.is_made(made) { item.choice = none }
+  }
+}
+
+fn code_at(position: Size) -> Text { "TEE-{(position + 1).zero_pad(3)}" }
 
 fn cents(amount: u8) -> Price { pricing.Money.units(amount) }
 
@@ -245,7 +311,7 @@ fn cents(amount: u8) -> Price { pricing.Money.units(amount) }
 fn Model.save(edit self, edit draft: Draft, pick: u8) -> Product {
   made = @made()
   for names in made {
-    if @position(names) is none { @items.push(Item { names, stock: 0, had_stock: false }) }
+    if @position(names) is none { @items.push(Item { names }) }
     if @price(names) is not none { continue }
     expect publish(draft) fails Unsettled { .. }
     @own_prices[names] = 99
@@ -254,31 +320,48 @@ fn Model.save(edit self, edit draft: Draft, pick: u8) -> Product {
 
   for position in 0..@items.size {
     item = copy @items[position]
-    if item.names is some(names) and made.has(names) { continue }
-    @items[position] = Item { names: none, stock: 0, had_stock: false }
-    if item.stock == 0 and not item.had_stock { continue }
-    expect publish(draft) fails Unsettled { .. }
-    target = made.get((pick + position) % (made.size + 1)) else {
-      draft.apply(:decide(position, :write_off))
-      continue
+    if item.retirement is not none or item.is_made(made) { continue }
+    is_settled = match item.choice {
+      none => not item.needs_choice(made)
+      some(:write_off) => true
+      some(:move_to(target)) => made.has(target)
     }
 
-    @items[@position(target) else panic("it's made")].stock += item.stock
-    draft.apply(:decide(position, :move_to(ids_of(draft, target))))
+    if not is_settled {
+      expect publish(draft) fails Unsettled { .. }
+      draft.apply(@decide(draft, position, Int(pick) + position))
+    }
+
+    @retire(position)
   }
 
-  for edit item in @items { item.had_stock = item.stock > 0 }
+  for edit item in @items { item.stock_in_file = item.stock }
   @own_prices.retain((names, _) => made.has(names))
   publish(draft)
+}
+
+fn Model.retire(edit self, position: Size) {
+  units = @items[position].stock
+  retirement = match copy @items[position].choice {
+    none => Retirement {}
+    some(:write_off) => Retirement { written_off: units }
+    some(:move_to(names)) => {
+      target = @position(names) else panic("it's made")
+      @items[target].stock += units
+      Retirement { moved: Move { units, to: code_at(target) } }
+    }
+  }
+
+  @items[position] = Item { names: none, retirement }
 }
 
 fn Model.check(self, product: Product) {
   expect product.variants.size == @items.size
   for position, item in @items {
     variant = product.variants[position]
-    expect variant.code == "TEE-{(position + 1).zero_pad(3)}"
+    expect variant.code == code_at(position)
     names = item.names else {
-      expect variant.status is :retired(_)
+      expect variant.status is :retired(retirement) and retirement == item.retirement
       continue
     }
 
@@ -289,19 +372,40 @@ fn Model.check(self, product: Product) {
   }
 }
 
-test "edits and saves agree with the model" (steps: List<Step>, last: u8) {
+fn expect_agreement(steps: List<Step>) {
   var model = Model {}, draft = Draft.new(stocked_tee())
-  for step in steps + [:save(last)] {
-    :save(pick) = step else {
-      if model.edit_for(draft, step) is some(change) { draft.apply(change) }
-      continue
+  for step in steps {
+    match step {
+      :restock(pick, units) => model.restock(edit draft, pick, units % 8)
+      :save(pick) => {
+        product = model.save(edit draft, pick)
+        model.check(product)
+
+        // The next draft starts from the file, which has to pass the checks that it's read with.
+        written = catalog_format.encode(Catalog { products: [product] })
+        draft = Draft.new(catalog_format.decode(written).products[0])
+      }
+      else => model.edit_draft(edit draft, step)
     }
-
-    product = model.save(edit draft, pick)
-    model.check(product)
-
-    // The next draft starts from the file, which has to pass the checks that it's read with.
-    written = catalog_format.encode(Catalog { products: [product] })
-    draft = Draft.new(catalog_format.decode(written).products[0])
   }
+}
+
+test "edits and saves agree with the model" (steps: List<Step>, last: u8) {
+  expect_agreement(steps + [:save(last)])
+}
+
+// Drawn steps seldom put a decision between two edits that bear on it, so here every run does.
+test "a decision follows the model through later edits" (
+  retiring: u8,
+  target: u8,
+  later: List<Step>,
+) {
+  first: Step = each(
+    :exclude(retiring, 3),
+    :remove_value(retiring, retiring / 2),
+    :merge(retiring, retiring / 2, 0),
+  )
+  expect_agreement(
+    [:add_value(target), first, :decide(0, target), :decide(1, target / 2)] + later + [:save(0)]
+  )
 }

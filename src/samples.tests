@@ -1,5 +1,5 @@
 // Products and helpers that several modules' tests share.
-import ./catalog { Product }
+import ./catalog { Product, Stock }
 import ./draft { Draft, Edit }
 import ./pricing { Rule }
 import ./review { publish }
@@ -34,6 +34,12 @@ pub fn tee() -> Product {
 // The T-shirt, with 5 of TEE-001, none of TEE-002, 7 of TEE-003 and 1 of TEE-004.
 pub fn stocked_tee() -> Product {
   saved_after(tee(), [:count_stock(0, 5), :count_stock(2, 7), :count_stock(3, 1)])
+}
+
+// Returns the product after another program has changed one variant's figure, if that's on sale.
+pub fn restocked(take product: Product, position: Size, units: Stock) -> Product {
+  if edit product.variants[position].status is :on_sale(listing) { listing.stock = units }
+  product
 }
 
 pub fn stocks(product: Product) -> List<Int> { product.variants.map(variant => variant.stock()) }
