@@ -85,6 +85,14 @@ pub proof fn codes_differ(product: Product, first: Size, second: Size) {
   claim if first != second { product.code_at(first) != product.code_at(second) }
 }
 
+pub proof fn products_share_no_code(one: Product, other: Product, first: Size, second: Size) {
+  claim if one.prefix != other.prefix { one.code_at(first) != other.code_at(second) }
+
+  // A code's first hyphen is where its prefix ends.
+  prove one.code_at(first).bytes.find('-') == one.prefix.size
+  prove other.code_at(second).bytes.find('-') == other.prefix.size
+}
+
 // Returns a blank product if none has this prefix.
 pub fn Catalog.product(self, prefix: Prefix) -> Product {
   @products.first_where(product => product.prefix == prefix) else Product.blank(prefix)
