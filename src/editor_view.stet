@@ -14,6 +14,8 @@ import ./wording { variant_count }
 pub type Request = save | close
 
 pub fn show(edit editor: Editor) -> Request? {
+  claim if result is some(:save) { editor.page is :review }
+
   heading(editor)
   tabs(edit editor)
   ui.separator()

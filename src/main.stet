@@ -14,6 +14,7 @@ import ./view
 // Nothing else writes to a file.
 claim never uses files except [files.read, catalog_file.save]
 claim never uses catalog_file.save except [App.save]
+claim never uses App.save except [view.show]
 
 // Edits the products in the catalog FILE, which is created at the first save.
 data Options { file: cli.File }

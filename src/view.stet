@@ -14,6 +14,8 @@ const product_columns = [
 ]
 
 pub fn show(edit app: App) {
+  claim before App.save { last editor_view.show returned some(:save) }
+
   edit editor = app.editor else return product_list(edit app)
   match editor_view.show(edit editor) {
     none => {}
