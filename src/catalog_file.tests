@@ -4,7 +4,7 @@ import ./catalog { Product }
 import ./catalog_format { Damaged }
 import ./pricing { Rule }
 import ./review { Unsettled }
-import ./samples { edited, stocked_tee, summary }
+import ./samples { blue, edited, medium, saved_after, stocked_tee, summary }
 
 with Fs, Disk, FileInfo, FileControl = FakeDisk.new()
 
@@ -48,6 +48,29 @@ test "a save can be repeated" {
   expect save(file, adding_size("L")) == save(file, adding_size("L"))
 }
 
+// Returns the T-shirt with TEE-004 retired, and writes it without the variant at this position.
+fn write_with_cut(position: Size) -> Product {
+  product = saved_after(stocked_tee(), [:add_exclusion([medium, blue]), :decide(3, :write_off)])
+  var cut = copy product
+  _ = cut.variants.remove(position)
+  io.save(file, encode(Catalog { products: [cut] }))
+  product
+}
+
+test "a variant that's cut by hand from before the end of its list is noticed" {
+  _ = write_with_cut(each(0..3))
+  expect load(file) fails Damaged { .. }
+}
+
+// README.md gives this limit.
+test "a variant that's cut from the end is noticed only by a draft that began before the cut" {
+  product = write_with_cut(3)
+  expect save(file, edited(product, [:add_values(0, ["L"])])) fails Outdated { .. }
+
+  later = edited(load(file).product("TEE"), [:add_values(0, ["L"])])
+  expect summary(save(file, later).product("TEE"))[3] == "TEE-004 L / Red 20.00"
+}
+
 fn is_saved(draft: Draft) -> Bool {
   _ = save(file, draft) catch Outdated(_) { return false }
   true
@@ -56,7 +79,8 @@ fn is_saved(draft: Draft) -> Bool {
 test "of three people who save at once, only one can give out a product's next code" {
   start_with_tee()
   drafts = [adding_size("L"), adding_size("XL"), new_mug()]
-  saved = tasks.map(drafts, draft => is_saved(draft))
+  var saved = List<Bool>()
+  simulate(only: [], () => saved = tasks.map(drafts, draft => is_saved(draft)))
   expect saved[0] != saved[1] and saved[2]
   expect load(file).products == [publish(drafts[if saved[0] { 0 } else { 1 }]), publish(drafts[2])]
 }

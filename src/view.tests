@@ -69,6 +69,15 @@ test "after a full disk, the draft can still be saved" {
   expect driver.press("s").contains("Saved to") and saved_products()[0].form.name == "Vest"
 }
 
+test "a file that's damaged during an edit is left alone, and the draft is saved once it's mended" {
+  var driver = Driver.editing(stocked_tee())
+  io.save(file, "oops")
+  expect driver.press("r{clear}Vest\rss").contains("Not saved, since the file is damaged")
+  expect io.read_text(file) == "oops"
+  write_catalog([stocked_tee()])
+  expect driver.press("s").contains("Saved to") and saved_products()[0].form.name == "Vest"
+}
+
 test "the second of two people to save a product is told, and overwrites nothing" {
   var first = Driver.editing(stocked_tee()), second = Driver.editing(stocked_tee())
   first.press("{down}aL\rss")
