@@ -90,7 +90,6 @@ pub proof fn products_share_no_code(one: Product, other: Product, first: Size, s
 
   // A code's first hyphen is where its prefix ends.
   prove one.code_at(first).bytes.find('-') == one.prefix.size
-  prove other.code_at(second).bytes.find('-') == other.prefix.size
 }
 
 // Returns a blank product if none has this prefix.

@@ -236,14 +236,6 @@ pub fn publish(draft: Draft) -> Product {
   prove every target in 0..variants.size {
     received(draft, variants, target) == to_move(draft, review.fates, variants.size, target)
   } by {
-    prove every source in 0..variants.size {
-      recorded_move(draft, variants, source, target) == move_at(draft, review.fates, source, target)
-    } by {
-      if review.fates[source] is :retires(:moved_to(to)) {
-        codes_differ(draft.saved.value, to, target)
-      }
-    }
-
     sum_same(
       range_list(0, variants.size),
       source => recorded_move(draft, variants, source, target),
