@@ -39,7 +39,9 @@ pub fn save(path: Path, draft: Draft) -> Catalog {
   io.update(path, wait: time_to_wait, contents => {
     // These are the bytes that the file has, and the bytes that replace them.
     claim if succeeds {
-      result == encode(updated(contents, draft.saved.value, product))
+      result == encode(catalog)
+        and catalog == updated(contents, draft.saved.value, product)
+        and is_sound(catalog)  // So it can be read again, as `reads_back` proves.
     }
 
     catalog = updated(contents, draft.saved.value, product)
@@ -80,6 +82,12 @@ fn updated(contents: [u8]?, began_from: Product, product: Product) -> Catalog {
 }
 
 fn catalog_in(contents: [u8]?) -> Catalog {
+  // A damaged file is never taken for an empty one.
+  claim match contents {
+    none => succeeds and result.products.is_empty()
+    some(bytes) => if decode(bytes) returns found { succeeds and result == found } else { fails }
+  }
+
   if contents is some(bytes) { decode(bytes) } else { Catalog { products: [] } }
 }
 
