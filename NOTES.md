@@ -1,6 +1,7 @@
 # Notes
 
 ## Open questions about the spec
+- **Should the file count the codes that have been given out?** It doesn't, so a variant that's cut by hand from the end of a product's list frees its code. A count would catch that, but it's a new field in a file that other programs read.
 - **When do two price rules disagree?** A rule is as specific as the number of options that it names. We count a disagreement only where it leaves a variant's price in doubt. So changing a rule settles it, and so does a more specific rule or the variant's own price.
 - **What may be decided about stock?** We offer two things: move all of it to another variant of the product, or write it off.
 - **Where does stock come from?** Staff count it in the form, once the variant has been saved and has a code.
@@ -43,4 +44,5 @@
 - Several people may save different products in one file. Other programs may change the `stock` figures in it.
 - If a save finds that only the product's stock has changed in the file, it keeps the edits and shows the review again. The file's figure replaces a count of that variant, and its decision is asked for again.
 - If anything else about the product has changed, the save is refused, and the edits have to be made again on the newer version.
+- A product that the file couldn't be read with is never saved. Only a bug can make one, and the notice says so.
 - An empty file is treated as damaged, and not as a new catalog.
