@@ -6,7 +6,7 @@ import ./editor_view { Request }
 import ./form { Form }
 import ./widgets { Reply, dialog_width, muted, prompt }
 
-const most_menu_rows = 10
+const menu_height = ui.Length.at_most(10)
 
 pub fn show(edit editor: Editor) -> Request? {
   edit open = editor.dialog else return none
@@ -46,9 +46,8 @@ fn choose(edit menu: Menu) -> Reply {
   ui.dialog("menu", menu.title, width: dialog_width, () => {
     ui.text(menu.hint, style: muted)
     choices = menu.choices
-    height = ui.Length.fixed(min(choices.size, most_menu_rows))
-    menu.selected = ui.list("choices", choices.size, menu.selected, height: height, at => {
-      ui.label(choices[at].label)
+    menu.selected = ui.list("choices", choices.size, menu.selected, height: menu_height, at => {
+      ui.text(choices[at].label)
     })
 
     if ui.is_pressed(:enter, help: "choose") { reply = :submitted }
@@ -72,8 +71,7 @@ fn pick(edit picker: Picker, form: Form) -> Reply {
       ui.text("There are no options, so this is the whole product.")
     }
 
-    height = ui.Length.fixed(min(options.size, most_menu_rows))
-    picker.selected = ui.list("options", options.size, picker.selected, height: height, at => {
+    picker.selected = ui.list("options", options.size, picker.selected, height: menu_height, at => {
       value = if picker.chosen[at] is some(chosen) {
         options[at].values[chosen].name[..]
       } else {
@@ -81,8 +79,8 @@ fn pick(edit picker: Picker, form: Form) -> Reply {
       }
 
       ui.row(gap: 1, () => {
-        ui.label(options[at].name, width: :percent(30))
-        ui.label("‹ {value} ›", width: :fill)
+        ui.text(options[at].name, width: :percent(30))
+        ui.text("‹ {value} ›", width: :fill)
       })
     })
 

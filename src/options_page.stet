@@ -39,9 +39,12 @@ pub fn show(edit editor: Editor) {
 
 fn show_row(form: Form, row: Row) {
   match row {
-    :product => ui.label("Product: {form.name}")
-    :option(option) => ui.label(form.options[option].name, style: strong)
-    :value(option, value) => ui.label("  {form.options[option].values[value].name}")
+    :product => ui.text("Product: {form.name}")
+    :option(option) => ui.text(form.options[option].name, style: strong)
+    :value(option, value) => ui.row(() => {
+      ui.label("  ")
+      ui.text(form.options[option].values[value].name, width: :fill)
+    })
   }
 }
 

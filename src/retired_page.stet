@@ -23,7 +23,7 @@ pub fn show(edit editor: Editor) {
   )
   selected = ui.table_list("retired", columns, rows.size, editor.row(), (row, column) => {
     (position, retirement) = rows[row]
-    ui.label(match column {
+    ui.text(match column {
       0 => saved.variants[position].code
       1 => saved.variants[position].description
       else => stock_text(retirement)

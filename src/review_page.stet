@@ -23,7 +23,7 @@ pub fn show(edit editor: Editor) {
   totals(review.value)
   selected = ui.table_list("review", columns, rows.size, editor.row(), (row, column) => {
     text = cell_text(draft.value, review.value, rows[row], column)
-    ui.label(text, style: style_of(review.fates[rows[row]]), align: columns[column].align)
+    ui.text(text, style: style_of(review.fates[rows[row]]), align: columns[column].align)
   })
 
   editor.select(selected)

@@ -20,7 +20,7 @@ pub fn show_exclusions(edit editor: Editor) {
     style: muted,
   )
   selected = ui.list("exclusions", exclusions.size, editor.row(), at => {
-    ui.label(pattern_text(draft.form, exclusions[at]))
+    ui.text(pattern_text(draft.form, exclusions[at]))
   })
 
   editor.select(selected)
@@ -50,7 +50,7 @@ pub fn show_prices(edit editor: Editor) {
   )
   selected = ui.table_list("rules", rule_columns, rules.size, editor.row(), (at, column) => {
     match column {
-      0 => ui.label(pattern_text(draft.form, rules[at].values))
+      0 => ui.text(pattern_text(draft.form, rules[at].values))
       1 => ui.label("{rules[at].price}", align: :right)
       else => show_effect(editor.review.value, at)
     }

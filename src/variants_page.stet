@@ -24,7 +24,7 @@ pub fn show(edit editor: Editor) {
   selected = ui.table_list("variants", columns, listed.size, editor.row(), (row, column) => {
     position = listed[row]
     style = if editor.review.fates[position].is_problem() { alarm } else { Style {} }
-    ui.label(cell_text(editor, position, column), style: style, align: columns[column].align)
+    ui.text(cell_text(editor, position, column), style: style, align: columns[column].align)
   })
 
   editor.select(selected)

@@ -37,7 +37,7 @@ fn product_list(edit app: App) {
       products.size,
       app.selected,
       (row, column) => {
-        ui.label(product_cell(products[row], column), align: product_columns[column].align)
+        ui.text(product_cell(products[row], column), align: product_columns[column].align)
       },
     )
   })
