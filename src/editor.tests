@@ -25,3 +25,43 @@ test "a long stock count doesn't run out of memory" {
 
   expect counted == 300
 }
+
+// Returns a few edits that leave the bolt about as large as it was. Each round's differ.
+fn round_of_edits(round: Size) -> List<Edit> {
+  [
+    :rename_product("Bolt {round}"),
+    :rename_option(0, "Length {round}"),
+    :rename_value(0, 0, "{round} mm"),
+    :swap_options(1, 2),
+    :swap_values(0, 0, 1),
+    :add_values(0, ["Longer", "Longest"]),
+    :merge_values(0, 11, 10),
+    :remove_value(0, 10),
+    :add_option("Head", ["Hex"], 0),
+    :remove_option(3, 0),
+    :add_rule(Rule { values: [1], price: 3 }),
+    :replace_rule(1, Rule { values: [2], price: 3 }),
+    :remove_rule(1),
+    :set_own_price([1, 11, 21], pricing.Money.units(round)),
+    :count_stock(0, round + 1),
+    :add_exclusion([1, 11, 21]),
+    :decide(0, :write_off),
+    :replace_exclusion(0, [1]),
+    :remove_exclusion(0),
+  ]
+}
+
+// There are too many rounds for even one kind of edit to keep a copy of the variants.
+test "no kind of edit keeps memory for each variant" {
+  set_time_limit(120s)
+  on_sale = tasks.isolated(limits: little_memory, () => {
+    var editor = Editor.new(Draft.new(bolt()))
+    for round in 0..100 {
+      for change in round_of_edits(round) { editor.perform(change) }
+    }
+
+    editor.listed.size
+  })
+
+  expect on_sale == 1000
+}
