@@ -35,7 +35,7 @@ pub type Dialog =
   | prompt(Prompt)
   | menu(Menu)
   | picker(Picker)
-  | very_large(Frozen<Draft>)  // This draft is waiting to be confirmed.
+  | very_large(Frozen<Edit>, Frozen<Draft>)  // An edit to confirm, and the draft that it makes.
   | leaving
   | outdated  // Somebody else has changed the product in the file.
 

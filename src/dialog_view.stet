@@ -17,7 +17,7 @@ pub fn show(edit editor: Editor) -> Request? {
     }
     :menu(menu) => choose(edit menu)
     :picker(picker) => pick(edit picker, editor.draft.form)
-    :very_large(next) => confirm(
+    :very_large(_, next) => confirm(
       "That's a lot of variants",
       "The options would make {next.form.combination_count().with_commas()} combinations, "
         + "which may take a long time and a lot of memory.",

@@ -27,7 +27,9 @@ pub type Editor {
   pub readonly listed: Frozen<List<Size>> = Frozen.of([]),
   pub readonly reviewed: Frozen<List<Size>> = Frozen.of([]),
   pub readonly has_changes: Bool = false,
-  pub readonly earlier: List<Frozen<Draft>> = [],
+  // Undo replays these edits on the first draft, since a draft for each would soon fill memory.
+  first_draft: Frozen<Draft>,
+  edits: List<Frozen<Edit>> = [],
   pub page: Page = :options,
   pub selected_rows: Map<Page, Size> = Map(),
   pub dialog: Dialog? = none,
@@ -37,7 +39,9 @@ pub type Editor {
   claim @review.value == Review.of(@draft.value)
 
 pub fn Editor.new(take draft: Draft) -> Editor {
-  var editor = Editor { review: Frozen.of(Review.of(draft)), draft: Frozen.of(draft) }
+  first_draft = Frozen.of(draft)
+  review = Frozen.of(Review.of(first_draft.value))
+  var editor = Editor { draft: first_draft, review, first_draft }
   editor.refresh()
   editor
 }
@@ -83,7 +87,7 @@ fn Editor.apply(edit self, change: Edit) {
   var next = copy @draft.value
   explained(() => next.apply(change))
   if next.form.combination_count() > max(many_combinations, @draft.form.combination_count()) {
-    @dialog = :very_large(Frozen.of(next))
+    @dialog = :very_large(Frozen.of(change), Frozen.of(next))
     return
   }
 
@@ -91,7 +95,7 @@ fn Editor.apply(edit self, change: Edit) {
     @notice = side_effects(@draft.form, next.form)
   }
 
-  @accept(Frozen.of(next))
+  @accept(Frozen.of(change), Frozen.of(next))
 }
 
 fn side_effects(before: Form, after: Form) -> Text {
@@ -103,15 +107,24 @@ fn side_effects(before: Form, after: Form) -> Text {
   if lost.is_empty() { "" } else { "That also removed {lost.join(" and ")}." }
 }
 
-fn Editor.accept(edit self, take next: Frozen<Draft>) {
+fn Editor.accept(edit self, take change: Frozen<Edit>, take next: Frozen<Draft>) {
   @dialog = none
   if next.value == @draft.value { return }
-  @earlier.push(@draft)
+  @edits.push(change)
   @set_draft(next)
 }
 
+pub fn Editor.can_undo(self) -> Bool { not @edits.is_empty() }
+
 pub fn Editor.undo(edit self) {
-  @set_draft(@earlier.pop() else return)
+  if @edits.pop() is none { return }
+
+  var draft = copy @first_draft.value
+  for change in @edits {
+    draft.apply(change.value) catch _ { panic("this draft has accepted the edit before") }
+  }
+
+  @set_draft(Frozen.of(draft))
   @notice = "Undone."
 }
 
@@ -152,7 +165,7 @@ fn Editor.follow_dialog(edit self) {
     some(:prompt(prompt)) => prompt.outcome(@draft.value)
     some(:menu(menu)) => :change(menu.choices[menu.selected].change)
     some(:picker(picker)) => picker.outcome(@draft.form)
-    some(:very_large(next)) => return @accept(next)
+    some(:very_large(change, next)) => return @accept(change, next)
     some(:leaving | :outdated) | none => return
   }
 

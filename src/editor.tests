@@ -65,3 +65,31 @@ test "no kind of edit keeps memory for each variant" {
 
   expect on_sale == 1000
 }
+
+type EditCount = Size where it <= 40
+type Move = next_edit | refused_edit | idle_edit | undo
+
+test "undo gives back the draft from before the last edit that changed it" (
+  ahead: EditCount,
+  moves: List<Move>,
+) {
+  changes = List.filled_by(3, round => round_of_edits(round)).flat_map(round => round)
+  var editor = Editor.new(Draft.new(bolt())), earlier = List<Frozen<Draft>>()
+  for move in List.filled(ahead, Move.next_edit) + moves {
+    match move {
+      :next_edit => if changes.get(earlier.size) is some(change) {
+        earlier.push(editor.draft)
+        editor.perform(change)
+      }
+      :refused_edit => editor.perform(:rename_product(""))
+      :idle_edit => editor.perform(:swap_options(0, 0))
+      :undo => {
+        expected = earlier.pop() else editor.draft
+        editor.undo()
+        expect editor.draft.value == expected.value
+      }
+    }
+
+    expect editor.can_undo() == not earlier.is_empty()
+  }
+}

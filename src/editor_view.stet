@@ -29,7 +29,7 @@ pub fn show(edit editor: Editor) -> Request? {
   }
 
   ui.separator()
-  if not editor.earlier.is_empty() and ui.is_pressed(:char('u'), help: "undo") { editor.undo() }
+  if editor.can_undo() and ui.is_pressed(:char('u'), help: "undo") { editor.undo() }
 
   // The file is only written from the review page, so nobody saves what they haven't been shown.
   var request: Request? = none

@@ -74,6 +74,14 @@ test "a huge number of combinations has to be confirmed" {
   expect driver.press("n").contains("317 variants")
 }
 
+test "an edit that had to be confirmed outlasts the undo of a later one" {
+  var driver = Driver.new()
+  values = "\x1b[200~{List.filled_by(317, at => "{at}").join(",")}\x1b[201~"
+  expect driver.press("nCap\r\roA\r{values}\roB\r{values}\ry{to_size}]u")
+    .contains("100,489 variants")
+  expect driver.press("u").contains("317 variants")
+}
+
 test "closing asks before it discards changes" {
   var driver = Driver.editing(tee())
   expect driver.press("{to_red}d{each("q", "\x03")}").contains("Discard your changes?")
