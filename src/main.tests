@@ -2,6 +2,8 @@
 import sockets { FakeSignals }
 import system { FakeDisk, FakeEnv, FakeLog, FakeStdin, FakeStdout }
 import unix { FakeTerminal }
+import ./driver { down, saved_products, write_catalog }
+import ./samples { summary, tee }
 
 with Env = FakeEnv { vars: Map(), arguments: ["catalog.json"] },
   Fs, Disk, FileInfo, FileControl = FakeDisk.new(),
@@ -42,4 +44,16 @@ test "a file that isn't a catalog is left alone" {
   Fs.files["catalog.json"] = copy "shopping list".bytes
   expect main() == 1 and Log.lines.any(line => line.contains("Can't read the catalog"))
   expect Fs.files["catalog.json"] == "shopping list"
+}
+
+test "Alt and a letter edit the text in a dialog, and aren't taken for Esc and a command" {
+  run_as_written()
+  write_catalog([tee()])
+  Stdin.after(1s, "\r{down}{down}r size")
+  Stdin.after(2s, "\x1bb\x1bd")  // Back a word, and delete it.
+  Stdin.after(3s, "x\r")
+  Stdin.after(4s, "ss")
+  Stdin.after(5s, "\x03\x03")
+  _ = main()
+  expect summary(saved_products()[0])[0] == "TEE-001 S x / Red 20.00"
 }
