@@ -44,7 +44,7 @@ pub fn Driver.render(edit self) -> Frame {
 
 // Types the keys, and returns the screen with one space between the words of each line.
 pub fn Driver.press(edit self, keys: Str) -> ignorable Text {
-  @session.send_keys(keys, uses_alt: false)
+  @session.send_keys(keys)
   @render().text().lines().map(line => line.words().list().join(" ")).join("\n")
 }
 
