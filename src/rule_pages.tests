@@ -48,3 +48,8 @@ test "a product with no options can have a price" {
   driver.press("nMug\r\r3a{right}\r8\r")
   expect summary(driver.published()) == ["MUG-001 Mug 8.00"]
 }
+
+test "a third rule that disagrees is marked too" {
+  var driver = Driver.editing(tee())
+  expect driver.press("3a\r21\ra\r22\r").contains("22.00 disagrees on 4 variants")
+}
