@@ -1,6 +1,8 @@
 import system { FakeDisk }
 import ./driver { Driver, clear, down, escape, left, right }
-import ./samples { blue, small, summary, tee }
+import ./editor { Editor }
+import ./pricing { Rule }
+import ./samples { blue, edited, medium, red, small, summary, tee }
 
 with Fs, Disk, FileInfo, FileControl = FakeDisk.new()
 
@@ -52,4 +54,42 @@ test "a product with no options can have a price" {
 test "a third rule that disagrees is marked too" {
   var driver = Driver.editing(tee())
   expect driver.press("3a\r21\ra\r22\r").contains("22.00 disagrees on 4 variants")
+}
+
+data DrawnRule { is_small: Bool?, is_red: Bool?, is_dear: Bool }
+type DrawnRules = List<DrawnRule> where it.size <= 8
+
+fn DrawnRule.rule(self) -> Rule {
+  var values = List<Size>()
+  if @is_small is some(is_small) {
+    values.push(if is_small { small } else { medium })
+  }
+
+  if @is_red is some(is_red) {
+    values.push(if is_red { red } else { blue })
+  }
+
+  Rule { values, price: if @is_dear { 25 } else { 20 } }
+}
+
+// Returns the most specific of the rules that match.
+fn deciding(rules: [Rule], variant: [Size]) -> List<Rule> {
+  matching = rules.filter(rule => rule.values.all(id => variant.has(id)))
+  matching.filter(rule => matching.all(other => other.values.size <= rule.values.size))
+}
+
+test "each rule's effect counts the variants that it has a say in" (drawn: DrawnRules) {
+  var draft = edited(tee(), [:set_own_price([medium, blue], 9)])
+  for added in drawn { draft.apply(:add_rule(added.rule())) }
+  var driver = Driver.editing(tee())
+  driver.app.editor = Editor.new(draft)
+  rows = driver.press("3").lines()[5..].map(row => copy row)
+
+  following_rules: List<List<Size>> = [[small, red], [small, blue], [medium, red]]
+  says = following_rules.map(variant => deciding(draft.form.rules, variant))
+  for at, rule in draft.form.rules {
+    tied = says.count(rules => rules.has(rule) and rules.any(other => other.price != rule.price))
+    priced = says.count(rules => rules.has(rule))
+    expect rows[at].contains(if tied > 0 { "disagrees on {tied} " } else { "prices {priced} " })
+  }
 }
