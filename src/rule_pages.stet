@@ -1,7 +1,9 @@
 // The pages that list the combinations that aren't made, and the price rules.
 import extra/term_ui as ui
+import ./combination { matches }
 import ./dialog { pick_pattern }
 import ./editor { Editor }
+import ./pricing { Rule }
 import ./review { Review }
 import ./widgets { alarm, muted }
 import ./wording { pattern_text, variant_count }
@@ -52,7 +54,7 @@ pub fn show_prices(edit editor: Editor) {
     match column {
       0 => ui.text(pattern_text(draft.form, rules[at].values))
       1 => ui.label("{rules[at].price}", align: :right)
-      else => show_effect(editor.review.value, at)
+      else => show_effect(editor.review.value, rules, rules[at])
     }
   })
 
@@ -70,13 +72,14 @@ pub fn show_prices(edit editor: Editor) {
   if ui.is_pressed(:char('d'), help: "delete") { editor.perform(:remove_rule(selected)) }
 }
 
-fn show_effect(review: Review, rule: Size) {
+// A ruling names just one or two rules, but every match that's as specific has the same say.
+fn show_effect(review: Review, rules: [Rule], rule: Rule) {
   var priced = 0, tied = 0
   for fate in review.fates {
-    match fate.offer()?.pricing {
-      some(:shared(:set_by(at))) if at == rule => priced += 1
-      some(:shared(:tied(first, second))) if first == rule or second == rule => tied += 1
-      else => {}
+    offer = fate.offer() else continue
+    :shared(:set_by(named) | :tied(named, _)) = offer.pricing else continue
+    if rules[named].values.size == rule.values.size and matches(rule.values, offer.values) {
+      if fate.is_problem() { tied += 1 } else { priced += 1 }
     }
   }
 
