@@ -2,6 +2,11 @@
 
 ## Open questions about the spec
 - **Should the file count the codes that have been given out?** It doesn't, so a variant that's cut by hand from the end of a product's list frees its code. A count would catch that, but it's a new field in a file that other programs read.
+- **Should a file be refused if a combination that's made has no variant?** It isn't, and the review shows that one as appearing. Refusing it would catch a variant on sale that's cut from the end, with no new field, but would lock staff out after a value is added by hand.
+- **Should saving have a key of its own?** `s` both opens the review and saves. So a doubled or held `s` retires codes unseen, and skips the warning that the file's stock has changed.
+- **How should other programs write stock?** They take no lock, so a write in the instant before a save is lost. One that writes back a copy from before a save undoes that save. They could take turns with the editor, or stock could have a file of its own.
+- **May the file's stock go below 0?** It may not, so one oversold variant stops the whole catalog from opening until the file is mended.
+- **Which wins, a count or a newer figure in the file?** The file's figure. Staff are told that stock has changed, but not which counts were dropped.
 - **When do two price rules disagree?** A rule is as specific as the number of options that it names. We count a disagreement only where it leaves a variant's price in doubt. So changing a rule settles it, and so does a more specific rule or the variant's own price.
 - **What may be decided about stock?** We offer two things: move all of it to another variant of the product, or write it off.
 - **Where does stock come from?** Staff count it in the form, once the variant has been saved and has a code.
@@ -27,6 +32,7 @@
 **Options**
 - An option always has a value. A product with no options is one variant.
 - Names can't be blank, or differ from a sibling's only in case. Values are added with commas between them, so a name gets a comma only by renaming.
+- A long name wraps in every list, and isn't cut short.
 - A new option asks which of its values the existing variants have. Exclusions and price rules cover all of its values.
 - Deleting a value, or merging it into another, removes the exclusions and price rules that name it, and says so. The kept value's stay as they are.
 - In a merge, an own price is carried over unless the target is a saved variant or has its own price.
@@ -35,6 +41,7 @@
 
 **Prices and stock**
 - A price is 0 or more, with two decimal places and no currency. A rule sets the whole price, and isn't a surcharge.
+- On the prices page, a rule counts each variant for which it's among the most specific. So two that agree both count it.
 - Stock is a whole number, 0 or more. Counting a variant down to 0 and retiring it in the same save still needs a decision.
 - A decision is asked for again if the variant comes back and retires again, or if the stock's destination is no longer made.
 

@@ -31,7 +31,7 @@ pub fn show(edit editor: Editor) -> Request? {
   ui.separator()
   if editor.can_undo() and ui.is_pressed(:char('u'), help: "undo") { editor.undo() }
 
-  // The file is only written from the review page, so nobody saves what they haven't been shown.
+  // The file is only written from the review page. On the others, the same key opens it.
   var request: Request? = none
   if editor.page is :review {
     if ui.is_pressed(:char('s'), help: "save") { request = :save }
