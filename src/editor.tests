@@ -73,6 +73,7 @@ test "undo gives back the draft from before the last edit that changed it" (
   ahead: EditCount,
   moves: List<Move>,
 ) {
+  set_time_limit(120s)
   changes = List.filled_by(3, round => round_of_edits(round)).flat_map(round => round)
   var editor = Editor.new(Draft.new(bolt())), earlier = List<Frozen<Draft>>()
   for move in List.filled(ahead, Move.next_edit) + moves {

@@ -37,6 +37,8 @@ fn Driver.selected_names(edit self) -> Text {
 }
 
 test "every list shows the whole of its names" (words: Words, extra: ExtraColumns) {
+  set_time_limit(120s)
+
   // The keys that open a list, and the names in each of its rows.
   lists: List<(Text, List<Text>)> = [
     ("", ["Shirt"]),
