@@ -36,6 +36,15 @@ pub fn stocked_tee() -> Product {
   saved_after(tee(), [:count_stock(0, 5), :count_stock(2, 7), :count_stock(3, 1)])
 }
 
+// TEE-001 to TEE-003 are S, M and L, with no stock.
+pub fn three_sizes() -> Product {
+  saved_after(Product.blank("TEE"), [
+    :rename_product("Tee"),
+    :add_option("Size", ["S", "M", "L"], 0),
+    :add_rule(Rule { values: [], price: 20 }),
+  ])
+}
+
 // Returns the product after another program has changed one variant's figure, if that's on sale.
 pub fn restocked(take product: Product, position: Size, units: Stock) -> Product {
   if edit product.variants[position].status is :on_sale(listing) { listing.stock = units }
