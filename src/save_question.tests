@@ -1,7 +1,9 @@
 // A save can't be undone, so a key that bounces or is held must never make one.
+import io
 import system { FakeDisk }
-import ./driver { Driver, down, escape, saved_products }
-import ./samples { summary, three_sizes }
+import extra/tui { Event }
+import ./driver { Driver, down, escape, file, saved_products, write_catalog }
+import ./samples { restocked, saved_after, summary, three_sizes }
 
 with Fs, Disk, FileInfo, FileControl = FakeDisk.new()
 
@@ -20,4 +22,62 @@ test "s asks whether to save, and only Enter does" {
 
   expect driver.press("s\r").contains("Saved to")
   expect summary(saved_products()[0]) == ["TEE-001 S 20.00", "TEE-002 M 20.00", "TEE-003 retired"]
+}
+
+// What a save of the open product would run into.
+type Obstacle = nothing | no_price | new_stock | newer_version | taken_prefix | damage | full_disk
+
+// Returns an editor with changes to save.
+fn facing(obstacle: Obstacle) -> Driver {
+  if obstacle is :taken_prefix {
+    write_catalog([])
+    var late = Driver.new()
+    late.press("nTee\r\r3a\r9\r")
+    write_catalog([three_sizes()])
+    return late
+  }
+
+  var driver = Driver.editing(three_sizes())
+  driver.press(delete_large)
+  match obstacle {
+    :nothing | :taken_prefix => {}
+    :no_price => driver.press("3d")
+    :new_stock => write_catalog([restocked(three_sizes(), 0, 3)])
+    :newer_version => write_catalog([saved_after(three_sizes(), [:rename_product("Vest")])])
+    :damage => io.save(file, "oops")
+    :full_disk => Fs.free_bytes = 0
+  }
+
+  driver
+}
+
+// Sends the event, and then holds it down. Only the first may save, and only as an answer.
+fn Driver.hold(edit self, event: Event, obstacle: Obstacle) {
+  before = io.read(file)
+  is_answer = @press("").contains(question) and event == :key(:enter, :plain)
+  for _ in 0..5 {
+    @session.send_event(event)
+    screen = @press("")
+    expect (io.read(file) != before) == (is_answer and obstacle is :nothing)
+
+    // Nor may the repeats wipe out what the save had to say.
+    if is_answer {
+      expect screen.contains(if obstacle is :nothing { "Saved to" } else { "Not saved" })
+    }
+  }
+}
+
+test "no held key both asks to save and saves, or gets past a refusal" {
+  set_time_limit(120s)
+  obstacle = each(Obstacle.all)
+  start = each("1", "2", "3", "4", "5", "6", "5s", "5s\r")
+  room = Fs.free_bytes
+  var first = facing(obstacle)
+  first.press(start)
+  for event in first.session.active_events() + [:key(:char('s'), :plain), :key(:enter, :plain)] {
+    Fs.free_bytes = room
+    var driver = facing(obstacle)
+    driver.press(start)
+    driver.hold(event, obstacle)
+  }
 }
