@@ -3,7 +3,6 @@
 ## Open questions about the spec
 - **Should the file count the codes that have been given out?** It doesn't, so a variant that's cut by hand from the end of a product's list frees its code. A count would catch that, but it's a new field in a file that other programs read.
 - **Should a file be refused if a combination that's made has no variant?** It isn't, and the review shows that one as appearing. Refusing it would catch a variant on sale that's cut from the end, with no new field, but would lock staff out after a value is added by hand.
-- **Should saving have a key of its own?** `s` both opens the review and saves. So a doubled or held `s` retires codes unseen, and skips the warning that the file's stock has changed.
 - **How should other programs write stock?** They take no lock, so a write in the instant before a save is lost. One that writes back a copy from before a save undoes that save. They could take turns with the editor, or stock could have a file of its own.
 - **May the file's stock go below 0?** It may not, so one oversold variant stops the whole catalog from opening until the file is mended.
 - **Which wins, a count or a newer figure in the file?** The file's figure. Staff are told that stock has changed, but not which counts were dropped.
@@ -21,6 +20,7 @@
 5. Nothing is saved while a variant has no price, or its most specific price rules disagree.
 6. What's saved is what the review page showed.
 7. A save never damages the catalog file, or overwrites what somebody else saved there.
+8. No one key, however often it's repeated, both asks to save and saves, or gets past a refused save.
 
 ## Other rules that a user would notice
 **Codes**
@@ -46,6 +46,9 @@
 - A decision is asked for again if the variant comes back and retires again, or if the stock's destination is no longer made.
 
 **Saving**
+- `s` on the review asks whether to save, and gives the numbers continuing, appearing and retiring. Enter saves, Esc goes back, and another `s` does nothing. With problems to settle, `s` refuses and doesn't ask.
+- A refused save closes the question, so saving again takes `s` and Enter.
+- A notice lasts until the next key. On the review, Enter doesn't clear it, so a bounce can't hide a refusal.
 - Only a save writes anything. Closing or Ctrl-C asks before it discards changes, but a signal or a closed terminal loses them.
 - Undo goes back as far as the last time that the product was read from the file or saved.
 - Several people may save different products in one file. Other programs may change the `stock` figures in it.

@@ -8,7 +8,7 @@ import ./draft { Draft }
 import ./editor { Editor }
 import ./form { clean_name }
 import ./review { Unsettled }
-import ./wording { Refused, explained }
+import ./wording { Refused, explained, unsettled_text }
 
 // A new product is asked for its name, and then for its prefix.
 pub data NewProduct { name: Text? = none, typed: Text = "", error: Text = "" }
@@ -59,7 +59,7 @@ pub fn App.save(edit self) {
   edit editor = @editor else return
   @catalog = Frozen.of(catalog_file.save(@path, editor.draft.value) catch e {
     match e {
-      Unsettled(unsettled) => editor.notice = "Not saved: {unsettled.problems} still to settle."
+      Unsettled(unsettled) => editor.notice = unsettled_text(unsettled.problems)
       io.Error(error) => editor.notice = "Not saved: {error}"
       Damaged(damage) => editor.notice = "Not saved, since the file is damaged: {damage.reason}"
       Unsound(unsound) => editor.notice = "Not saved, because of a bug: {unsound.fault}"

@@ -36,6 +36,7 @@ pub type Dialog =
   | menu(Menu)
   | picker(Picker)
   | very_large(Frozen<Edit>, Frozen<Draft>)  // An edit to confirm, and the draft that it makes.
+  | saving
   | leaving
   | outdated  // Somebody else has changed the product in the file.
 

@@ -4,11 +4,17 @@ import ./dialog { Menu, Picker }
 import ./editor { Editor }
 import ./editor_view { Request }
 import ./form { Form }
+import ./review { Review }
 import ./widgets { Reply, dialog_width, muted, prompt }
+import ./wording { totals_text }
 
 const menu_height = ui.Length.at_most(10)
 
 pub fn show(edit editor: Editor) -> Request? {
+  // A save is only ever the answer to the question, and closes it.
+  claim if result is some(:save) { old editor.dialog is some(:saving) and editor.dialog is none }
+  claim if result is some(:save) { last save_question returned :submitted }
+
   edit open = editor.dialog else return none
   reply = match edit open {
     :prompt(asked) => {
@@ -23,6 +29,7 @@ pub fn show(edit editor: Editor) -> Request? {
         + "which may take a long time and a lot of memory.",
       "go ahead",
     )
+    :saving => save_question(editor.review.value)
     :leaving => confirm("Discard your changes?", "They haven't been saved.", "discard")
     :outdated => confirm(
       "Not saved",
@@ -34,6 +41,10 @@ pub fn show(edit editor: Editor) -> Request? {
   match reply {
     :waiting => {}
     :canceled => editor.dialog = none
+    :submitted if editor.dialog is some(:saving) => {
+      editor.confirm_save()
+      return :save
+    }
     :submitted if editor.dialog is some(:leaving | :outdated) => return :close
     :submitted => editor.submit_dialog()
   }
@@ -88,6 +99,21 @@ fn pick(edit picker: Picker, form: Form) -> Reply {
     if ui.is_pressed(:right, help: "next") { picker.turn(form, 1) }
     if ui.is_pressed(:enter, help: "accept") { reply = :submitted }
     if ui.is_pressed(:escape, help: "cancel") { reply = :canceled }
+    ui.key_help()
+  })
+
+  reply
+}
+
+// The key that answers isn't the one that asks, so that one key can't do both.
+fn save_question(review: Review) -> Reply {
+  claim if result is :submitted { ui.is_pressed(key: :enter) returned true }
+
+  var reply = Reply.waiting
+  ui.dialog("save", "Save this product?", width: dialog_width, () => {
+    ui.text(totals_text(review))
+    if ui.is_pressed(:enter, help: "save") { reply = :submitted }
+    if ui.is_pressed(:escape, help: "go back") { reply = :canceled }
     ui.key_help()
   })
 

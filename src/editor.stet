@@ -4,7 +4,7 @@ import ./dialog { Dialog, Outcome, ask }
 import ./draft { Draft, Edit }
 import ./form { Form }
 import ./review { Review }
-import ./wording { explained }
+import ./wording { explained, unsettled_text }
 
 pub table Page | key: Char | title: Str {
   options      | '1'       | "Options"
@@ -135,6 +135,18 @@ pub fn Editor.restart(edit self, take draft: Draft, notice: Str) {
   @notice = notice
 }
 
+pub fn Editor.ask_to_save(edit self) {
+  problems = @review.problem_count()
+  if problems > 0 { @notice = unsettled_text(problems) } else { @dialog = :saving }
+}
+
+// Closes the question before the save is tried, so that a refused one has to be asked for again.
+pub fn Editor.confirm_save(edit self) {
+  require @page is :review
+
+  @dialog = none
+}
+
 // A save has found this in the file, in place of the product that the draft began from.
 pub fn Editor.catch_up(edit self, current: Product) {
   if @draft.saved.is_blank() {
@@ -166,7 +178,7 @@ fn Editor.follow_dialog(edit self) {
     some(:menu(menu)) => :change(menu.choices[menu.selected].change)
     some(:picker(picker)) => picker.outcome(@draft.form)
     some(:very_large(change, next)) => return @accept(change, next)
-    some(:leaving | :outdated) | none => return
+    some(:saving | :leaving | :outdated) | none => return
   }
 
   match outcome {

@@ -15,6 +15,7 @@ pub type Request = save | close
 
 pub fn show(edit editor: Editor) -> Request? {
   claim if result is some(:save) { editor.page is :review }
+  claim if result is some(:save) { last dialog_view.show returned some(:save) }
 
   heading(editor)
   tabs(edit editor)
@@ -32,13 +33,13 @@ pub fn show(edit editor: Editor) -> Request? {
   if editor.can_undo() and ui.is_pressed(:char('u'), help: "undo") { editor.undo() }
 
   // The file is only written from the review page. On the others, the same key opens it.
-  var request: Request? = none
   if editor.page is :review {
-    if ui.is_pressed(:char('s'), help: "save") { request = :save }
+    if ui.is_pressed(:char('s'), help: "save") { editor.ask_to_save() }
   } else if ui.is_pressed(:char('s'), help: "review and save") {
     editor.page = :review
   }
 
+  var request: Request? = none
   if ui.is_pressed(:char('q'), help: "close") {
     if editor.has_changes { editor.dialog = :leaving } else { request = :close }
   }
@@ -52,7 +53,8 @@ pub fn show(edit editor: Editor) -> Request? {
     asks
   })
 
-  footer(edit editor.notice)
+  // Enter saves, so if it bounces it mustn't wipe out what the save had to say.
+  footer(edit editor.notice, outlasts_enter: editor.page is :review)
   dialog_view.show(edit editor) else request
 }
 

@@ -52,7 +52,7 @@ test "Alt and a letter edit the text in a dialog, and aren't taken for Esc and a
   Stdin.after(1s, "\r{down}{down}r size")
   Stdin.after(2s, "\x1bb\x1bd")  // Back a word, and delete it.
   Stdin.after(3s, "x\r")
-  Stdin.after(4s, "ss")
+  Stdin.after(4s, "ss\r")
   Stdin.after(5s, "\x03\x03")
   _ = main()
   expect summary(saved_products()[0])[0] == "TEE-001 S x / Red 20.00"

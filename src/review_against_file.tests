@@ -135,7 +135,7 @@ fn expect_shown(screen: Str, before: Product, after: Product) {
 fn Driver.save(edit self, edit last_read: Product) {
   shown = @press("5")
   before = saved_products()[0]
-  reply = @press("s")
+  reply = @press("s\r")
   after = saved_products()[0]
   if shown.contains("!") {
     expect reply.contains("still to settle") and after == before

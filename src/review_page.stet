@@ -6,7 +6,7 @@ import ./draft { Draft }
 import ./editor { Editor }
 import ./review { Disposal, Fate, Review }
 import ./widgets { alarm, muted, strong, warning }
-import ./wording { price_source, price_text }
+import ./wording { price_source, price_text, totals_text }
 
 const columns = [
   ui.TableColumn { title: "", width: :fixed(10) },
@@ -51,11 +51,8 @@ fn stock_keys(edit editor: Editor, position: Size) {
 }
 
 fn totals(review: Review) {
-  continuing = review.fates.count(fate => fate is :continues(_))
-  appearing = review.fates.count(fate => fate is :appears(_))
-  retiring = review.fates.count(fate => fate is :retires(_))
   ui.row(gap: 2, () => {
-    ui.label("{continuing} continuing, {appearing} appearing, {retiring} retiring", style: strong)
+    ui.label(totals_text(review), style: strong)
     if review.problem_count() > 0 { ui.label("Settle what's marked ! to save.", style: alarm) }
   })
 }

@@ -2,7 +2,7 @@
 import io
 import system { FakeDisk }
 import extra/tui { Event }
-import ./driver { Driver, down, escape, file, saved_products, write_catalog }
+import ./driver { Driver, down, escape, file, left, saved_products, write_catalog }
 import ./samples { restocked, saved_after, summary, three_sizes }
 
 with Fs, Disk, FileInfo, FileControl = FakeDisk.new()
@@ -22,6 +22,30 @@ test "s asks whether to save, and only Enter does" {
 
   expect driver.press("s\r").contains("Saved to")
   expect summary(saved_products()[0]) == ["TEE-001 S 20.00", "TEE-002 M 20.00", "TEE-003 retired"]
+}
+
+test "nothing behind the question can be changed" {
+  var driver = Driver.editing(three_sizes())
+  click_on_first_tab = "\x1b[<0;3;2M\x1b[<0;3;2m"
+  screen = driver.press("{delete_large}ss{each("1", left, "u", "q", "y", click_on_first_tab)}")
+  expect screen.contains(question) and screen.contains("retires TEE-003 L")
+  expect driver.press("\r").contains("Saved to")
+}
+
+test "with a problem to settle, s refuses and doesn't ask" {
+  var driver = Driver.editing(three_sizes())
+  screen = driver.press("3dsss")
+  expect screen.contains("Not saved: 3 still to settle.") and not screen.contains(question)
+}
+
+test "after a refusal, saving again takes s and Enter" {
+  var driver = Driver.editing(three_sizes())
+  restock = restocked(three_sizes(), 0, 3)
+  write_catalog([restock])
+  screen = driver.press("{delete_large}ss\r\r\r")
+  expect screen.contains("the stock in the file has changed") and not screen.contains(question)
+  expect driver.press("sss").contains(question) and saved_products() == [restock]
+  expect driver.press("\r").contains("Saved to")
 }
 
 // What a save of the open product would run into.

@@ -44,7 +44,7 @@ test "the file is written only from the review page" {
   var driver = Driver.new()
   expect driver.press("nCap\r\roSize\rS, M\r3a\r9\rs").contains("appears CAP-002 M 9.00 0")
   expect not io.exists(file)
-  screen = driver.press("s")
+  screen = driver.press("s\r")
   expect screen.contains("Saved to catalog.json.") and not screen.contains("not saved")
   expect saved_products().map(product => summary(product)) == [["CAP-001 S 9.00", "CAP-002 M 9.00"]]
   expect driver.press("q").contains("CAP Cap 2 0")
@@ -54,7 +54,7 @@ test "a save waits for the stock to be settled, and then can't be undone" {
   var driver = Driver.editing(stocked_tee())
   expect driver.press("{down}{down}dss").contains("Not saved: 1 still to settle.")
   expect saved_products() == [stocked_tee()]
-  expect driver.press("m\rsu6")
+  expect driver.press("m\rs\ru6")
     .contains("TEE-001 S / Red 5 moved to TEE-003\nTEE-002 S / Blue none")
   expect stocks(saved_products()[0]) == [0, 0, 12, 1] and driver.published() == saved_products()[0]
 }
@@ -63,25 +63,25 @@ test "after a full disk, the draft can still be saved" {
   var driver = Driver.editing(stocked_tee())
   room = Fs.free_bytes
   Fs.free_bytes = 0
-  expect driver.press("r{clear}Vest\rss").contains("Not saved")
+  expect driver.press("r{clear}Vest\rss\r").contains("Not saved")
   expect saved_products() == [stocked_tee()]
   Fs.free_bytes = room
-  expect driver.press("s").contains("Saved to") and saved_products()[0].form.name == "Vest"
+  expect driver.press("s\r").contains("Saved to") and saved_products()[0].form.name == "Vest"
 }
 
 test "a file that's damaged during an edit is left alone, and the draft is saved once it's mended" {
   var driver = Driver.editing(stocked_tee())
   io.save(file, "oops")
-  expect driver.press("r{clear}Vest\rss").contains("Not saved, since the file is damaged")
+  expect driver.press("r{clear}Vest\rss\r").contains("Not saved, since the file is damaged")
   expect io.read_text(file) == "oops"
   write_catalog([stocked_tee()])
-  expect driver.press("s").contains("Saved to") and saved_products()[0].form.name == "Vest"
+  expect driver.press("s\r").contains("Saved to") and saved_products()[0].form.name == "Vest"
 }
 
 test "the second of two people to save a product is told, and overwrites nothing" {
   var first = Driver.editing(stocked_tee()), second = Driver.editing(stocked_tee())
-  first.press("{down}aL\rss")
-  expect second.press("{down}aXL\rss").contains("Somebody else has changed this product")
+  first.press("{down}aL\rss\r")
+  expect second.press("{down}aXL\rss\r").contains("Somebody else has changed this product")
   expect saved_products() == [first.published()]
   expect second.press("y\r4").contains("TEE-005 L / Red")
 }
@@ -90,10 +90,10 @@ test "stock that arrives during an edit needs a decision, and the edits are kept
   var driver = Driver.editing(stocked_tee())
   driver.press("4{down.repeat(2)}c9\r1{down}{down}d5w")
   write_catalog([saved_after(stocked_tee(), [:count_stock(0, 6), :count_stock(1, 2)])])
-  screen = driver.press("s")
+  screen = driver.press("s\r")
   expect screen.contains("the stock in the file has changed")
   expect screen.contains("TEE-001 S / Red 6 undecided\nretires! TEE-002 S / Blue 2 undecided")
-  expect driver.press("w{down}m\rs").contains("Saved to")
+  expect driver.press("w{down}m\rs\r").contains("Saved to")
   expect stocks(saved_products()[0]) == [0, 0, 11, 1]
 }
 
@@ -101,8 +101,8 @@ test "a new product whose prefix has been taken meanwhile is given another" {
   var driver = Driver.new()
   driver.press("nTeeth\r\r3a\r9\r")
   write_catalog([stocked_tee()])
-  expect driver.press("ss").contains("taken the prefix TEE")
-  expect driver.press("tth\rs").contains("Saved to")
+  expect driver.press("ss\r").contains("taken the prefix TEE")
+  expect driver.press("tth\rs\r").contains("Saved to")
   expect saved_products()[0] == stocked_tee()
     and summary(saved_products()[1]) == ["TTH-001 Teeth 9.00"]
 }
@@ -126,7 +126,7 @@ test "no keys or clicks panic, or harm the catalog" (choices: List<(u8, u8)>) {
     events = driver.session.active_events()
     match kind % 8 {
       0 => driver.session.send_keys("{clear}{choice % 5}\r")
-      1 => driver.session.send_keys("5aws")
+      1 => driver.session.send_keys("5aws\r")
       else => driver.session.send_event(events[choice % events.size])
     }
 

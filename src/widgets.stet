@@ -26,9 +26,9 @@ pub fn prompt(title: Str, hint: Str, edit typed: Text, error: Str) -> Reply {
 }
 
 // The bottom of a screen: a notice, which lasts until the next key, and the keys that work now.
-pub fn footer(edit notice: Text) {
-  ui.intercept_keys(_ => {
-    notice.clear()
+pub fn footer(edit notice: Text, outlasts_enter: Bool = false) {
+  ui.intercept_keys(event => {
+    if not (outlasts_enter and event is :key(:enter, _)) { notice.clear() }
     false
   })
 

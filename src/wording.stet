@@ -2,7 +2,7 @@
 import ./combination { ValueId }
 import ./draft { Draft, TooMuchStock }
 import ./form { Form, NameError }
-import ./review { Offer, Pricing }
+import ./review { Offer, Pricing, Review }
 
 // An answer or an edit that can't be used, and why.
 pub data Refused { reason: Text }
@@ -22,6 +22,15 @@ pub fn explained<T>(action: fn() -> T fails NameError | TooMuchStock) -> T {
 }
 
 pub fn variant_count(count: Int) -> Text { count.with_noun("variant", "variants") }
+
+pub fn totals_text(review: Review) -> Text {
+  continuing = review.fates.count(fate => fate is :continues(_))
+  appearing = review.fates.count(fate => fate is :appears(_))
+  retiring = review.fates.count(fate => fate is :retires(_))
+  "{continuing} continuing, {appearing} appearing, {retiring} retiring"
+}
+
+pub fn unsettled_text(problems: Size) -> Text { "Not saved: {problems} still to settle." }
 
 // Names the options too, as in "Size M + Color Red".
 pub fn pattern_text(form: Form, pattern: [ValueId]) -> Text {

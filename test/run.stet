@@ -49,16 +49,16 @@ fn main() {
   run_session([
     ("nBolt\r\r{options}", "100,000 variants"),
     ("3a\r2.50\rs", "0 continuing, 100000 appearing, 0 retiring"),
-    ("s", "Saved to"),
+    ("s\r", "Saved to"),
     ("4c12\rs", "0 → 12"),
-    ("s", "Saved to"),
+    ("s\r", "Saved to"),
   ])
 
   run_session([
     ("\r{down}{down}m\rs", "90000 continuing, 0 appearing, 10000 retiring"),
     ("s", "Not saved: 1 still to settle."),
     ("a", "12 to BOL-10001"),
-    ("s", "Saved to"),
+    ("s\r", "Saved to"),
   ])
 
   if not io.read_text("catalog.json").contains(`"to": "BOL-10001"`) {
