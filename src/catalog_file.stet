@@ -1,6 +1,6 @@
 // Reads and writes the catalog file, which other people and programs may be changing too.
 import io
-import ./catalog { Catalog, Product }
+import ./catalog { Catalog, Product, Variant }
 import ./catalog_format { decode, encode, is_sound, is_sound_product, product_fault }
 import ./draft { Draft }
 import ./review { publish }
@@ -89,6 +89,15 @@ fn catalog_in(contents: [u8]?) -> Catalog {
   }
 
   if contents is some(bytes) { decode(bytes) } else { Catalog { products: [] } }
+}
+
+// Whichever variants are cut from a product that's been saved, it no longer passes the checks that
+// the file is read with. So a cut can't free a code.
+pub proof fn a_cut_is_noticed(draft: Draft, left: List<Variant>) {
+  claim if publish(draft) returns product {
+    left.size >= product.variants.size
+      or not is_sound_product(Product { ..product, variants: left })
+  }
 }
 
 // The catalog has exactly this under its prefix. A product that has never been saved has nothing.
