@@ -1,7 +1,6 @@
 # Notes
 
 ## Open questions about the spec
-- **Should the file count the codes that have been given out?** It doesn't, so a variant that's cut by hand from the end of a product's list frees its code. A count would catch that, but it's a new field in a file that other programs read.
 - **Should a file be refused if a combination that's made has no variant?** It isn't, and the review shows that one as appearing. Refusing it would catch a variant on sale that's cut from the end, with no new field, but would lock staff out after a value is added by hand.
 - **How should other programs write stock?** They take no lock, so a write in the instant before a save is lost. One that writes back a copy from before a save undoes that save. They could take turns with the editor, or stock could have a file of its own.
 - **May the file's stock go below 0?** It may not, so one oversold variant stops the whole catalog from opening until the file is mended.
@@ -21,12 +20,15 @@
 6. What's saved is what the review page showed.
 7. A save never damages the catalog file, or overwrites what somebody else saved there.
 8. No one key, however often it's repeated, both asks to save and saves, or gets past a refused save.
+9. Cutting variants from a product that records its number of codes never frees a code.
 
 ## Other rules that a user would notice
 **Codes**
 - A code is the product's prefix and a number, counted from 001 in the form's order. A new variant's code is provisional until it's saved.
 - A prefix is capital letters and digits. It's chosen when the product is created, and is fixed once it's saved.
 - A combination that comes back after it retired gets a new code. So does a value that's deleted and typed again, even before a save. Undo, or removing an exclusion before the save, keeps the old code.
+- The file records how many codes each product has given out, as `codes_given`. A product whose list doesn't match it makes the file damaged, and the message names the product.
+- An older file still opens, and each product gains the number when that product is next saved. Gaining it doesn't make somebody else's draft out of date.
 - A product can't be deleted, since its codes would be free again. To discontinue it, exclude every variant.
 
 **Options**

@@ -24,7 +24,13 @@ pub data Variant { code: Text, description: Text, status: Status }
 
 // A variant's code comes from its position in `variants`. That list only grows, and a retired
 // variant stays in it, which is what keeps its code from being used again.
-pub data Product { prefix: Prefix, form: Form, variants: List<Variant> }
+pub data Product {
+  prefix: Prefix,
+  form: Form,
+  // The list's size when it was saved, which shows up a cut by hand. Older files don't have it.
+  codes_given: Int? = none,
+  variants: List<Variant>,
+}
 
 pub data Catalog { products: List<Product> }
 pub Catalog is Json { is_saved = true }
@@ -52,6 +58,13 @@ pub fn Product.blank(take prefix: Prefix) -> Product {
 }
 
 pub fn Product.is_blank(self) -> Bool { self == Product.blank(@prefix) }
+
+// A product that has only gained its number of codes is still the one that a draft began from.
+pub fn Product.is_same_version(self, other: Product) -> Bool {
+  claim result == (other == Product { ..self, codes_given: other.codes_given })
+
+  @prefix == other.prefix and @form == other.form and @variants == other.variants
+}
 
 pub spec fn Product.differs_only_in_stock(self, other: Product) -> Bool {
   @prefix == other.prefix

@@ -76,7 +76,10 @@ fn updated(contents: [u8]?, began_from: Product, product: Product) -> Catalog {
 
   // A save that was reported as failed may have reached the file, and can be tried again.
   current = catalog.product(product.prefix)
-  if current != began_from and current != product { fail Outdated { catalog } }
+  if not current.is_same_version(began_from) and not current.is_same_version(product) {
+    fail Outdated { catalog }
+  }
+
   catalog.put(product)
   catalog
 }
@@ -100,12 +103,12 @@ pub proof fn a_cut_is_noticed(draft: Draft, left: List<Variant>) {
   }
 }
 
-// The catalog has exactly this under its prefix. A product that has never been saved has nothing.
+// The catalog has this under its prefix. A product that has never been saved has nothing.
 spec fn has_version(catalog: Catalog, product: Product) -> Bool {
   if catalog.products.any(other => other.prefix == product.prefix) {
-    catalog.products.has(product)
+    catalog.products.any(other => other.is_same_version(product))
   } else {
-    product.is_blank()
+    Product.blank(product.prefix).is_same_version(product)
   }
 }
 

@@ -49,22 +49,31 @@ test "a save can be repeated" {
 }
 
 // Returns the T-shirt with TEE-004 retired, and writes it without the variant at this position.
-fn write_with_cut(position: Size) -> Product {
-  product = saved_after(stocked_tee(), [:add_exclusion([medium, blue]), :decide(3, :write_off)])
+fn write_with_cut(position: Size, codes_given: Int?) -> Product {
+  retired = saved_after(stocked_tee(), [:add_exclusion([medium, blue]), :decide(3, :write_off)])
+  product = Product { ..retired, codes_given }
   var cut = copy product
   _ = cut.variants.remove(position)
   io.save(file, encode(Catalog { products: [cut] }))
   product
 }
 
-test "a variant that's cut by hand from before the end of its list is noticed" {
-  _ = write_with_cut(each(0..3))
+test "a variant that's cut by hand is noticed, and the file is left alone" {
+  product = write_with_cut(each(0..4), 4)
+  cut = io.read(file)
+  expect load(file) fails Damaged { .. }
+  expect save(file, edited(product, [:add_values(0, ["L"])])) fails Damaged { .. }
+  expect io.read(file) == cut
+}
+
+test "in an older file, a cut from before the end of the list is noticed" {
+  _ = write_with_cut(each(0..3), none)
   expect load(file) fails Damaged { .. }
 }
 
 // README.md gives this limit.
-test "a variant that's cut from the end is noticed only by a draft that began before the cut" {
-  product = write_with_cut(3)
+test "in an older file, a cut from the end is noticed only by a draft that began before it" {
+  product = write_with_cut(3, none)
   expect save(file, edited(product, [:add_values(0, ["L"])])) fails Outdated { .. }
 
   later = edited(load(file).product("TEE"), [:add_values(0, ["L"])])

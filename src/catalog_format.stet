@@ -95,6 +95,11 @@ fn is_pattern(form: Form, ids: [ValueId]) -> Bool {
 fn variant_fault(product: Product) -> Text? {
   claim (result is none) == has_sound_variants(product)
 
+  listed = product.variants.size
+  if product.codes_given is some(given) and given != listed {
+    return "the number of codes given out is {given}, but it lists {listed}"
+  }
+
   var on_sale = Set<List<ValueId>>()
   for position, variant in product.variants {
     invariant every values: Combination {

@@ -36,6 +36,11 @@ test "a field that's out of range is refused" {
 
 test "a product that contradicts itself is refused" {
   expect fault_after("TEE-002", "TEE-009") == "in TEE, TEE-009 is where TEE-002 should be"
+  for given in [-1, 0, 3, 5] {
+    expect fault_after(`"codes_given":4`, `"codes_given":` + "{given}")
+      == "in TEE, the number of codes given out is {given}, but it lists 4"
+  }
+
   expect fault_after(`"id":2`, `"id":1`) == "in TEE, two values have the id 1"
   expect fault_after(`"next_id":5`, `"next_id":4`) == "in TEE, the id 4 isn't below next_id"
   expect fault_after(`{"id":1,"name":"S"},{"id":2,"name":"M"}`, "")

@@ -25,9 +25,11 @@ spec fn is_sound_form(form: Form) -> Bool {
     and every rule in form.rules { is_pattern(form, rule.values) }
 }
 
-// Each code is at its position, and each variant on sale is a different combination that's made.
+// Each code that was given out is at its position, and each variant on sale is a different
+// combination that's made.
 spec fn has_sound_variants(product: Product) -> Bool {
-  product.variants.sum(variant => variant.stock()) <= Int.max_value()
+  (product.codes_given is none or product.codes_given == product.variants.size)
+    and product.variants.sum(variant => variant.stock()) <= Int.max_value()
     and every position, variant in product.variants {
       variant.code == product.code_at(position)
         and if variant.status is :on_sale(listing) {

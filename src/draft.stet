@@ -132,7 +132,7 @@ pub fn Draft.with_stock_of(self, current: Product) -> Draft? {
   }
 
   if current.variants.size != @holdings.size { return none }
-  if current.without_stock() != @saved.without_stock() { return none }
+  if not current.without_stock().is_same_version(@saved.without_stock()) { return none }
 
   var holdings = copy @holdings
   for position, variant in current.variants {

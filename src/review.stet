@@ -243,7 +243,7 @@ pub fn publish(draft: Draft) -> Product {
     )
   }
 
-  Product { prefix: draft.saved.prefix, form: draft.form, variants }
+  Product { prefix: draft.saved.prefix, form: draft.form, codes_given: variants.size, variants }
 }
 
 fn Review.variant_at(self, draft: Draft, position: Size) -> Variant {

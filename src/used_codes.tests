@@ -59,3 +59,29 @@ test "an older file opens, and once its product is saved, a cut is refused" {
   expect summary(saved_products()[0])[2] == "TEE-003 Large 20.00"
   expect_refused_without_last_variant()
 }
+
+test "a product gains its number of codes when it's saved, and not before" {
+  io.save(file, older_file)
+  var driver = Driver.new()
+  driver.press("nMug\r\r3a\r8\rss\r")
+  expect saved_products().map(product => product.codes_given) == [none, 1]
+  driver.press("q\rss\r")
+  expect saved_products().map(product => product.codes_given) == [3, 1]
+}
+
+test "a save that only adds the number doesn't make somebody else's draft out of date" {
+  io.save(file, older_file)
+  var first = Driver.new(), second = Driver.new()
+  second.press("\r{to_large}r{clear}Large\r")
+  first.press("\r")
+  if each(false, true) {
+    first.press("4c5\rss\r")
+    expect second.press("ss\r").contains("the stock in the file has changed")
+  } else {
+    first.press("ss\r")
+    second.press("s")
+  }
+
+  expect second.press("s\r").contains("Saved to")
+  expect summary(saved_products()[0])[2] == "TEE-003 Large 20.00"
+}
