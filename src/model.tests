@@ -23,7 +23,7 @@ type Step =
   | count(u8, u8)
   | decide(u8, u8)
   | move_merged_stock
-  | restock(u8, u8)  // Another program changes a figure in the file.
+  | restock(u8, u8)  // Another program changes a figure in the file, perhaps to below 0.
   | save(u8)
 
 type Names = List<Text>  // Sorted. No two values ever have the same name.
@@ -103,7 +103,7 @@ fn Item.rewrite(edit self, change: fn(Names) -> Names) {
 fn Item.is_made(self, made: [Names]) -> Bool { @names is some(names) and made.has(names) }
 
 fn Item.needs_choice(self, made: [Names]) -> Bool {
-  not @is_made(made) and (@stock > 0 or @stock_in_file > 0)
+  not @is_made(made) and (@stock != 0 or @stock_in_file != 0)
 }
 
 fn Model.replace(edit self, name: Str, by: Names) {
@@ -261,7 +261,7 @@ fn Model.edit_for(edit self, draft: Draft, step: Step) -> Edit? {
     :move_merged_stock => {
       for edit item in @items {
         target = item.merged_into else continue
-        if item.stock > 0 and item.choice is none { item.choice = :move_to(target) }
+        if item.stock != 0 and item.choice is none { item.choice = :move_to(target) }
       }
 
       :move_merged_stock
@@ -283,7 +283,7 @@ fn Model.decide(edit self, draft: Draft, position: Size, pick: Int) -> Edit {
 }
 
 // Changes the stock in the file, and carries the draft over to it.
-fn Model.restock(edit self, edit draft: Draft, pick: u8, units: u8) {
+fn Model.restock(edit self, edit draft: Draft, pick: u8, units: Int) {
   position = Int(pick) % @items.size
   edit item = @items[position]
   if item.retirement is not none { return }
@@ -376,7 +376,7 @@ fn expect_agreement(steps: List<Step>) {
   var model = Model {}, draft = Draft.new(stocked_tee())
   for step in steps {
     match step {
-      :restock(pick, units) => model.restock(edit draft, pick, units % 8)
+      :restock(pick, units) => model.restock(edit draft, pick, Int(units % 12) - 4)
       :save(pick) => {
         product = model.save(edit draft, pick)
         model.check(product)

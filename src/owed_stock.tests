@@ -2,7 +2,8 @@
 import io
 import system { FakeDisk }
 import ./driver { Driver, down, escape, file, saved_products, write_catalog }
-import ./samples { saved_after, stocks, three_sizes }
+import ./samples { stocks, three_sizes }
+import ./wording { Refused }
 
 with Fs, Disk, FileInfo, FileControl = FakeDisk.new()
 
@@ -10,14 +11,10 @@ const to_small = down.repeat(2)
 
 // Opens the Tee after these figures have been put in the text of its file.
 fn editing_with(figures: [Int; 3]) -> Driver {
-  write_catalog([
-    saved_after(three_sizes(), [:count_stock(0, 100), :count_stock(1, 101), :count_stock(2, 102)]),
-  ])
-  var text = io.read_text(file)
-  for at, figure in figures {
-    text = text.replace("\"stock\": {100 + at}", "\"stock\": {figure}")
-  }
-
+  write_catalog([three_sizes()])
+  pieces = io.read_text(file).split_text(`"stock": 0`).map(piece => copy piece)
+  var text = copy pieces[0]
+  for at, figure in figures { text.add("\"stock\": {figure}{pieces[at + 1]}") }
   io.save(file, text)
 
   var driver = Driver.new()
@@ -42,4 +39,41 @@ test "what's owed can't be typed, is recorded when it's written off, and is othe
   driver.press(escape)
   expect driver.press("1{to_small}d5ws\r6").contains("TEE-001 S -2 written off")
   expect stocks(saved_products()[0]) == [0, 0, -1]
+}
+
+// Staff may move any of the variants' stock together.
+fn fits_however_moved(figures: [Int; 3]) -> Bool {
+  [a, b, c] = figures
+  [i128(a) + b, i128(a) + c, i128(b) + c, i128(a) + b + c].all(
+    total => Int.min_value() <= total <= Int.max_value()
+  )
+}
+
+fn expect_kept_or_refused(figures: [Int; 3]) {
+  if not fits_however_moved(figures) {
+    expect editing_with(figures) fails Refused {
+      reason: "Can't read the catalog: in TEE, there's too much stock to add up",
+    }
+
+    return
+  }
+
+  [small, medium, large] = figures
+  var driver = editing_with(figures)
+  expect driver.press("ss\r").contains("Saved to") and stocks(saved_products()[0]) == figures
+  expect driver.press("1{to_small}m\r5as\r").contains("Saved to")
+  expect stocks(saved_products()[0]) == [0, small + medium, large]
+  expect driver.press("1{to_small}m\r5as\r").contains("Saved to")
+  expect driver.press("q").contains("TEE Tee 1 {small + medium + large}")
+}
+
+test "any figures that can be added up are read, and no save changes their total" (
+  figures: [Int; 3],
+) {
+  expect_kept_or_refused(figures)
+}
+
+test "figures are refused only past the very limit, in either direction" {
+  near_limits = [Int.min_value(), Int.min_value() + 1, -1, 1, Int.max_value() - 1, Int.max_value()]
+  expect_kept_or_refused([each(near_limits), each(near_limits), each(-1, 0, 1)])
 }

@@ -10,6 +10,7 @@ with Fs, Disk, FileInfo, FileControl = FakeDisk.new()
 const home = "\x1b[H"
 
 type Pick = Size where it < 8
+type Figure = Int where -4 <= it < 8
 
 type Typing =
   | rename(row: Pick)
@@ -27,7 +28,7 @@ type Typing =
   | move_stock(row: Pick, target: Pick)
   | undo
 
-type Action = edit_by(Typing) | restock(variant: Pick, units: Pick) | settle_and_save(Pick) | save
+type Action = edit_by(Typing) | restock(variant: Pick, units: Figure) | settle_and_save(Pick) | save
 type Actions = List<Action> where it.size <= 12
 
 fn go_to(page: Int, row: Size) -> Text { "{page}{home}{down.repeat(row)}" }
