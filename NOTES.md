@@ -3,7 +3,6 @@
 ## Open questions about the spec
 - **Should a file be refused if a combination that's made has no variant?** It isn't, and the review shows that one as appearing. Refusing it would catch a variant on sale that's cut from the end, with no new field, but would lock staff out after a value is added by hand.
 - **How should other programs write stock?** They take no lock, so a write in the instant before a save is lost. One that writes back a copy from before a save undoes that save. They could take turns with the editor, or stock could have a file of its own.
-- **May the file's stock go below 0?** It may not, so one oversold variant stops the whole catalog from opening until the file is mended.
 - **Which wins, a count or a newer figure in the file?** The file's figure. Staff are told that stock has changed, but not which counts were dropped.
 - **When do two price rules disagree?** A rule is as specific as the number of options that it names. We count a disagreement only where it leaves a variant's price in doubt. So changing a rule settles it, and so does a more specific rule or the variant's own price.
 - **What may be decided about stock?** We offer two things: move all of it to another variant of the product, or write it off.
@@ -15,7 +14,7 @@
 1. Renaming or reordering options or their values never changes a stock code.
 2. A retired code is never used again, and no two variants share a code.
 3. A variant with stock never vanishes until somebody has said what happens to that stock.
-4. Saving never loses or invents stock. Every unit stays, is moved or is written off.
+4. Saving never loses or invents stock, whether it's on hand or owed. Every unit stays, is moved or is written off.
 5. Nothing is saved while a variant has no price, or its most specific price rules disagree.
 6. What's saved is what the review page showed.
 7. A save never damages the catalog file, or overwrites what somebody else saved there.
@@ -44,7 +43,10 @@
 **Prices and stock**
 - A price is 0 or more, with two decimal places and no currency. A rule sets the whole price, and isn't a surcharge.
 - On the prices page, a rule counts each variant for which it's among the most specific. So two that agree both count it.
-- Stock is a whole number, 0 or more. Counting a variant down to 0 and retiring it in the same save still needs a decision.
+- Stock is a whole number. A figure below 0 in the file is units owed, and is shown and kept. Staff type only counts of 0 or more.
+- What's owed counts as stock: the variant can't retire without a decision, a move adds the figure to its destination, and a write-off records it.
+- A product's stock on hand has to add up within 64 bits, and so has what it owes. A file or a count that goes past either is refused.
+- Counting a variant as 0 and retiring it in the same save still needs a decision.
 - A decision is asked for again if the variant comes back and retires again, or if the stock's destination is no longer made.
 
 **Saving**

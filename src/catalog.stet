@@ -11,7 +11,9 @@ fn is_prefix(text: Str) -> Bool {
   not text.is_empty() and text.bytes.all(byte => byte is 'A'..='Z' | '0'..='9')
 }
 
-pub type Stock = Int where it >= 0
+// A figure below 0 is units owed. Only another program makes one, since staff type a `Count`.
+pub type Stock = Int
+pub type Count = Int where it >= 0
 
 pub data Listing { values: Combination, price: Price, has_own_price: Bool, stock: Stock }
 
@@ -43,12 +45,19 @@ pub spec fn Variant.sells(self, values: [ValueId]) -> Bool {
   @status is :on_sale(listing) and listing.values == values
 }
 
-// Any of a product's stock may be moved into one variant, so the whole of it has to fit in an Int.
+// Any of a product's stock may be moved into one variant, so all that's on hand has to fit in an
+// Int, and so has all that's owed.
 pub fn is_countable(stocks: [Stock]) -> Bool {
-  claim result == (stocks.sum() <= Int.max_value())
+  claim result
+    == (stocks.sum(stock => max(stock, 0)) <= Int.max_value()
+      and stocks.sum(stock => min(stock, 0)) >= Int.min_value())
 
-  var total = 0
-  for stock in stocks { total = total.checked_add(stock) else return false }
+  var on_hand = 0, owed = 0
+  for stock in stocks {
+    on_hand = on_hand.checked_add(max(stock, 0)) else return false
+    owed = owed.checked_add(min(stock, 0)) else return false
+  }
+
   true
 }
 

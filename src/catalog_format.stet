@@ -118,9 +118,12 @@ fn variant_fault(product: Product) -> Text? {
     if not on_sale.add(listing.values) { return "{variant.code} repeats another variant" }
   }
 
-  if not is_countable(product.variants.map(variant => variant.stock())) {
-    return "there's too much stock to add up"
-  }
-
+  if not has_countable_stock(product) { return "there's too much stock to add up" }
   none
+}
+
+fn has_countable_stock(product: Product) -> Bool {
+  claim result == stock_fits(product)
+
+  is_countable(product.variants.map(variant => variant.stock()))
 }

@@ -20,7 +20,9 @@ test "a catalog reads back as it was written" {
   expect decode(encode(catalog)) == catalog
 }
 
-test "another program may change the stock" { expect fault_after(`"stock":5`, `"stock":4`) is none }
+test "another program may change the stock" {
+  expect fault_after(`"stock":5`, each(`"stock":4`, `"stock":-5`)) is none
+}
 
 test "a file that isn't a catalog is refused" {
   expect decode(each("", `{}`, "[]", "shopping list", `{"products":[],"more":1}`)) fails Damaged {
@@ -29,7 +31,7 @@ test "a file that isn't a catalog is refused" {
 }
 
 test "a field that's out of range is refused" {
-  expect fault_after(`"stock":5`, `"stock":-5`) is not none
+  expect fault_after(`"stock":5`, `"stock":-9223372036854775809`) is not none
   expect fault_after(`20.00`, `-20.00`) is not none
   expect fault_after(`"prefix":"TEE"`, `"prefix":"T-E"`) is not none
 }

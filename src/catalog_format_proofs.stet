@@ -29,7 +29,7 @@ spec fn is_sound_form(form: Form) -> Bool {
 // combination that's made.
 spec fn has_sound_variants(product: Product) -> Bool {
   (product.codes_given is none or product.codes_given == product.variants.size)
-    and product.variants.sum(variant => variant.stock()) <= Int.max_value()
+    and stock_fits(product)
     and every position, variant in product.variants {
       variant.code == product.code_at(position)
         and if variant.status is :on_sale(listing) {
@@ -38,4 +38,9 @@ spec fn has_sound_variants(product: Product) -> Bool {
             and every earlier in 0..position { not product.variants[earlier].sells(listing.values) }
         }
     }
+}
+
+spec fn stock_fits(product: Product) -> Bool {
+  product.variants.sum(variant => max(variant.stock(), 0)) <= Int.max_value()
+    and product.variants.sum(variant => min(variant.stock(), 0)) >= Int.min_value()
 }

@@ -1,5 +1,5 @@
 // The questions that the editor can ask, and the edits that their answers stand for.
-import ./catalog { Prefix, Stock }
+import ./catalog { Count, Prefix }
 import ./combination { Combination, Pattern, ValueId }
 import ./draft { Draft, Edit }
 import ./form { Form }
@@ -89,7 +89,7 @@ pub fn Prompt.outcome(self, draft: Draft) -> Outcome {
       :change(:replace_rule(at, Rule { values, price: read_price(@typed) }))
     :own_price(values) if @typed.is_blank() => :change(:set_own_price(values, none))
     :own_price(values) => :change(:set_own_price(values, read_price(@typed)))
-    :stock(variant) => :change(:count_stock(variant, read_stock(@typed)))
+    :stock(variant) => :change(:count_stock(variant, read_count(@typed)))
   }
 }
 
@@ -98,8 +98,8 @@ pub fn read_prefix(typed: Str) -> Prefix {
     else fail Refused { reason: "Use the letters A to Z and digits, as in TEE." }
 }
 
-fn read_stock(typed: Str) -> Stock {
-  if typed.trim().to_int() is some(count) and Stock.of(count) is some(stock) { return stock }
+fn read_count(typed: Str) -> Count {
+  if typed.trim().to_int() is some(number) and Count.of(number) is some(count) { return count }
   fail Refused { reason: "Type a whole number of 0 or more." }
 }
 
@@ -183,12 +183,9 @@ pub fn move_stock_menu(draft: Draft, review: Review, variant: Size) -> Dialog {
   }
 
   saved = draft.saved.variants[variant]
-  menu(
-    "Move the stock of {saved.code}",
-    "Sell {holding.stock} of {saved.description} as:",
-    choices,
-    selected,
-  )
+  units = "{holding.stock} of {saved.description}"
+  hint = if holding.stock < 0 { "Add the {units}, which is owed, to:" } else { "Sell {units} as:" }
+  menu("Move the stock of {saved.code}", hint, choices, selected)
 }
 
 pub fn pick_pattern(form: Form, purpose: Purpose, start: [ValueId]) -> Dialog {

@@ -1,6 +1,6 @@
 // A product as it's being edited. A draft follows each saved variant through the changes to the
 // form, so that the variant keeps its code.
-import ./catalog { Prefix, Product, Stock, Variant, is_countable }
+import ./catalog { Count, Prefix, Product, Stock, Variant, is_countable }
 import ./combination { Combination, Pattern, ValueId, substitute, without }
 import ./form { Form, clean_name }
 import ./pricing { Price, Rule }
@@ -49,7 +49,7 @@ pub type Edit =
   | replace_rule(Size, Rule)
   | remove_rule(Size)
   | set_own_price(Combination, Price?)
-  | count_stock(variant: Size, Stock)
+  | count_stock(variant: Size, Count)
   | decide(variant: Size, Decision?)
   // Sends each merged variant's stock to the variant that took its place, unless it's been decided.
   | move_merged_stock
@@ -113,8 +113,10 @@ pub fn Draft.has_changes(self) -> Bool { self != Draft.new(@saved.value) }
 pub fn Draft.with_stock_of(self, current: Product) -> Draft? {
   claim (result is not none)
     == (current.differs_only_in_stock(@saved.value)
-      and range_list(0, @holdings.size).sum(position => @newest_stock(current, position))
-        <= Int.max_value())
+      and range_list(0, @holdings.size).sum(position => max(@newest_stock(current, position), 0))
+        <= Int.max_value()
+      and range_list(0, @holdings.size).sum(position => min(@newest_stock(current, position), 0))
+        >= Int.min_value())
   claim if result is some(draft) {
     draft.saved.value == current
       and draft.form == @form
@@ -143,7 +145,18 @@ pub fn Draft.with_stock_of(self, current: Product) -> Draft? {
   }
 
   stocks = holdings.map(holding => holding.stock)
-  proof same_sum(stocks, stocks.size, stock => stock, position => @newest_stock(current, position))
+  proof same_sum(
+    stocks,
+    stocks.size,
+    stock => max(stock, 0),
+    position => max(@newest_stock(current, position), 0),
+  )
+  proof same_sum(
+    stocks,
+    stocks.size,
+    stock => min(stock, 0),
+    position => min(@newest_stock(current, position), 0),
+  )
   if not is_countable(stocks) { return none }
   Draft { ..self, saved: Frozen.of(current), holdings }
 }
@@ -243,7 +256,7 @@ fn Draft.drop_moot_decisions(edit self) {
   }
 }
 
-fn Draft.count_stock(edit self, variant: Size, stock: Stock) {
+fn Draft.count_stock(edit self, variant: Size, stock: Count) {
   require variant < @holdings.size and @continues_as(variant) is not none
 
   var stocks = @holdings.map(holding => holding.stock)
@@ -260,7 +273,7 @@ fn Draft.move_merged_stock(edit self) {
 }
 
 pub fn Holding.awaits_merged_move(self) -> Bool {
-  @place is :merged_into(_) and @stock > 0 and @decision is none
+  @place is :merged_into(_) and @stock != 0 and @decision is none
 }
 
 fn Draft.add_option(edit self, name: Str, values: [Text], inherited: Size) {

@@ -87,3 +87,8 @@ test "a draft isn't carried over if its counts and the file's couldn't be added 
   expect counted.with_stock_of(restocked(tee(), 1, 1)) is not none
   expect counted.with_stock_of(restocked(tee(), 1, 2)) is none
 }
+
+test "what's owed doesn't make room for a count that's too large" {
+  owing = restocked(restocked(tee(), 0, -5), 1, 1)
+  expect edited(owing, [:count_stock(2, Int.max_value())]) fails TooMuchStock {}
+}

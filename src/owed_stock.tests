@@ -77,3 +77,13 @@ test "figures are refused only past the very limit, in either direction" {
   near_limits = [Int.min_value(), Int.min_value() + 1, -1, 1, Int.max_value() - 1, Int.max_value()]
   expect_kept_or_refused([each(near_limits), each(near_limits), each(-1, 0, 1)])
 }
+
+test "a variant that owed stock needs a decision even after it's counted as 0" {
+  var driver = editing_with([-2, 0, 0])
+  expect driver.press("4c0\r1{to_small}d5").contains("retires! TEE-001 S -2 → 0 undecided")
+}
+
+test "the menu says that what's being moved is owed" {
+  var driver = editing_with([-2, 0, 0])
+  expect driver.press("1{to_small}d5m").contains("Add the -2 of S, which is owed, to:")
+}

@@ -85,7 +85,7 @@ fn saved_fate(draft: Draft, position: Size) -> Fate {
   if draft.continues_as(position) is some(values) { return :continues(offer_for(draft, values)) }
 
   // Counting a variant down to nothing is no way around the question.
-  has_stock = saved.stock() > 0 or draft.holdings[position].stock > 0
+  has_stock = saved.stock() != 0 or draft.holdings[position].stock != 0
   :retires(if has_stock { :undecided } else { :no_stock })
 }
 

@@ -87,8 +87,8 @@ spec fn offers_all(form: Form, fates: [Fate]) -> Bool {
 }
 
 spec fn has_stock(draft: Draft, position: Size) -> Bool {
-  draft.holdings[position].stock > 0
-    or (draft.saved.variants[position].status is :on_sale(listing) and listing.stock > 0)
+  draft.holdings[position].stock != 0
+    or (draft.saved.variants[position].status is :on_sale(listing) and listing.stock != 0)
 }
 
 // It's the variant's own price, or else there are most specific rules, and they all give it.

@@ -113,7 +113,7 @@ fn expect_no_harm(before: [Variant], after: [Variant]) {
   for position, variant in before {
     expect after[position].code == variant.code
     if variant.status is :retired(_) { expect after[position] == variant }
-    if variant.stock() > 0 and after[position].status is :retired(retirement) {
+    if variant.stock() != 0 and after[position].status is :retired(retirement) {
       expect retirement.moved is not none or retirement.written_off is not none
     }
   }
