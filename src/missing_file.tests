@@ -1,7 +1,7 @@
 // A file that has gone while the editor runs isn't a new catalog, in which every code is free.
 import io
 import system { FakeDisk }
-import ./driver { Driver, file, saved_products }
+import ./driver { Driver, escape, file, saved_products, write_catalog }
 import ./samples { stocks, three_sizes }
 
 with Fs, Disk, FileInfo, FileControl = FakeDisk.new()
@@ -24,4 +24,85 @@ test "while the file is away nothing opens or saves, and when it's back both wor
   io.rename(elsewhere, file)
   expect driver.press("s\r").contains("Saved to")
   expect driver.press("q\r").contains("Tee (TEE)")
+}
+
+type Outside = create | damage | move_away | put_back
+type Step = outside(Outside) | open | describe_new | save
+type Steps = List<Step> where it.size <= 12
+
+fn change_file(change: Outside) {
+  match change {
+    :create => write_catalog([three_sizes()])
+    :damage => io.save(file, "oops")
+    :move_away => if io.exists(file) { io.rename(file, elsewhere) }
+    :put_back => if io.exists(elsewhere) { io.rename(elsewhere, file) }
+  }
+}
+
+fn Driver.close(edit self) {
+  if @app.editor is not none { @press("qy") }
+}
+
+// Presses keys that use the file. `has_met_file` is whether this run has read or written it.
+fn Driver.use_file(edit self, keys: Str, edit has_met_file: Bool) -> ignorable Text {
+  is_missing = has_met_file and not io.exists(file)
+  (listed, draft) = (@app.catalog, @app.editor?.draft)
+  screen = @press(keys)
+  expect screen.contains(missing) == is_missing
+  if is_missing {
+    expect not io.exists(file) and @app.catalog == listed and @app.editor?.draft == draft
+  }
+
+  if io.exists(file) { has_met_file = true }
+  screen
+}
+
+fn expect_no_second_file(starts_with_file: Bool, steps: List<Step>) {
+  if starts_with_file { change_file(:create) }
+  var driver = Driver.new(), has_met_file = starts_with_file
+  for at, step in steps {
+    match step {
+      :outside(change) => change_file(change)
+      :open => {
+        driver.close()
+        if not driver.app.catalog.products.is_empty() { driver.use_file("\r", edit has_met_file) }
+      }
+      :describe_new => {
+        driver.close()
+        driver.press("nP{at}\r\r3a\r9\r")
+      }
+      :save => if driver.app.editor is not none {
+        is_new_catalog = not has_met_file and not io.exists(file)
+        screen = driver.use_file("5s\r", edit has_met_file)
+        if is_new_catalog { expect screen.contains("Saved to") }
+        if driver.app.editor?.dialog is not none { driver.press(escape) }
+      }
+    }
+  }
+}
+
+test "the file is reported missing just when this run has read or written it" (
+  starts_with_file: Bool,
+  steps: Steps,
+) {
+  set_time_limit(120s)
+  expect_no_second_file(starts_with_file, steps + [:outside(:move_away), :describe_new, :save])
+}
+
+test "a save that's refused has still read the file" {
+  var driver = Driver.new()
+  driver.press("nTee\r\r3a\r9\r")
+  room = Fs.free_bytes
+  if each(some(Outside.create), some(:damage), none) is some(change) {
+    change_file(change)
+  } else {
+    write_catalog([])
+    Fs.free_bytes = 0
+  }
+
+  expect driver.press("ss\r").contains("Not saved")
+  Fs.free_bytes = room
+  change_file(:move_away)
+  driver.press(escape)
+  expect driver.press("s\r").contains(missing) and not io.exists(file)
 }
