@@ -59,4 +59,5 @@
 - If a save finds that only the product's stock has changed in the file, it keeps the edits and shows the review again. The file's figure replaces a count of that variant, and its decision is asked for again.
 - If anything else about the product has changed, the save is refused, and the edits have to be made again on the newer version.
 - A product that the file couldn't be read with is never saved. Only a bug can make one, and the notice says so.
+- Starting with no file begins a new catalog. But once this run has read or written the file, even in a save that was refused, its absence is an error. Opening a product or saving then says that the file is missing, writes nothing and keeps the edits. Both work when it's back.
 - An empty file is treated as damaged, and not as a new catalog.

@@ -1,7 +1,7 @@
 // The state of the whole program: the catalog's products, and the one that's open.
 import io
 import ./catalog { Catalog, Prefix, Product }
-import ./catalog_file { Outdated, Unsound }
+import ./catalog_file { CatalogFile, Missing, Outdated, Unsound }
 import ./catalog_format { Damaged }
 import ./dialog { read_prefix }
 import ./draft { Draft }
@@ -14,7 +14,7 @@ import ./wording { Refused, explained, unsettled_text }
 pub data NewProduct { name: Text? = none, typed: Text = "", error: Text = "" }
 
 pub data App {
-  path: Path,
+  file: CatalogFile,
   catalog: Frozen<Catalog>,
   selected: Size = 0,
   notice: Text = "",
@@ -22,13 +22,17 @@ pub data App {
   editor: Editor? = none,
 }
 
-pub fn App.new(take path: Path) -> App { App { catalog: Frozen.of(read_catalog(path)), path } }
+pub fn App.new(take path: Path) -> App {
+  var file = CatalogFile.new(path)
+  App { catalog: Frozen.of(read_catalog(edit file)), file }
+}
 
-fn read_catalog(path: Path) -> Catalog {
-  catalog_file.load(path) catch e {
+fn read_catalog(edit file: CatalogFile) -> Catalog {
+  file.load() catch e {
     reason = match e {
       io.Error(error) => "{error}"
       Damaged(damage) => damage.reason
+      Missing(_) => "the file is missing."
     }
 
     fail Refused { reason: "Can't read the catalog: {reason}" }
@@ -38,7 +42,7 @@ fn read_catalog(path: Path) -> Catalog {
 // Reads the file again first, since the list may have been on the screen for hours.
 pub fn App.open_selected(edit self) {
   prefix = @catalog.products[@selected].prefix
-  @catalog = Frozen.of(read_catalog(@path) catch refused {
+  @catalog = Frozen.of(read_catalog(edit @file) catch refused {
     @notice = refused.reason
     return
   })
@@ -52,16 +56,18 @@ pub fn App.open_selected(edit self) {
 
 // Writes the product that's open to the file. If that can't be done, the draft stays as it is.
 pub fn App.save(edit self) {
-  claim before catalog_file.save(path, draft) {
-    path == old @path and old @editor is some(shown) and identical(draft, shown.draft.value)
+  claim before CatalogFile.save(file, draft) {
+    file == old @file and old @editor is some(shown) and identical(draft, shown.draft.value)
   }
 
   edit editor = @editor else return
-  @catalog = Frozen.of(catalog_file.save(@path, editor.draft.value) catch e {
+  @catalog = Frozen.of(@file.save(editor.draft.value) catch e {
     match e {
       Unsettled(unsettled) => editor.notice = unsettled_text(unsettled.problems)
       io.Error(error) => editor.notice = "Not saved: {error}"
       Damaged(damage) => editor.notice = "Not saved, since the file is damaged: {damage.reason}"
+      Missing(_) =>
+        editor.notice = "Not saved, since the file is missing. Put it back, and save again."
       Unsound(unsound) => editor.notice = "Not saved, because of a bug: {unsound.fault}"
       Outdated(outdated) => {
         @catalog = Frozen.of(outdated.catalog)
@@ -73,7 +79,7 @@ pub fn App.save(edit self) {
   })
 
   saved = @catalog.product(editor.draft.saved.prefix)
-  editor.restart(Draft.new(saved), "Saved to {@path.display()}.")
+  editor.restart(Draft.new(saved), "Saved to {@file.path.display()}.")
 }
 
 // Takes the answer to whichever question the new product is at.

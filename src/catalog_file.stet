@@ -14,49 +14,74 @@ pub data Outdated { catalog: Catalog }
 // The product would fail the checks that the file is read with. Only a bug can make one.
 pub data Unsound { fault: Text }
 
-// A missing file is an empty catalog.
-pub fn load(path: Path) -> Catalog {
-  contents = io.read(path) catch io.Error { reason: :missing, .. } {
-    return Catalog { products: [] }
+// The file has gone since this run read or wrote it.
+pub data Missing {}
+
+// No file means a new catalog, but only until this run has read or written one.
+pub type CatalogFile { pub readonly path: Path, pub readonly has_existed: Bool = false }
+
+pub fn CatalogFile.new(take path: Path) -> CatalogFile { CatalogFile { path } }
+
+pub fn CatalogFile.load(edit self) -> Catalog {
+  claim @has_existed == (old @has_existed or io.read returned _)
+  claim if succeeds and old @has_existed { io.read returned _ }
+
+  contents = io.read(@path) catch io.Error { reason: :missing, .. } {
+    return catalog_in(none, @has_existed)
   }
 
+  @has_existed = true
   decode(contents)
 }
 
 // Saves the draft's product, and leaves the others as they are in the file. Returns the catalog
 // that it wrote.
-pub fn save(path: Path, draft: Draft) -> Catalog {
-  claim before io.update(written_to, _, _, _) { written_to == path and publish(draft) returned _ }
-  claim before updated(_, began_from, product) {
+pub fn CatalogFile.save(edit self, draft: Draft) -> Catalog {
+  claim before io.update(written_to, _, _, _) {
+    written_to == old @path and publish(draft) returned _
+  }
+
+  claim before updated(_, has_existed, _, _) {
+    if old @has_existed { has_existed }
+  }
+
+  claim before updated(_, _, began_from, product) {
     began_from == draft.saved.value and publish(draft) returned product
   }
 
   claim if succeeds { io.update returned _ and last updated returned result }
+  claim if succeeds or old @has_existed { @has_existed }
   claim never uses files except [io.update]
 
   product = publish(draft)
   var catalog = Catalog { products: [] }
-  io.update(path, wait: time_to_wait, contents => {
+  io.update(@path, wait: time_to_wait, contents => {
     // These are the bytes that the file has, and the bytes that replace them.
     claim if succeeds {
       result == encode(catalog)
-        and catalog == updated(contents, draft.saved.value, product)
+        and catalog == updated(contents, @has_existed, draft.saved.value, product)
         and is_sound(catalog)  // So it can be read again, as `reads_back` proves.
     }
 
-    catalog = updated(contents, draft.saved.value, product)
+    if contents is not none { @has_existed = true }
+    catalog = updated(contents, @has_existed, draft.saved.value, product)
     encode(catalog)
-  })
+  }) catch io.Error(error) {
+    // The whole folder may have gone.
+    if @has_existed and error.reason is :missing { fail Missing {} }
+    fail error
+  }
 
+  @has_existed = true
   catalog
 }
 
 // Returns the catalog that a file with these contents should be given.
-fn updated(contents: [u8]?, began_from: Product, product: Product) -> Catalog {
+fn updated(contents: [u8]?, has_existed: Bool, began_from: Product, product: Product) -> Catalog {
   require began_from.prefix == product.prefix
 
   // Nobody's save is overwritten, and nothing else stops a sound product.
-  claim if catalog_in(contents) returns found {
+  claim if catalog_in(contents, has_existed) returns found {
     is_current = has_version(found, began_from) or has_version(found, product)
     succeeds == (is_current and is_sound_product(product))
   } else {
@@ -64,15 +89,15 @@ fn updated(contents: [u8]?, began_from: Product, product: Product) -> Catalog {
   }
 
   claim if succeeds {
-    changes_only(catalog_in(contents), result, product) and is_sound(result)
+    changes_only(catalog_in(contents, has_existed), result, product) and is_sound(result)
   }
 
-  claim if fails Outdated(outdated) { outdated.catalog == catalog_in(contents) }
+  claim if fails Outdated(outdated) { outdated.catalog == catalog_in(contents, has_existed) }
 
   // One unsound product would lock staff out of the whole catalog.
   if product_fault(product) is some(fault) { fail Unsound { fault } }
 
-  var catalog = catalog_in(contents)
+  var catalog = catalog_in(contents, has_existed)
 
   // A save that was reported as failed may have reached the file, and can be tried again.
   current = catalog.product(product.prefix)
@@ -84,14 +109,16 @@ fn updated(contents: [u8]?, began_from: Product, product: Product) -> Catalog {
   catalog
 }
 
-fn catalog_in(contents: [u8]?) -> Catalog {
-  // A damaged file is never taken for an empty one.
+fn catalog_in(contents: [u8]?, has_existed: Bool) -> Catalog {
+  // Neither a damaged file nor one that has gone is taken for an empty one.
   claim match contents {
-    none => succeeds and result.products.is_empty()
+    none => if has_existed { fails Missing } else { succeeds and result.products.is_empty() }
     some(bytes) => if decode(bytes) returns found { succeeds and result == found } else { fails }
   }
 
-  if contents is some(bytes) { decode(bytes) } else { Catalog { products: [] } }
+  if contents is some(bytes) { return decode(bytes) }
+  if has_existed { fail Missing {} }
+  Catalog { products: [] }
 }
 
 // Whichever variants are cut from a product that's been saved, it no longer passes the checks that

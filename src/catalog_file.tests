@@ -10,6 +10,17 @@ with Fs, Disk, FileInfo, FileControl = FakeDisk.new()
 
 const file = "catalog.json"
 
+// Each of these stands for a separate run of the program.
+fn load(path: Path) -> Catalog {
+  var fresh = CatalogFile.new(path)
+  fresh.load()
+}
+
+fn save(path: Path, draft: Draft) -> Catalog {
+  var fresh = CatalogFile.new(path)
+  fresh.save(draft)
+}
+
 fn start_with_tee() { io.save(file, encode(Catalog { products: [stocked_tee()] })) }
 
 fn new_mug() -> Draft {
@@ -22,6 +33,16 @@ test "the first save makes the file" {
   expect load(file).products.is_empty()
   expect save(file, new_mug()) == load(file)
   expect summary(load(file).product("MUG")) == ["MUG-001 Mug 8.00"]
+}
+
+test "the file is missing if its whole folder has been moved" {
+  io.make_folders("shop")
+  var in_shop = CatalogFile.new("shop/catalog.json")
+  _ = in_shop.save(new_mug())
+  io.rename("shop", "old shop")
+  expect in_shop.load() fails Missing {}
+  expect in_shop.save(new_mug()) fails Missing {}
+  expect not io.exists("shop")
 }
 
 test "a draft with a problem isn't saved" {

@@ -4,7 +4,7 @@ import extra/term_ui as ui
 import extra/tui { Frame }
 import ./app { App }
 import ./catalog { Catalog, Product }
-import ./catalog_file
+import ./catalog_file { CatalogFile }
 import ./catalog_format
 import ./review { publish }
 import ./view
@@ -24,7 +24,10 @@ pub fn write_catalog(products: List<Product>) {
   io.save(file, catalog_format.encode(Catalog { products }))
 }
 
-pub fn saved_products() -> List<Product> { catalog_file.load(file).products }
+pub fn saved_products() -> List<Product> {
+  var fresh = CatalogFile.new(file)
+  fresh.load().products
+}
 
 pub fn Driver.new() -> Driver {
   Driver { app: App.new(file), session: ui.Session.new((80, 24)) }

@@ -8,12 +8,12 @@ import system
 import terminal
 import extra/term_ui as ui
 import ./app { App }
-import ./catalog_file
+import ./catalog_file { CatalogFile }
 import ./view
 
 // Nothing else writes to a file.
-claim never uses files except [files.read, catalog_file.save]
-claim never uses catalog_file.save except [App.save]
+claim never uses files except [files.read, CatalogFile.save]
+claim never uses CatalogFile.save except [App.save]
 claim never uses App.save except [view.show]
 
 // Edits the products in the catalog FILE, which is created at the first save.

@@ -26,7 +26,7 @@ pub fn show(edit app: App) {
 
 fn product_list(edit app: App) {
   products = app.catalog.products
-  ui.panel("Products in {app.path.display()}", height: :fill, padding: (1, 0), () => {
+  ui.panel("Products in {app.file.path.display()}", height: :fill, padding: (1, 0), () => {
     if products.is_empty() {
       return ui.text("There are none yet. Press n to describe one.", style: muted)
     }
