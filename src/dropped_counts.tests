@@ -34,3 +34,73 @@ test "a count that the file's figure replaces is reported, and marked until the 
   expect not driver.press("s\r").contains("dropped")
   expect stocks(saved_products()[0]) == [3, 7, 4]
 }
+
+// There are few figures, so that a count often equals the file's old or new one.
+type Which = Size where it < 3
+type Typed = Int where 0 <= it <= 2
+type Figure = Int where -1 <= it <= 2
+type Step = count(Which, Typed) | restock(Which, Figure) | save | reopen
+type Steps = List<Step> where it.size <= 12
+
+// What staff know of one variant.
+data Shelf { last_read: Int = 0, count: Int? = none, is_dropped: Bool = false }
+
+fn Shelf.to_save(self) -> Int {
+  if @is_dropped { @last_read } else { @count else @last_read }
+}
+
+fn shelves_in_file() -> List<Shelf> {
+  stocks(saved_products()[0]).map(last_read => Shelf { last_read })
+}
+
+fn Driver.save(edit self, edit shelves: List<Shelf>) {
+  in_file = stocks(saved_products()[0])
+  wanted = shelves.map(shelf => shelf.to_save())
+  screen = @press("5s\r")
+  if in_file == shelves.map(shelf => shelf.last_read) or in_file == wanted {
+    expect screen.contains("Saved to") and stocks(saved_products()[0]) == wanted
+    shelves = shelves_in_file()
+    return
+  }
+
+  for at, figure in in_file {
+    edit shelf = shelves[at]
+    if figure == shelf.last_read { continue }
+    shelf.last_read = figure
+    shelf.is_dropped = shelf.count is some(count) and count != figure
+  }
+
+  expect screen.contains(match shelves.count(shelf => shelf.is_dropped) {
+    0 => "has changed. Check"
+    1 => " 1 count was dropped"
+    else => " {shelves.count(shelf => shelf.is_dropped)} counts were dropped"
+  })
+}
+
+test "every count is either saved or marked as dropped" (first: Steps, later: Steps) {
+  set_time_limit(120s)
+  var driver = Driver.editing(three_sizes()), shelves = shelves_in_file()
+  for step in first + [:save] + later + [:save, :save] {
+    match step {
+      :count(at, units) => {
+        driver.count(at, units)
+        shelves[at] = Shelf { last_read: shelves[at].last_read, count: units }
+      }
+      :restock(at, units) => restock(at, units)
+      :save => driver.save(edit shelves)
+      :reopen => {
+        driver.press("qy\r")
+        shelves = shelves_in_file()
+      }
+    }
+
+    rows = driver.press("5").lines().map(line => copy line)
+    for at, shelf in shelves {
+      row = rows.first_where(line => line.contains("TEE-00{at + 1}")) else panic("it has no row")
+      expect row.contains("dropped") == shelf.is_dropped
+      if shelf.is_dropped and shelf.count is some(count) {
+        expect row.ends_with(" {shelf.last_read} (count of {count} dropped)")
+      }
+    }
+  }
+}
