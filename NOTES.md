@@ -3,7 +3,6 @@
 ## Open questions about the spec
 - **Should a file be refused if a combination that's made has no variant?** It isn't, and the review shows that one as appearing. Refusing it would catch a variant on sale that's cut from the end, with no new field, but would lock staff out after a value is added by hand.
 - **How should other programs write stock?** They take no lock, so a write in the instant before a save is lost. One that writes back a copy from before a save undoes that save. They could take turns with the editor, or stock could have a file of its own.
-- **Which wins, a count or a newer figure in the file?** The file's figure. Staff are told that stock has changed, but not which counts were dropped.
 - **When do two price rules disagree?** A rule is as specific as the number of options that it names. We count a disagreement only where it leaves a variant's price in doubt. So changing a rule settles it, and so does a more specific rule or the variant's own price.
 - **What may be decided about stock?** We offer two things: move all of it to another variant of the product, or write it off.
 - **Where does stock come from?** Staff count it in the form, once the variant has been saved and has a code.
@@ -57,6 +56,9 @@
 - Undo goes back as far as the last time that the product was read from the file or saved.
 - Several people may save different products in one file. Other programs may change the `stock` figures in it.
 - If a save finds that only the product's stock has changed in the file, it keeps the edits and shows the review again. The file's figure replaces a count of that variant, and its decision is asked for again.
+- The notice then says how many counts were dropped. The review marks each such variant and gives the dropped count, until it's counted again or the product is saved or closed. A count that equals the file's new figure isn't marked.
+- If the stock changes again before the save, the notice's number covers all that are still marked. Marked variants are listed first, after those that retire or have a problem.
+- A count that confirms the figure on the screen is a count too, so it can be dropped, and undone. It isn't a change to save.
 - If anything else about the product has changed, the save is refused, and the edits have to be made again on the newer version.
 - A product that the file couldn't be read with is never saved. Only a bug can make one, and the notice says so.
 - Starting with no file begins a new catalog. But once this run has read or written the file, even in a save that was refused, its absence is an error. Opening a product or saving then says that the file is missing, writes nothing and keeps the edits. Both work when it's back.

@@ -24,6 +24,8 @@ pub type Draft {
   pub readonly form: Form,
   pub readonly holdings: List<Holding>,  // One for each saved variant, in the same order.
   pub readonly own_prices: Map<Combination, Price>,
+  // The last count of each variant that's had one, by position, even if it's since been replaced.
+  pub readonly counts: Map<Size, Count> = Map(),
 }
   claim @holdings.size == @saved.variants.size
 
@@ -106,7 +108,16 @@ fn holding_of(variant: Variant) -> Holding {
   }
 }
 
-pub fn Draft.has_changes(self) -> Bool { self != Draft.new(@saved.value) }
+// A count is a change only if it has left a figure that differs from the file's.
+pub fn Draft.has_changes(self) -> Bool {
+  self != Draft { ..Draft.new(@saved.value), counts: @counts }
+}
+
+// Returns the variant's count, if a different figure from the file has replaced it.
+pub fn Draft.dropped_count(self, position: Size) -> Count? {
+  count = try @counts.get(position)
+  if count == @holdings[position].stock { none } else { count }
+}
 
 // Carries the edits over to a newer copy of the product, if only its stock differs. Where that has
 // changed, the file's figure replaces a count, and a decision has to be made again.
@@ -121,6 +132,7 @@ pub fn Draft.with_stock_of(self, current: Product) -> Draft? {
     draft.saved.value == current
       and draft.form == @form
       and identical(draft.own_prices, @own_prices)
+      and identical(draft.counts, @counts)
   }
 
   // No decision is kept that was made about a figure which has since changed.
@@ -205,6 +217,16 @@ pub fn Draft.apply(edit self, change: Edit) {
     }
   }
 
+  // A count is remembered until the variant is counted again.
+  claim every position: Size {
+    @counts.get(position)
+      == if succeeds and change is :count_stock(variant, count) and variant == position {
+        some(count)
+      } else {
+        (old @counts).get(position)
+      }
+  }
+
   // Only staff decide about stock. An edit may drop a decision, but can't make or reverse one.
   claim every position, holding in @holdings {
     before = (old @holdings)[position]
@@ -263,6 +285,7 @@ fn Draft.count_stock(edit self, variant: Size, stock: Count) {
   stocks[variant] = stock
   if not is_countable(stocks) { fail TooMuchStock {} }
   @holdings[variant].stock = stock
+  @counts[variant] = stock
 }
 
 fn Draft.move_merged_stock(edit self) {

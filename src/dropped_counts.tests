@@ -35,6 +35,37 @@ test "a count that the file's figure replaces is reported, and marked until the 
   expect stocks(saved_products()[0]) == [3, 7, 4]
 }
 
+// Returns an editor in which L was counted as 12, and has since become 3 in the file.
+fn with_dropped_count() -> Driver {
+  var driver = Driver.editing(three_sizes())
+  driver.count(2, 12)
+  restock(2, 3)
+  driver.press("5s\r")
+  driver
+}
+
+test "a dropped count is listed first, and stays marked through edits and undo" {
+  var driver = with_dropped_count()
+  marked = "Stock\ncontinues TEE-003 L 20.00 3 (count of 12 dropped)"
+  expect driver.press("1{down}aXL\r5").contains(marked)
+  expect driver.press("1{down.repeat(3)}d5")
+    .contains("retires! TEE-003 L 3 undecided (count of 12 dropped)")
+  expect driver.press("uu").contains(marked)
+}
+
+test "counting again removes the mark, even if the count is the file's figure" {
+  var driver = with_dropped_count()
+  driver.count(2, each(3, 12))
+  expect not driver.press("5").contains("dropped")
+  expect driver.press("u").contains("(count of 12 dropped)")
+}
+
+test "neither a mark nor a count that agrees with the file is a change to save" {
+  var driver = with_dropped_count()
+  expect not driver.count(0, 0).contains("not saved")
+  expect not driver.press("q\r5").contains("dropped")
+}
+
 // There are few figures, so that a count often equals the file's old or new one.
 type Which = Size where it < 3
 type Typed = Int where 0 <= it <= 2

@@ -60,12 +60,12 @@ fn Editor.set_draft(edit self, take draft: Frozen<Draft>) {
 // Works out the rest of what the screen shows of a new draft.
 fn Editor.refresh(edit self) {
   @listed = Frozen.of(@review.in_form_order(@draft.value))
-  @reviewed = Frozen.of(review_rows(@review.value, @listed.value))
+  @reviewed = Frozen.of(review_rows(@draft.value, @review.value, @listed.value))
   @has_changes = @draft.has_changes()
 }
 
 // What most needs a look comes first. A decision about stock doesn't move its row.
-fn review_rows(review: Review, listed: [Size]) -> List<Size> {
+fn review_rows(draft: Draft, review: Review, listed: [Size]) -> List<Size> {
   var rows = List<Size>()
   for position, fate in review.fates {
     if fate is :retires(_) { rows.push(position) }
@@ -73,7 +73,7 @@ fn review_rows(review: Review, listed: [Size]) -> List<Size> {
 
   rows + listed.sorted_by(position => {
     fate = review.fates[position]
-    (not fate.is_problem(), fate is :continues(_))
+    (not fate.is_problem(), draft.dropped_count(position) is none, fate is :continues(_))
   })
 }
 
@@ -152,13 +152,21 @@ pub fn Editor.catch_up(edit self, current: Product) {
   if @draft.saved.is_blank() {
     @dialog = ask(:another_prefix)
   } else if @draft.with_stock_of(current) is some(draft) {
-    @restart(
-      draft,
-      "Not saved: the stock in the file has changed. Check these figures, and save again.",
-    )
+    @restart(draft, restock_notice(draft))
   } else {
     @dialog = :outdated
   }
+}
+
+fn restock_notice(draft: Draft) -> Text {
+  dropped = draft.counts.count((position, _) => draft.dropped_count(position) is not none)
+  loss = if dropped == 0 {
+    ""
+  } else {
+    ", and {dropped.with_noun("count was", "counts were")} dropped"
+  }
+
+  "Not saved: the stock in the file has changed{loss}. Check these figures, and save again."
 }
 
 // Acts on what has been typed or chosen in the dialog.

@@ -23,7 +23,11 @@ pub fn show(edit editor: Editor) {
   totals(review.value)
   selected = ui.table_list("review", columns, rows.size, editor.row(), (row, column) => {
     text = cell_text(draft.value, review.value, rows[row], column)
-    ui.text(text, style: style_of(review.fates[rows[row]]), align: columns[column].align)
+    ui.text(
+      text,
+      style: style_of(draft.value, review.value, rows[row]),
+      align: columns[column].align,
+    )
   })
 
   editor.select(selected)
@@ -57,8 +61,10 @@ fn totals(review: Review) {
   })
 }
 
-fn style_of(fate: Fate) -> Style {
+fn style_of(draft: Draft, review: Review, position: Size) -> Style {
+  fate = review.fates[position]
   if fate.is_problem() { return alarm }
+  if draft.dropped_count(position) is not none { return warning }
   match fate {
     :appears(_) => Style { color: :green }
     :retires(_) => warning
@@ -73,7 +79,7 @@ fn cell_text(draft: Draft, review: Review, position: Size, column: Size) -> Text
     1 => draft.saved.code_at(position)
     2 => description(draft, fate, position)
     3 => price_change(draft, fate, position)
-    else => stock_change(draft, review, position)
+    else => stock_change(draft, review, position) + dropped_mark(draft, position)
   }
 }
 
@@ -104,6 +110,10 @@ fn stock_change(draft: Draft, review: Review, position: Size) -> Text {
     review.fates[position] else return change_text("{saved.stock()}", "{review.stocks[position]}")
   units = change_text("{saved.stock()}", "{draft.holdings[position].stock}")
   disposal_text(draft, disposal, units)
+}
+
+fn dropped_mark(draft: Draft, position: Size) -> Text {
+  if draft.dropped_count(position) is some(count) { " (count of {count} dropped)" } else { "" }
 }
 
 fn disposal_text(draft: Draft, disposal: Disposal, units: Str) -> Text {
