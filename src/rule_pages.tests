@@ -93,3 +93,14 @@ test "each rule's effect counts the variants that it has a say in" (drawn: Drawn
     expect rows[at].contains(if tied > 0 { "disagrees on {tied} " } else { "prices {priced} " })
   }
 }
+
+test "a price with a letter in it is refused, for a rule and for one variant" {
+  var driver = Driver.editing(tee())
+  open = each("3\r\r", "4p")
+  expect driver.press("{open}{clear}{each("2e4", "1E3")}\r").contains("Type an amount")
+  expect driver.published() == tee()
+
+  (typed, price) = each(("24", "24.00"), ("24.5", "24.50"), (".5", "0.50"))
+  driver.press("{clear}{typed}\r")
+  expect summary(driver.published())[0] == "TEE-001 S / Red {price}"
+}
