@@ -32,3 +32,27 @@ test "a price is an exact amount that isn't negative" {
   expect parse_price(" 19.5 ") == 19.50 and parse_price("0") == 0
   expect parse_price(each("", "-1", "1.005", "1,50", "free", "99999999999999999999")) is none
 }
+
+// Returns the cents that a person would read in the text, digit by digit.
+fn plain_cents(text: Str) -> Int? {
+  (whole, fraction) = (text.strip_prefix("+") else text.strip_prefix("-") else text).cut('.')
+  places = fraction else ""
+  digits = "{whole}{places}"
+  if digits.is_empty() or not digits.bytes.all(byte => byte.is_digit()) { return none }
+
+  scaled = (try digits.to_int()) * 100
+  unit = 10.pow(places.size)
+  if scaled % unit != 0 or (text.starts_with("-") and scaled > 0) { none } else { scaled / unit }
+}
+
+test "any short text is either refused or is the price that it looks like" {
+  keys = ["", "0", "2", ".", ",", "+", "-", "e", "E", "x", "_"]
+  var texts: List<Text> = [""]
+  for _ in 0..4 {
+    texts = texts.flat_map(start => keys.map(key => "{start}{key}"))
+  }
+
+  for text in texts {
+    expect (text, parse_price(text)?.units) == (text, plain_cents(text))
+  }
+}
