@@ -41,6 +41,7 @@
 
 **Prices and stock**
 - A price is 0 or more, with two decimal places and no currency. A rule sets the whole price, and isn't a surcharge.
+- A typed price with a letter in it, such as `2e4`, is refused.
 - On the prices page, a rule counts each variant for which it's among the most specific. So two that agree both count it.
 - Stock is a whole number. A figure below 0 in the file is units owed, and is shown and kept. Staff type only counts of 0 or more.
 - What's owed counts as stock: the variant can't retire without a decision, a move adds the figure to its destination, and a write-off records it.

@@ -55,4 +55,8 @@ fn most_specific(rules: [Rule], combination: [ValueId]) -> Size? {
 }
 
 // Reads a price as it's typed, such as 19 or 19.50. Nothing is rounded.
-pub fn parse_price(typed: Str) -> Price? { Price.of(try Money.read(typed.trim())) }
+pub fn parse_price(typed: Str) -> Price? {
+  // `Money.read` would take 2e4 for 20000.
+  if typed.bytes.any(byte => byte.is_letter()) { return none }
+  Price.of(try Money.read(typed.trim()))
+}
