@@ -1,13 +1,7 @@
 # Notes
 
 ## Open questions about the spec
-- **Should a file be refused if a combination that's made has no variant?** It isn't, and the review shows that one as appearing. Refusing it would catch a variant on sale that's cut from the end, with no new field, but would lock staff out after a value is added by hand.
-- **How should other programs write stock?** They take no lock, so a write in the instant before a save is lost. One that writes back a copy from before a save undoes that save. They could take turns with the editor, or stock could have a file of its own.
-- **When do two price rules disagree?** A rule is as specific as the number of options that it names. We count a disagreement only where it leaves a variant's price in doubt. So changing a rule settles it, and so does a more specific rule or the variant's own price.
-- **What may be decided about stock?** We offer two things: move all of it to another variant of the product, or write it off.
-- **Where does stock come from?** Staff count it in the form, once the variant has been saved and has a code.
-- **Who keeps the code when two sizes merge?** The variant that already had the size that's kept. If there was none, the merged variant carries on under its own code.
-- **Does a catalog hold one product or many?** Many, each with a code prefix of its own.
+None.
 
 ## Rules that must always hold
 1. Renaming or reordering options or their values never changes a stock code.
@@ -23,6 +17,7 @@
 ## Other rules that a user would notice
 **Codes**
 - A code is the product's prefix and a number, counted from 001 in the form's order. A new variant's code is provisional until it's saved.
+- A catalog holds many products, each with a code prefix of its own.
 - A prefix is capital letters and digits. It's chosen when the product is created, and is fixed once it's saved.
 - A combination that comes back after it retired gets a new code. So does a value that's deleted and typed again, even before a save. Undo, or removing an exclusion before the save, keeps the old code.
 - The file records how many codes each product has given out, as `codes_given`. A product whose list doesn't match it makes the file damaged, and the message names the product.
@@ -35,6 +30,7 @@
 - A long name wraps in every list, and isn't cut short.
 - A new option asks which of its values the existing variants have. Exclusions and price rules cover all of its values.
 - Deleting a value, or merging it into another, removes the exclusions and price rules that name it, and says so. The kept value's stay as they are.
+- In a merge, the variant that already had the kept value keeps its code. If there was none, the merged variant carries on under its own.
 - In a merge, an own price is carried over unless the target is a saved variant or has its own price.
 - Deleting an option merges its values into the one that's chosen, in the order that they're listed. Exclusions and rules that named that value stay, without it, so they may then tie.
 - There's no limit on size, but an edit that takes a product to more than 100,000 combinations has to be confirmed.
@@ -42,8 +38,11 @@
 **Prices and stock**
 - A price is 0 or more, with two decimal places and no currency. A rule sets the whole price, and isn't a surcharge.
 - A typed price with a letter in it, such as `2e4`, is refused.
+- A rule is as specific as the number of options that it names. Rules disagree only where they leave a variant's price in doubt. So changing a rule settles it, and so does a more specific rule or the variant's own price.
 - On the prices page, a rule counts each variant for which it's among the most specific. So two that agree both count it.
 - Stock is a whole number. A figure below 0 in the file is units owed, and is shown and kept. Staff type only counts of 0 or more.
+- Staff count stock in the form, once the variant has been saved and has a code.
+- A retiring variant's stock is either all moved to another variant of the product, or written off.
 - What's owed counts as stock: the variant can't retire without a decision, a move adds the figure to its destination, and a write-off records it.
 - A product's stock on hand has to add up within 64 bits, and so has what it owes. A file or a count that goes past either is refused.
 - Counting a variant as 0 and retiring it in the same save still needs a decision.
@@ -55,7 +54,7 @@
 - A notice lasts until the next key. On the review, Enter doesn't clear it, so a bounce can't hide a refusal.
 - Only a save writes anything. Closing or Ctrl-C asks before it discards changes, but a signal or a closed terminal loses them.
 - Undo goes back as far as the last time that the product was read from the file or saved.
-- Several people may save different products in one file. Other programs may change the `stock` figures in it.
+- Several people may save different products in one file. Other programs may change the `stock` figures in it. They take no lock, so a write of theirs in the instant before a save may be lost.
 - If a save finds that only the product's stock has changed in the file, it keeps the edits and shows the review again. The file's figure replaces a count of that variant, and its decision is asked for again.
 - The notice then says how many counts were dropped. The review marks each such variant and gives the dropped count, until it's counted again or the product is saved or closed. A count that equals the file's new figure isn't marked.
 - If the stock changes again before the save, the notice's number covers all that are still marked. Marked variants are listed first, after those that retire or have a problem.
@@ -63,4 +62,5 @@
 - If anything else about the product has changed, the save is refused, and the edits have to be made again on the newer version.
 - A product that the file couldn't be read with is never saved. Only a bug can make one, and the notice says so.
 - Starting with no file begins a new catalog. But once this run has read or written the file, even in a save that was refused, its absence is an error. Opening a product or saving then says that the file is missing, writes nothing and keeps the edits. Both work when it's back.
+- A file isn't refused merely because a combination that's made has no variant. The review shows that one as appearing.
 - An empty file is treated as damaged, and not as a new catalog.

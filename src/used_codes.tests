@@ -60,6 +60,14 @@ test "an older file opens, and once its product is saved, a cut is refused" {
   expect_refused_without_last_variant()
 }
 
+test "a combination with no variant isn't taken for a cut, and gets the next code" {
+  var product = three_sizes()
+  product.form.add_values(0, ["XL"])
+  var driver = Driver.editing(product)
+  expect driver.press("5").contains("appears TEE-004 XL")
+  expect driver.press("s\r").contains("Saved to") and saved_products()[0].codes_given == 4
+}
+
 test "a product gains its number of codes when it's saved, and not before" {
   io.save(file, older_file)
   var driver = Driver.new()
