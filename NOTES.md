@@ -8,11 +8,13 @@ None.
 2. A retired code is never used again, and no two variants share a code.
 3. A variant with stock never vanishes until somebody has said what happens to that stock.
 4. Saving never loses or invents stock, whether it's on hand or owed. Every unit stays, is moved or is written off.
-5. Nothing is saved while a variant has no price, or its most specific price rules disagree.
+5. Nothing is saved while a variant has no price, its most specific price rules disagree, or its total is below 0 or too large to hold.
 6. What's saved is what the review page showed.
 7. A save never damages the catalog file, or overwrites what somebody else saved there.
 8. No one key, however often it's repeated, both asks to save and saves, or gets past a refused save.
 9. Cutting variants from a product that records its number of codes never frees a code.
+10. A variant without an own price is saved at exactly its rule's price plus each surcharge that matches it, once each, and never below 0.
+11. Renaming, reordering and the order in which surcharges were entered never change a price.
 
 ## Other rules that a user would notice
 **Codes**
@@ -28,16 +30,17 @@ None.
 - An option always has a value. A product with no options is one variant.
 - Names can't be blank, or differ from a sibling's only in case. Values are added with commas between them, so a name gets a comma only by renaming.
 - A long name wraps in every list, and isn't cut short.
-- A new option asks which of its values the existing variants have. Exclusions and price rules cover all of its values.
-- Deleting a value, or merging it into another, removes the exclusions and price rules that name it, and says so. The kept value's stay as they are.
+- A new option asks which of its values the existing variants have. Exclusions, price rules and surcharges cover all of its values.
+- Deleting a value, or merging it into another, removes the exclusions, price rules and surcharges that name it, and says so. The kept value's stay as they are.
 - In a merge, the variant that already had the kept value keeps its code. If there was none, the merged variant carries on under its own.
 - In a merge, an own price is carried over unless the target is a saved variant or has its own price.
 - Deleting an option merges its values into the one that's chosen, in the order that they're listed. Exclusions and rules that named that value stay, without it, so they may then tie.
+- Surcharges that named the chosen value stay too, without it. Two that then apply to the same values become one, with their sum, even if that's 0.00, and the notice says so. If the sum is too large to hold, the deletion is refused.
 - There's no limit on size, but an edit that takes a product to more than 100,000 combinations has to be confirmed.
 
 **Prices and stock**
-- A price is 0 or more, with two decimal places and no currency. A rule sets the whole price, and isn't a surcharge.
-- A typed price with a letter in it, such as `2e4`, is refused.
+- A price is 0 or more, with two decimal places and no currency. The largest is 92233720368547758.07.
+- A typed price with a letter in it, such as `2e4`, is refused. So is a rule's price or an own price that begins with `+`, with a pointer to surcharges.
 - A rule is as specific as the number of options that it names. Rules disagree only where they leave a variant's price in doubt. So changing a rule settles it, and so does a more specific rule or the variant's own price.
 - On the prices page, a rule counts each variant for which it's among the most specific. So two that agree both count it.
 - Stock is a whole number. A figure below 0 in the file is units owed, and is shown and kept. Staff type only counts of 0 or more.
@@ -47,6 +50,16 @@ None.
 - A product's stock on hand has to add up within 64 bits, and so has what it owes. A file or a count that goes past either is refused.
 - Counting a variant as 0 and retiring it in the same save still needs a decision.
 - A decision is asked for again if the variant comes back and retires again, or if the stock's destination is no longer made.
+
+**Surcharges**
+- A surcharge applies to every variant, to one value, or to values of several options. Its amount is typed like a price, and may begin with `+` or `-`. It may be 0. There are no percentages.
+- A second surcharge for exactly the same values is refused as soon as those values are chosen, whether it's added or comes from changing another.
+- The rules choose a price, and every surcharge that matches is added to it, however specific the rule is. An own price is final.
+- Surcharges never tie. They don't settle rules that disagree, or price a variant that no rule matches.
+- A total that's below 0 or too large to hold is a problem to settle, and the screen says which. 0.00 is fine. Only the total matters, not a step on the way, and nothing is rounded or cut to fit.
+- The prices page lists surcharges after the rules, each with its sign. One counts the variants that it matches and that have no own price, even those that are tied or have no rule.
+- The Price columns have the total. A variant's explanation gives the rule's price, and then each surcharge with what it's for. After the third, those that would make it long are given as a number and a sum.
+- The file has a product's surcharges as `surcharges`, which is left out if there are none, and each variant's price there is its total. One that doesn't fit the options, or repeats another's values, makes the file damaged.
 
 **Saving**
 - `s` on the review asks whether to save, and gives the numbers continuing, appearing and retiring. Enter saves, Esc goes back, and another `s` does nothing. With problems to settle, `s` refuses and doesn't ask.
@@ -59,7 +72,7 @@ None.
 - The notice then says how many counts were dropped. The review marks each such variant and gives the dropped count, until it's counted again or the product is saved or closed. A count that equals the file's new figure isn't marked.
 - If the stock changes again before the save, the notice's number covers all that are still marked. Marked variants are listed first, after those that retire or have a problem.
 - A count that confirms the figure on the screen is a count too, so it can be dropped, and undone. It isn't a change to save.
-- If anything else about the product has changed, the save is refused, and the edits have to be made again on the newer version.
+- If anything else about the product has changed, such as a rule or a surcharge, the save is refused, and the edits have to be made again on the newer version.
 - A product that the file couldn't be read with is never saved. Only a bug can make one, and the notice says so.
 - Starting with no file begins a new catalog. But once this run has read or written the file, even in a save that was refused, its absence is an error. Opening a product or saving then says that the file is missing, writes nothing and keeps the edits. Both work when it's back.
 - A file isn't refused merely because a combination that's made has no variant. The review shows that one as appearing.
