@@ -2,7 +2,7 @@
 import json { Json }
 import ./combination { Combination, ValueId }
 import ./form { Form }
-import ./pricing { Price }
+import ./pricing { Price, Surcharge }
 
 // The start of a product's stock codes. It has no hyphen, so two products' codes can't be confused.
 pub type Prefix = Text where is_prefix(it), "must be capital letters and digits"
@@ -29,10 +29,15 @@ pub data Variant { code: Text, description: Text, status: Status }
 pub data Product {
   prefix: Prefix,
   form: Form,
+  // These are beside the form so that the file can leave them out when there are none. In the form,
+  // that would leave out its other empty lists too.
+  surcharges: List<Surcharge> = [],
   // The list's size when it was saved, which shows up a cut by hand. Older files don't have it.
   codes_given: Int? = none,
   variants: List<Variant>,
 }
+
+pub Product is Json { omits_defaults = true }
 
 pub data Catalog { products: List<Product> }
 pub Catalog is Json { is_saved = true }
@@ -72,12 +77,16 @@ pub fn Product.is_blank(self) -> Bool { self == Product.blank(@prefix) }
 pub fn Product.is_same_version(self, other: Product) -> Bool {
   claim result == (other == Product { ..self, codes_given: other.codes_given })
 
-  @prefix == other.prefix and @form == other.form and @variants == other.variants
+  @prefix == other.prefix
+    and @form == other.form
+    and @surcharges == other.surcharges
+    and @variants == other.variants
 }
 
 pub spec fn Product.differs_only_in_stock(self, other: Product) -> Bool {
   @prefix == other.prefix
     and @form == other.form
+    and @surcharges == other.surcharges
     and @variants.size == other.variants.size
     and every position, variant in @variants {
       variant.differs_only_in_stock(other.variants[position])

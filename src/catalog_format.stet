@@ -4,7 +4,7 @@ part catalog_format_proofs
 
 import json
 import ./catalog { Catalog, Product, is_countable }
-import ./combination { Combination, ValueId }
+import ./combination { Combination, Pattern, ValueId }
 import ./form { Form }
 
 pub data Damaged { reason: Text }
@@ -51,7 +51,7 @@ pub fn decode(contents: [u8]) -> Catalog {
 pub fn product_fault(product: Product) -> Text? {
   claim (result is none) == is_sound_product(product)
 
-  form_fault(product.form) else variant_fault(product)
+  form_fault(product.form) else surcharge_fault(product) else variant_fault(product)
 }
 
 fn form_fault(form: Form) -> Text? {
@@ -82,6 +82,25 @@ fn form_fault(form: Form) -> Text? {
 
   if not form.rules.all(rule => is_pattern(form, rule.values)) {
     return "a price rule doesn't fit the options"
+  }
+
+  none
+}
+
+fn surcharge_fault(product: Product) -> Text? {
+  claim (result is none) == has_sound_surcharges(product)
+
+  var seen = Set<Pattern>()
+  for at, surcharge in product.surcharges {
+    invariant every values: Pattern {
+      seen.has(values) == any earlier in 0..at { product.surcharges[earlier].values == values }
+    }
+
+    if not is_pattern(product.form, surcharge.values) {
+      return "a surcharge doesn't fit the options"
+    }
+
+    if not seen.add(surcharge.values) { return "two surcharges apply to the same values" }
   }
 
   none

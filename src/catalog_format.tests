@@ -1,8 +1,12 @@
-import ./samples { blue, medium, red, saved_after, small, stocked_tee, tee }
+import ./samples { blue, medium, red, saved_after, small, stocked_tee, surcharge, tee }
 
 // Returns why the T-shirt's file is refused after this replacement in its compact JSON.
 fn fault_after(old_text: Str, new_text: Str) -> Text? {
-  product = saved_after(stocked_tee(), [:add_exclusion([small, blue])])
+  product = saved_after(stocked_tee(), [
+    :add_exclusion([small, blue]),
+    surcharge([red], 0),
+    surcharge([blue], 0),
+  ])
   written = json.encode(Catalog { products: [product] })
   expect written.contains(old_text)
   _ = decode(written.replace(old_text, new_text)) catch e { return e.reason }
@@ -13,6 +17,7 @@ test "a catalog reads back as it was written" {
   product = saved_after(stocked_tee(), [
     :rename_value(1, 0, `Rosé "pâle"`),
     :set_own_price([medium, red], 19.99),
+    surcharge([blue], -1.50),
     :merge_values(0, 0, 1),
     :move_merged_stock,
   ])
@@ -61,5 +66,30 @@ test "a product that contradicts itself is refused" {
 test "two products can't share a prefix" {
   expect decode(encode(Catalog { products: [tee(), tee()] })) fails Damaged {
     reason: "TEE is listed twice",
+  }
+}
+
+test "a surcharge has to fit the options, and differ from the others" {
+  expect fault_after("[3]", each("[9]", "[3,4]", "[3,1]", "[3,3]"))
+    == "in TEE, a surcharge doesn't fit the options"
+  expect fault_after("[3]", "[4]") == "in TEE, two surcharges apply to the same values"
+  expect fault_after("[3]", each("[]", "[1,4]")) is none
+}
+
+// This is what the editor wrote before there were surcharges, less its spaces.
+const plain_mug = `{"products":[{"prefix":"MUG","form":{"name":"Mug","options":[],"exclusions":[],`
+  + `"rules":[{"values":[],"price":8.00}],"next_id":1},"codes_given":1,"variants":[{"code":"MUG-001",`
+  + `"description":"Mug","status":{"on_sale":{"values":[],"price":8.00,"has_own_price":false,`
+  + `"stock":0}}}]}]}`
+
+test "a product with no surcharges is written as it always was" {
+  found =
+    decode(each(plain_mug, plain_mug.replace(`"codes_given"`, `"surcharges":[],"codes_given"`)))
+  with_one = saved_after(found.products[0], [surcharge([], 1)])
+  for product in [
+    saved_after(found.products[0], []),
+    saved_after(with_one, [:remove_surcharge(0)]),
+  ] {
+    expect json.encode(Catalog { products: [product] }) == plain_mug
   }
 }

@@ -13,7 +13,7 @@ pub spec fn is_sound(catalog: Catalog) -> Bool {
 }
 
 pub spec fn is_sound_product(product: Product) -> Bool {
-  is_sound_form(product.form) and has_sound_variants(product)
+  is_sound_form(product.form) and has_sound_surcharges(product) and has_sound_variants(product)
 }
 
 spec fn is_sound_form(form: Form) -> Bool {
@@ -23,6 +23,11 @@ spec fn is_sound_form(form: Form) -> Bool {
     })
     and (every pattern in form.exclusions { is_pattern(form, pattern) })
     and every rule in form.rules { is_pattern(form, rule.values) }
+}
+
+spec fn has_sound_surcharges(product: Product) -> Bool {
+  product.surcharges.all_distinct(surcharge => surcharge.values)
+    and every surcharge in product.surcharges { is_pattern(product.form, surcharge.values) }
 }
 
 // Each code that was given out is at its position, and each variant on sale is a different

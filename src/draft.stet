@@ -3,7 +3,7 @@
 import ./catalog { Count, Prefix, Product, Stock, Variant, is_countable }
 import ./combination { Combination, Pattern, ValueId, substitute, without }
 import ./form { Form, clean_name }
-import ./pricing { Price, Rule }
+import ./pricing { Price, Rule, Surcharge }
 import ./sums { same_sum }
 
 // Where a saved variant stands now.
@@ -19,9 +19,12 @@ pub data Holding { place: Place, stock: Stock, decision: Decision? = none }
 
 pub data TooMuchStock {}
 
+pub type SurchargeError = repeated
+
 pub type Draft {
   pub readonly saved: Frozen<Product>,
   pub readonly form: Form,
+  pub readonly surcharges: List<Surcharge>,
   pub readonly holdings: List<Holding>,  // One for each saved variant, in the same order.
   pub readonly own_prices: Map<Combination, Price>,
   // The last count of each variant that's had one, by position, even if it's since been replaced.
@@ -29,8 +32,8 @@ pub type Draft {
 }
   claim @holdings.size == @saved.variants.size
 
-// Options, values, exclusions and rules are given by their positions in the form, and saved
-// variants by theirs in the product.
+// Options, values, exclusions and rules are given by their positions in the form, surcharges by
+// theirs in the draft, and saved variants by theirs in the product.
 pub type Edit =
   | rename_product(Text)
   | rename_option(option: Size, name: Text)
@@ -50,6 +53,9 @@ pub type Edit =
   | add_rule(Rule)
   | replace_rule(Size, Rule)
   | remove_rule(Size)
+  | add_surcharge(Surcharge)
+  | replace_surcharge(Size, Surcharge)
+  | remove_surcharge(Size)
   | set_own_price(Combination, Price?)
   | count_stock(variant: Size, Count)
   | decide(variant: Size, Decision?)
@@ -82,6 +88,7 @@ spec fn is_same_kind(first: Decision?, second: Decision?) -> Bool {
 
 pub fn Draft.new(take saved: Product) -> Draft {
   claim result.saved.value == saved and result.form == saved.form
+  claim result.surcharges == saved.surcharges
   claim every position, variant in result.saved.variants {
     holding = result.holdings[position]
     holding.decision is none
@@ -98,7 +105,13 @@ pub fn Draft.new(take saved: Product) -> Draft {
   }
 
   holdings = saved.variants.map(variant => holding_of(variant))
-  Draft { form: saved.form, saved: Frozen.of(saved), holdings, own_prices }
+  Draft {
+    form: saved.form,
+    surcharges: saved.surcharges,
+    saved: Frozen.of(saved),
+    holdings,
+    own_prices,
+  }
 }
 
 fn holding_of(variant: Variant) -> Holding {
@@ -131,6 +144,7 @@ pub fn Draft.with_stock_of(self, current: Product) -> Draft? {
   claim if result is some(draft) {
     draft.saved.value == current
       and draft.form == @form
+      and draft.surcharges == @surcharges
       and identical(draft.own_prices, @own_prices)
       and identical(draft.counts, @counts)
   }
@@ -252,6 +266,15 @@ pub fn Draft.apply(edit self, change: Edit) {
     :add_rule(rule) => @form.rules.push(rule)
     :replace_rule(at, rule) => @form.rules[at] = rule
     :remove_rule(at) => _ = @form.rules.remove(at)
+    :add_surcharge(surcharge) => {
+      @check_surcharge(none, surcharge.values)
+      @surcharges.push(surcharge)
+    }
+    :replace_surcharge(at, surcharge) => {
+      @check_surcharge(at, surcharge.values)
+      @surcharges[at] = surcharge
+    }
+    :remove_surcharge(at) => _ = @surcharges.remove(at)
     :set_own_price(combination, some(price)) => @own_prices[combination] = price
     :set_own_price(combination, none) => @own_prices.swap_remove(combination)
     // allow(slow-guard): it looks through the options once for each count that's typed.
@@ -261,6 +284,15 @@ pub fn Draft.apply(edit self, change: Edit) {
   }
 
   @drop_moot_decisions()
+}
+
+// Fails if a surcharge has exactly these values, unless it's the one that's being replaced.
+pub fn Draft.check_surcharge(self, replaced: Size?, values: [ValueId]) {
+  claim fails == any at, other in @surcharges { other.values == values and replaced != at }
+
+  for at, other in @surcharges {
+    if other.values == values and replaced != at { fail SurchargeError.repeated }
+  }
 }
 
 // A variant that's been reprieved needs a new decision if it's retired again.

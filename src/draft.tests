@@ -1,6 +1,6 @@
 import ./review { Unsettled }
 import ./samples {
-  blue, edited, medium, red, restocked, saved_after, small, stocked_tee, summary, tee,
+  blue, edited, medium, red, restocked, saved_after, small, stocked_tee, summary, surcharge, tee,
 }
 
 const small_into_medium = Edit.merge_values(0, 0, 1)
@@ -78,6 +78,7 @@ test "a draft isn't carried over to a product in which more than the stock has c
     :rename_value(1, 0, "Wine"),
     :set_own_price([small, red], 20),
     :add_exclusion([small, blue]),
+    surcharge([small], 0),
   )
   expect Draft.new(stocked_tee()).with_stock_of(saved_after(stocked_tee(), [change])) is none
 }
@@ -91,4 +92,27 @@ test "a draft isn't carried over if its counts and the file's couldn't be added 
 test "what's owed doesn't make room for a count that's too large" {
   owing = restocked(restocked(tee(), 0, -5), 1, 1)
   expect edited(owing, [:count_stock(2, Int.max_value())]) fails TooMuchStock {}
+}
+
+test "surcharges are added, changed and deleted" {
+  changed = Surcharge { values: [red], amount: 1 }
+  draft = edited(tee(), [
+    surcharge([], 2),
+    surcharge([small], -3),
+    :replace_surcharge(1, Surcharge { values: [small], amount: 3 }),
+    :replace_surcharge(1, changed),
+    :remove_surcharge(0),
+  ])
+  expect draft.surcharges == [changed] and draft.has_changes()
+  expect not edited(tee(), [surcharge([], 2), :remove_surcharge(0)]).has_changes()
+}
+
+test "a second surcharge for exactly the same values is refused" {
+  before = edited(tee(), [surcharge([small], 1), surcharge([small, red], 2)])
+  repeat = Surcharge { values: [small], amount: 5 }
+  var draft = copy before
+  expect draft.apply(
+    each(:add_surcharge(repeat), :replace_surcharge(1, repeat))
+  ) fails SurchargeError.repeated
+  expect draft == before
 }

@@ -1,4 +1,5 @@
-// Shared price rules. The most specific rule that matches a variant sets its price.
+// Shared price rules and surcharges. The most specific rule that matches a variant sets a price,
+// and every surcharge that matches it is added to that.
 import ./combination { Pattern, ValueId, matches }
 
 pub type Money = Decimal(2)
@@ -6,6 +7,9 @@ pub type Price = Money where it >= 0
 
 // The more options a rule names, the more specific it is. One that names none is a base price.
 pub data Rule { values: Pattern, price: Price }
+
+// An amount below 0 is a reduction. No two of a product's surcharges have the same values.
+pub data Surcharge { values: Pattern, amount: Money }
 
 // What the rules say about a variant. The numbers are positions in the list of rules.
 pub type Ruling = set_by(Size) | tied(Size, Size) | no_rule

@@ -168,7 +168,9 @@ pub fn Review.problem_count(self) -> Size { @fates.count(fate => fate.is_problem
 // Returns the product as it would be saved.
 pub fn publish(draft: Draft) -> Product {
   claim if succeeds {
-    result.prefix == draft.saved.prefix and result.form == draft.form
+    result.prefix == draft.saved.prefix
+      and result.form == draft.form
+      and result.surcharges == draft.surcharges
   }
 
   claim if succeeds { keeps_codes(draft.saved.variants, result.variants) }
@@ -243,7 +245,13 @@ pub fn publish(draft: Draft) -> Product {
     )
   }
 
-  Product { prefix: draft.saved.prefix, form: draft.form, codes_given: variants.size, variants }
+  Product {
+    prefix: draft.saved.prefix,
+    form: draft.form,
+    surcharges: draft.surcharges,
+    codes_given: variants.size,
+    variants,
+  }
 }
 
 fn Review.variant_at(self, draft: Draft, position: Size) -> Variant {

@@ -1,7 +1,7 @@
 // Products and helpers that several modules' tests share.
 import ./catalog { Product, Stock }
 import ./draft { Draft, Edit }
-import ./pricing { Rule }
+import ./pricing { Money, Rule, Surcharge }
 import ./review { publish }
 
 // The ids of the T-shirt's values.
@@ -19,6 +19,10 @@ pub fn edited(product: Product, changes: List<Edit>) -> Draft {
 
 pub fn saved_after(product: Product, changes: List<Edit>) -> Product {
   publish(edited(product, changes))
+}
+
+pub fn surcharge(values: List<Size>, amount: Money) -> Edit {
+  :add_surcharge(Surcharge { values, amount })
 }
 
 // TEE-001 to TEE-004 are S / Red, S / Blue, M / Red and M / Blue.

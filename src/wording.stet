@@ -1,6 +1,6 @@
 // Puts the model's values and refusals into words for the screen.
 import ./combination { ValueId }
-import ./draft { Draft, TooMuchStock }
+import ./draft { Draft, SurchargeError, TooMuchStock }
 import ./form { Form, NameError }
 import ./review { Offer, Pricing, Review }
 
@@ -8,12 +8,13 @@ import ./review { Offer, Pricing, Review }
 pub data Refused { reason: Text }
 
 // Runs the action, and turns the model's failures into a `Refused`.
-pub fn explained<T>(action: fn() -> T fails NameError | TooMuchStock) -> T {
+pub fn explained<T>(action: fn() -> T fails NameError | SurchargeError | TooMuchStock) -> T {
   action() catch e {
     reason = match e {
       NameError(:blank) => "A name can't be blank."
       NameError(:unprintable) => "A name can't have control characters."
       NameError(:taken(name)) => "{name} is already there."
+      SurchargeError(:repeated) => "There's already a surcharge for exactly those values."
       TooMuchStock(_) => "That's more stock than can be added up."
     }
 
