@@ -58,6 +58,39 @@ fn most_specific(rules: [Rule], combination: [ValueId]) -> Size? {
   best
 }
 
+// What a rule's price comes to with a variant's surcharges.
+pub type Total = priced(Price) | below_zero | too_large
+
+// The price plus each surcharge that matches, once each, in cents and with no limit on its size.
+pub spec fn exact_total(price: Price, surcharges: [Surcharge], combination: [ValueId]) -> Int {
+  price.units + surcharges.sum(surcharge => cents_added(surcharge, combination))
+}
+
+spec fn cents_added(surcharge: Surcharge, combination: [ValueId]) -> Int {
+  if every id in surcharge.values { combination.has(id) } { surcharge.amount.units } else { 0 }
+}
+
+pub spec fn Total.stands_for(self, cents: Int) -> Bool {
+  match self {
+    :priced(price) => price.units == cents
+    :below_zero => cents < 0
+    :too_large => cents > Int.max_value()
+  }
+}
+
+pub fn total_of(price: Price, surcharges: [Surcharge], combination: [ValueId]) -> Total {
+  claim result.stands_for(exact_total(price, surcharges, combination))
+
+  // Only the total has to fit in a price, so the steps on the way to it have more room.
+  var cents: i128 = price.units
+  for surcharge in surcharges {
+    if matches(surcharge.values, combination) { cents += surcharge.amount.units }
+  }
+
+  if cents < 0 { return :below_zero }
+  :priced(Money.units(Int.of(cents) else return :too_large))
+}
+
 // Reads a price as it's typed, such as 19 or 19.50. Nothing is rounded.
 pub fn parse_price(typed: Str) -> Price? {
   // `Money.read` would take 2e4 for 20000.

@@ -28,6 +28,38 @@ test "a variant may have no rule" {
   expect ruling([], [1]) == :no_rule and ruling([large], [1, 3]) == :no_rule
 }
 
+const most = Money.units(Int.max_value())
+
+test "every surcharge that matches is added, once" {
+  surcharges = [
+    Surcharge { values: [], amount: 0.01 },
+    Surcharge { values: [2], amount: 4 },
+    Surcharge { values: [3], amount: 4 },
+    Surcharge { values: [2, 3], amount: -1.50 },
+  ]
+  expect total_of(20, surcharges, [1, 4]) == :priced(20.01)
+  expect total_of(20, surcharges, [2, 4]) == :priced(24.01)
+  expect total_of(20, surcharges, [2, 3]) == :priced(26.51)
+}
+
+fn total_with(price: Price, amounts: [Money]) -> Total {
+  total_of(price, amounts.map(amount => Surcharge { values: [], amount }), [])
+}
+
+test "a total may be anything from 0 to the largest price" {
+  expect total_with(20, [-20]) == :priced(0) and total_with(20, [-20.01]) == :below_zero
+  expect total_with(most - 1, [1]) == :priced(most) and total_with(most, [0.01]) == :too_large
+  expect total_with(most, [most, most]) == :too_large
+  expect total_with(0, [-most, -most, -most]) == :below_zero
+}
+
+test "a step on the way to the total may be below 0 or too large" {
+  var amounts = [most, most, -most, -most, 1]
+  amounts.swap(0, each(0..5))
+  amounts.swap(1, each(1..5))
+  expect total_with(20, amounts) == :priced(21)
+}
+
 test "a price is an exact amount that isn't negative" {
   expect parse_price(" 19.5 ") == 19.50 and parse_price("0") == 0
   expect parse_price(each("", "-1", "1.005", "1,50", "free", "99999999999999999999")) is none

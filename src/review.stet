@@ -5,10 +5,11 @@ import ./catalog { Listing, Move, Product, Retirement, Stock, Variant, codes_dif
 import ./combination { Combination }
 import ./draft { Decision, Draft }
 import ./form { Form }
-import ./pricing { Price, Ruling, governs, ruling }
+import ./pricing { Price, Total, exact_total, governs, ruling, total_of }
 import ./sums { same_sum }
 
-pub type Pricing = own(Price) | shared(Ruling)
+// Where a variant's price comes from, or why it has none. Rules are given by their positions.
+pub type Pricing = own(Price) | by_rule(Size, Total) | tied(Size, Size) | no_rule
 pub data Offer { values: Combination, pricing: Pricing }
 
 // What happens to the stock of a variant that retires. A move names its target's position.
@@ -32,18 +33,17 @@ pub fn Fate.offer(self) -> read Offer? {
   }
 }
 
-// Returns none if the rules don't give one answer.
-pub fn Offer.price(self, draft: Draft) -> Price? {
+// Returns none if the rules don't give one answer, or the total can't be a price.
+pub fn Offer.price(self) -> Price? {
   match @pricing {
-    :own(price) => price
-    :shared(:set_by(rule)) => draft.form.rules[rule].price
-    :shared(:tied(_, _) | :no_rule) => none
+    :own(price) | :by_rule(_, :priced(price)) => price
+    :by_rule(_, :below_zero | :too_large) | :tied(_, _) | :no_rule => none
   }
 }
 
 pub fn Fate.is_problem(self) -> Bool {
   match self {
-    :continues(offer) | :appears(offer) => offer.pricing is :shared(:tied(_, _) | :no_rule)
+    :continues(offer) | :appears(offer) => offer.price() is none
     :retires(disposal) => disposal is :undecided
     :already_retired => false
   }
@@ -150,7 +150,14 @@ fn offer_for(draft: Draft, values: Combination) -> Offer {
   claim result.values == values and is_right_offer(draft, result)
 
   if draft.own_prices.get(values) is some(price) { return Offer { values, pricing: :own(price) } }
-  Offer { values, pricing: :shared(ruling(draft.form.rules, values)) }
+  rules = draft.form.rules
+  pricing: Pricing = match ruling(rules, values) {
+    :set_by(at) => :by_rule(at, total_of(rules[at].price, draft.surcharges, values))
+    :tied(first, second) => :tied(first, second)
+    :no_rule => :no_rule
+  }
+
+  Offer { values, pricing }
 }
 
 // Returns the positions of the variants that will be on sale, in the order of the form's options.
@@ -265,7 +272,7 @@ fn Review.variant_at(self, draft: Draft, position: Size) -> Variant {
 }
 
 fn on_sale(draft: Draft, code: Str, offer: Offer, stock: Stock) -> Variant {
-  price = offer.price(draft) else panic("a variant with no price is a problem, which stops a save")
+  price = offer.price() else panic("a variant with no price is a problem, which stops a save")
   listing = Listing { values: offer.values, price, has_own_price: offer.pricing is :own(_), stock }
   Variant { code, description: draft.form.describe(offer.values), status: :on_sale(listing) }
 }

@@ -1,6 +1,6 @@
 import ./pricing { Rule }
 import ./samples {
-  blue, edited, medium, red, saved_after, small, stocked_tee, stocks, summary, tee,
+  blue, edited, medium, red, saved_after, small, stocked_tee, stocks, summary, surcharge, tee,
 }
 
 test "new variants get codes in the form's order" {
@@ -155,4 +155,25 @@ test "a count is refused if the product's stock couldn't be added up" {
   product =
     saved_after(stocked_tee(), [:count_stock(0, most), :merge_values(0, 0, 1), :move_merged_stock])
   expect stocks(product) == [0, 0, most + 7, 1]
+}
+
+test "surcharges are added to the winning rule's price, and not to an own price" {
+  product = saved_after(tee(), [
+    surcharge([], 1),
+    surcharge([blue], 2),
+    :add_rule(Rule { values: [small, blue], price: 30 }),
+    :set_own_price([medium, blue], 9),
+  ])
+  expect summary(product) == [
+    "TEE-001 S / Red 21.00",
+    "TEE-002 S / Blue 33.00",
+    "TEE-003 M / Red 21.00",
+    "TEE-004 M / Blue 9.00",
+  ]
+  expect saved_after(product, []) == product
+}
+
+test "a total that's below 0 or too large stops a save" {
+  amount = each(-20.01, pricing.Money.units(Int.max_value() - 1999))
+  expect saved_after(tee(), [surcharge([small, red], amount)]) fails Unsettled { problems: 1 }
 }

@@ -99,7 +99,7 @@ fn description(draft: Draft, fate: Fate, position: Size) -> Text {
 
 fn price_change(draft: Draft, fate: Fate, position: Size) -> Text {
   offer = fate.offer() else return ""
-  now = price_text(draft, offer)
+  now = price_text(offer)
   some(:on_sale(listing)) = draft.saved.variants.get(position)?.status else return now
   change_text("{listing.price}", now)
 }

@@ -63,7 +63,7 @@ spec fn is_as_reviewed(draft: Draft, review: Review, after: [Variant]) -> Bool {
     match review.fates[position] {
       :continues(offer) | :appears(offer) => variant.status is :on_sale(listing)
         and listing.values == offer.values
-        and listing.price == offer.price(draft)
+        and listing.price == offer.price()
         and listing.has_own_price == (offer.pricing is :own(_))
         and listing.stock == review.stocks[position]
       :retires(disposal) => variant.status is :retired(retirement)
@@ -91,22 +91,21 @@ spec fn has_stock(draft: Draft, position: Size) -> Bool {
     or (draft.saved.variants[position].status is :on_sale(listing) and listing.stock != 0)
 }
 
-// It's the variant's own price, or else there are most specific rules, and they all give it.
+// It's the variant's own price, or else there are most specific rules, and with the surcharges they
+// all come to it.
 spec fn is_fair_price(draft: Draft, values: Combination, price: Price) -> Bool {
   if draft.own_prices.get(values) is some(own) { return price == own }
   rules = draft.form.rules
   (any rule in rules { governs(rule, rules, values) }) and every rule in rules {
-    if governs(rule, rules, values) { rule.price == price }
+    if governs(rule, rules, values) {
+      exact_total(rule.price, draft.surcharges, values) == price.units
+    }
   }
 }
 
 spec fn is_right_offer(draft: Draft, offer: Offer) -> Bool {
-  match offer.pricing {
-    :own(price) => is_fair_price(draft, offer.values, price)
-    :shared(:set_by(rule)) => rule < draft.form.rules.size
-      and is_fair_price(draft, offer.values, draft.form.rules[rule].price)
-    :shared(:tied(_, _) | :no_rule) => true
-  }
+  (if offer.pricing is :by_rule(rule, _) { rule < draft.form.rules.size })
+    and if offer.price() is some(price) { is_fair_price(draft, offer.values, price) }
 }
 
 spec fn are_right_fates(draft: Draft, fates: [Fate]) -> Bool {

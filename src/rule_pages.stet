@@ -77,9 +77,9 @@ fn show_effect(review: Review, rules: [Rule], rule: Rule) {
   var priced = 0, tied = 0
   for fate in review.fates {
     offer = fate.offer() else continue
-    :shared(:set_by(named) | :tied(named, _)) = offer.pricing else continue
+    :by_rule(named, _) | :tied(named, _) = offer.pricing else continue
     if rules[named].values.size == rule.values.size and matches(rule.values, offer.values) {
-      if fate.is_problem() { tied += 1 } else { priced += 1 }
+      if offer.pricing is :tied(_, _) { tied += 1 } else { priced += 1 }
     }
   }
 

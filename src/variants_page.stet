@@ -54,7 +54,7 @@ fn cell_text(editor: Editor, position: Size, column: Size) -> Text {
   match column {
     0 => draft.saved.code_at(position)
     1 => draft.form.describe(offer.values)
-    2 => price_text(draft.value, offer)
+    2 => price_text(offer)
     3 => if is_new { "-" } else { "{draft.holdings[position].stock}" }
     else => {
       var marks = List<Str>()

@@ -1,6 +1,6 @@
 // Puts the model's values and refusals into words for the screen.
 import ./combination { ValueId }
-import ./draft { Draft, SurchargeError, TooMuchStock }
+import ./draft { SurchargeError, TooMuchStock }
 import ./form { Form, NameError }
 import ./review { Offer, Pricing, Review }
 
@@ -41,19 +41,24 @@ pub fn pattern_text(form: Form, pattern: [ValueId]) -> Text {
     .join(" + ")
 }
 
-pub fn price_text(draft: Draft, offer: Offer) -> Text {
-  if offer.price(draft) is some(price) { return "{price}" }
-  if offer.pricing is :shared(:no_rule) { "no price" } else { "tied" }
+pub fn price_text(offer: Offer) -> Text {
+  match offer.pricing {
+    :own(price) | :by_rule(_, :priced(price)) => "{price}"
+    :by_rule(_, :below_zero) => "below 0"
+    :by_rule(_, :too_large) => "too large"
+    :tied(_, _) => "tied"
+    :no_rule => "no price"
+  }
 }
 
 // Says where a variant's price comes from, or why it has none.
 pub fn price_source(form: Form, pricing: Pricing) -> Text {
   match pricing {
     :own(_) => "It has its own price."
-    :shared(:set_by(at)) => "Priced by the rule for {pattern_text(form, form.rules[at].values)}."
-    :shared(:tied(first, second)) =>
+    :by_rule(at, _) => "Priced by the rule for {pattern_text(form, form.rules[at].values)}."
+    :tied(first, second) =>
       "Rules disagree: {rule_text(form, first)}, and {rule_text(form, second)}."
-    :shared(:no_rule) => "No price rule matches it. Add one on page 3, or give it its own price."
+    :no_rule => "No price rule matches it. Add one on page 3, or give it its own price."
   }
 }
 
