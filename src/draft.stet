@@ -3,7 +3,7 @@
 import ./catalog { Count, Prefix, Product, Stock, Variant, is_countable }
 import ./combination { Combination, Pattern, ValueId, substitute, without }
 import ./form { Form, clean_name }
-import ./pricing { Price, Rule, Surcharge }
+import ./pricing { Money, Price, Rule, Surcharge }
 import ./sums { same_sum }
 
 // Where a saved variant stands now.
@@ -19,7 +19,7 @@ pub data Holding { place: Place, stock: Stock, decision: Decision? = none }
 
 pub data TooMuchStock {}
 
-pub type SurchargeError = repeated
+pub type SurchargeError = repeated | sum_too_large
 
 pub type Draft {
   pub readonly saved: Frozen<Product>,
@@ -257,7 +257,7 @@ pub fn Draft.apply(edit self, change: Edit) {
     :swap_values(option, first, second) => @form.swap_values(option, first, second)
     :add_option(name, values, inherited) => @add_option(name, values, inherited)
     :add_values(option, names) => @form.add_values(option, names)
-    :remove_value(option, value) => @form.remove_value(option, value)
+    :remove_value(option, value) => @remove_value(option, value)
     :merge_values(option, merged, kept) => @merge_values(option, merged, kept)
     :remove_option(option, kept) => @remove_option(option, kept)
     :add_exclusion(pattern) => @form.exclusions.push(pattern)
@@ -339,6 +339,12 @@ fn Draft.add_option(edit self, name: Str, values: [Text], inherited: Size) {
   @rewrite(combination => combination + [id])
 }
 
+fn Draft.remove_value(edit self, option: Size, value: Size) {
+  id = @form.options[option].values[value].id
+  @form.remove_value(option, value)
+  @surcharges.retain(surcharge => not surcharge.values.has(id))
+}
+
 // Where two variants become one, the one that already had the kept value keeps its code and price.
 fn Draft.merge_values(edit self, option: Size, merged: Size, kept: Size) {
   require merged != kept
@@ -359,7 +365,7 @@ fn Draft.merge_values(edit self, option: Size, merged: Size, kept: Size) {
   })
 
   @rewrite(combination => substitute(combination, from, to))
-  @form.remove_value(option, merged)
+  @remove_value(option, merged)
 }
 
 fn Holding.combination(self) -> Combination? {
@@ -369,6 +375,9 @@ fn Holding.combination(self) -> Combination? {
 fn Draft.remove_option(edit self, option: Size, kept: Size) {
   id = @form.options[option].values[kept].id
 
+  // This may be refused, so it's worked out before anything changes.
+  surcharges = combined_without(@surcharges_reaching(option, kept), id)
+
   // With the kept value first, the next one to merge is always the second.
   kept_value = @form.options[option].values.remove(kept)
   @form.options[option].values.insert(0, kept_value)
@@ -376,6 +385,27 @@ fn Draft.remove_option(edit self, option: Size, kept: Size) {
 
   @form.remove_option(option)
   @rewrite(combination => without(combination, id))
+  @surcharges = surcharges
+}
+
+// Returns the surcharges that name this value of the option, or none of its values.
+pub fn Draft.surcharges_reaching(self, option: Size, value: Size) -> List<Surcharge> {
+  @surcharges.filter(surcharge => {
+    named = @form.options[option].find_in(surcharge.values)
+    named is none or named == value
+  })
+}
+
+// Takes the value out of each surcharge, and adds up those that then have the same values. No more
+// than two can, so a sum that doesn't fit is never just a step on the way.
+fn combined_without(surcharges: [Surcharge], id: ValueId) -> List<Surcharge> {
+  var sums = Map<Pattern, Money>()
+  for surcharge in surcharges {
+    edit sum = sums.get_or_insert(without(surcharge.values, id), 0)
+    sum = sum.checked_add(surcharge.amount) else fail SurchargeError.sum_too_large
+  }
+
+  sums.map((values, amount) => Surcharge { values, amount })
 }
 
 // Changes every combination that the draft has stored outside its form.

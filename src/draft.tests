@@ -116,3 +116,25 @@ test "a second surcharge for exactly the same values is refused" {
   ) fails SurchargeError.repeated
   expect draft == before
 }
+
+test "two surcharges that cancel out become one of 0.00 when an option is removed" {
+  draft = edited(tee(), [
+    surcharge([red], -2),
+    surcharge([blue], 7),
+    surcharge([], 2),
+    :remove_option(1, 0),
+  ])
+  expect draft.surcharges == [Surcharge { values: [], amount: 0 }]
+}
+
+test "an option isn't removed if two surcharges' sum would be too large to hold" {
+  (extreme, cent) = each((Int.max_value(), 1), (Int.min_value(), -1))
+  before = edited(tee(), [surcharge([], Money.units(extreme)), surcharge([red], Money.units(cent))])
+  var draft = copy before
+  expect draft.apply(:remove_option(1, 0)) fails SurchargeError.sum_too_large
+  expect draft == before
+
+  // With Blue chosen, the one for Red goes.
+  draft.apply(:remove_option(1, 1))
+  expect draft.surcharges == before.surcharges[..1]
+}

@@ -2,9 +2,8 @@
 import ./catalog { Product }
 import ./dialog { Dialog, Outcome, ask }
 import ./draft { Draft, Edit }
-import ./form { Form }
 import ./review { Review }
-import ./wording { explained, unsettled_text }
+import ./wording { explained, list_text, unsettled_text }
 
 pub table Page | key: Char | title: Str {
   options      | '1'       | "Options"
@@ -92,19 +91,35 @@ fn Editor.apply(edit self, change: Edit) {
   }
 
   if change is :remove_value(_, _) | :merge_values(_, _, _) | :remove_option(_, _) {
-    @notice = side_effects(@draft.form, next.form)
+    @notice = side_effects(@draft.value, next, change)
   }
 
   @accept(Frozen.of(change), Frozen.of(next))
 }
 
-fn side_effects(before: Form, after: Form) -> Text {
-  rules = before.rules.size - after.rules.size
-  exclusions = before.exclusions.size - after.exclusions.size
+fn side_effects(before: Draft, after: Draft, change: Edit) -> Text {
+  rules = before.form.rules.size - after.form.rules.size
+  exclusions = before.form.exclusions.size - after.form.exclusions.size
+  pairs = combined_pairs(before, after, change)
+  surcharges = before.surcharges.size - after.surcharges.size - pairs
   var lost = List<Text>()
   if rules > 0 { lost.push(rules.with_noun("price rule", "price rules")) }
   if exclusions > 0 { lost.push(exclusions.with_noun("exclusion", "exclusions")) }
-  if lost.is_empty() { "" } else { "That also removed {lost.join(" and ")}." }
+  if surcharges > 0 { lost.push(surcharges.with_noun("surcharge", "surcharges")) }
+
+  var sentences = List<Text>()
+  if not lost.is_empty() { sentences.push("That also removed {list_text(lost)}.") }
+  if pairs > 0 {
+    sentences.push("{2 * pairs} surcharges were added up into {pairs}, for the same values.")
+  }
+
+  sentences.join(" ")
+}
+
+// Two surcharges that become one shorten the list, though nothing is lost.
+fn combined_pairs(before: Draft, after: Draft, change: Edit) -> Int {
+  :remove_option(option, kept) = change else return 0
+  before.surcharges_reaching(option, kept).size - after.surcharges.size
 }
 
 fn Editor.accept(edit self, take change: Frozen<Edit>, take next: Frozen<Draft>) {

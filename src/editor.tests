@@ -1,5 +1,5 @@
 import tasks
-import ./pricing { Rule }
+import ./pricing { Rule, Surcharge }
 import ./samples { saved_after }
 
 // It has 1,000 variants.
@@ -42,6 +42,9 @@ fn round_of_edits(round: Size) -> List<Edit> {
     :add_rule(Rule { values: [1], price: 3 }),
     :replace_rule(1, Rule { values: [2], price: 3 }),
     :remove_rule(1),
+    :add_surcharge(Surcharge { values: [1], amount: 3 }),
+    :replace_surcharge(0, Surcharge { values: [2], amount: -1 }),
+    :remove_surcharge(0),
     :set_own_price([1, 11, 21], pricing.Money.units(round)),
     :count_stock(0, round + 1),
     :add_exclusion([1, 11, 21]),

@@ -1,8 +1,8 @@
 // Compares long runs of edits and saves with a slow model, which knows values only by their names.
 import ./catalog { Catalog, Move, Product, Retirement }
 import ./catalog_format
-import ./draft { Draft, Edit }
-import ./pricing { Price, Rule }
+import ./draft { Draft, Edit, SurchargeError }
+import ./pricing { Money, Price, Rule, Surcharge }
 import ./review { Unsettled, publish }
 import ./samples { restocked, stocked_tee }
 
@@ -19,6 +19,9 @@ type Step =
   | exclude(u8, u8)
   | include(u8)
   | add_rule(u8, u8, u8)
+  | add_surcharge(u8, u8, i8)
+  | change_surcharge(u8, u8, u8, i8)
+  | remove_surcharge(u8)
   | own_price(u8, u8)
   | count(u8, u8)
   | decide(u8, u8)
@@ -43,6 +46,7 @@ data Model {
   options: List<Names> = [["S", "M"], ["Red", "Blue"]],
   exclusions: List<Names> = [],
   rules: List<(Names, Price)> = [([], 20)],
+  surcharges: List<(Names, Money)> = [],
   own_prices: Map<Names, Price> = Map(),
   items: List<Item> = [
     Item { names: ["Red", "S"], stock: 5, stock_in_file: 5 },
@@ -78,6 +82,15 @@ fn Model.made(self) -> List<Names> {
 
 fn Model.price(self, names: Names) -> Price? {
   if @own_prices.get(names) is some(price) { return price }
+  var total: Money = try @rule_price(names)
+  for (pattern, amount) in @surcharges {
+    if covers(pattern, names) { total += amount }
+  }
+
+  Price.of(total)
+}
+
+fn Model.rule_price(self, names: Names) -> Price? {
   for size in reverse 0..=names.size {
     prices =
       @rules.filter(rule => rule.0.size == size and covers(rule.0, names)).map(rule => rule.1)
@@ -110,6 +123,7 @@ fn Model.replace(edit self, name: Str, by: Names) {
   for edit item in @items { item.rewrite(names => replaced(names, name, by)) }
   for edit pattern in @exclusions { pattern = replaced(pattern, name, by) }
   for edit rule in @rules { rule.0 = replaced(rule.0, name, by) }
+  for edit surcharge in @surcharges { surcharge.0 = replaced(surcharge.0, name, by) }
   @own_prices = Map.of_pairs(@own_prices.map((names, price) => (replaced(names, name, by), price)))
 }
 
@@ -117,6 +131,16 @@ fn Model.forget(edit self, option: Size, name: Str) {
   @options[option].retain(other => other != name)
   @exclusions.retain(pattern => not pattern.has(name))
   @rules.retain(rule => not rule.0.has(name))
+  @surcharges.retain(surcharge => not surcharge.0.has(name))
+}
+
+fn Model.combine_surcharges(edit self) {
+  all = replace(edit @surcharges, [])
+  for (pattern, _) in all {
+    @surcharges.push_unique(
+      (pattern, all.filter(other => other.0 == pattern).sum(other => other.1))
+    )
+  }
 }
 
 fn Model.merge(edit self, option: Size, name: Str, kept: Str) {
@@ -218,6 +242,7 @@ fn Model.edit_options(edit self, step: Step) -> Edit? {
 
       _ = @options.remove(option)
       @replace(name, [])
+      @combine_surcharges()
       :remove_option(option, value)
     }
     else => none
@@ -242,6 +267,14 @@ fn Model.edit_for(edit self, draft: Draft, step: Step) -> Edit? {
       price = cents(amount % 3)
       @rules.push((pattern, price))
       :add_rule(Rule { values: ids_of(draft, pattern), price })
+    }
+    :add_surcharge(pick, mask, amount) => @set_surcharge(draft, none, @pattern(pick, mask), amount)
+    :change_surcharge(which, pick, mask, amount) if not @surcharges.is_empty() =>
+      @set_surcharge(draft, Int(which) % @surcharges.size, @pattern(pick, mask), amount)
+    :remove_surcharge(which) if not @surcharges.is_empty() => {
+      at = Int(which) % @surcharges.size
+      _ = @surcharges.remove(at)
+      :remove_surcharge(at)
     }
     :own_price(pick, amount) if not made.is_empty() => {
       names = made[Int(pick) % made.size]
@@ -268,6 +301,32 @@ fn Model.edit_for(edit self, draft: Draft, step: Step) -> Edit? {
     }
     else => @edit_options(step)
   }
+}
+
+// Adds a surcharge, or changes the one at `at`. It expects a repeat to be refused.
+fn Model.set_surcharge(edit self, draft: Draft, at: Size?, pattern: Names, drawn: i8) -> Edit? {
+  // Most rules here give 0.00 to 0.02, so these amounts put totals on both sides of 0.
+  amount = Money.units(drawn % 8)
+  surcharge = Surcharge { values: ids_of(draft, pattern), amount }
+  change: Edit = if at is some(row) {
+    :replace_surcharge(row, surcharge)
+  } else {
+    :add_surcharge(surcharge)
+  }
+
+  if @surcharges.find_where(other => other.0 == pattern) is some(same) and at != same {
+    var trial = copy draft
+    expect trial.apply(change) fails SurchargeError.repeated
+    return none
+  }
+
+  if at is some(row) {
+    @surcharges[row] = (pattern, amount)
+  } else {
+    @surcharges.push((pattern, amount))
+  }
+
+  change
 }
 
 // Moves the stock to one of the variants that are made, or writes it off.
@@ -305,7 +364,7 @@ fn Model.edit_draft(edit self, edit draft: Draft, step: Step) {
 
 fn code_at(position: Size) -> Text { "TEE-{(position + 1).zero_pad(3)}" }
 
-fn cents(amount: u8) -> Price { pricing.Money.units(amount) }
+fn cents(amount: u8) -> Price { Money.units(amount) }
 
 // Settles each problem in turn, and expects the save to be refused until the last is gone.
 fn Model.save(edit self, edit draft: Draft, pick: u8) -> Product {
@@ -380,6 +439,8 @@ fn expect_agreement(steps: List<Step>) {
       :save(pick) => {
         product = model.save(edit draft, pick)
         model.check(product)
+        expect product.surcharges.map(surcharge => (surcharge.values, surcharge.amount))
+          == model.surcharges.map(((pattern, amount)) => (ids_of(draft, pattern), amount))
 
         // The next draft starts from the file, which has to pass the checks that it's read with.
         written = catalog_format.encode(Catalog { products: [product] })
@@ -407,5 +468,18 @@ test "a decision follows the model through later edits" (
   )
   expect_agreement(
     [:add_value(target), first, :decide(0, target), :decide(1, target / 2)] + later + [:save(0)]
+  )
+}
+
+// Nor do they often have several surcharges before an option goes.
+test "surcharges follow the model through later edits" (
+  drawn: [(u8, u8, i8); 6],
+  option: u8,
+  kept: u8,
+  later: List<Step>,
+) {
+  added = drawn.map(((pick, mask, amount)) => Step.add_surcharge(pick, mask, amount))
+  expect_agreement(
+    added + [:add_rule(kept, 1, option), :remove_option(option, kept)] + later + [:save(0)]
   )
 }

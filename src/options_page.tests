@@ -1,8 +1,8 @@
 import system { FakeDisk }
 import ./catalog { Product }
 import ./driver { Driver, clear, down, escape }
-import ./pricing { Rule }
-import ./samples { saved_after, small, summary, tee }
+import ./pricing { Money, Rule }
+import ./samples { blue, medium, red, saved_after, small, summary, surcharge, tee }
 
 with Fs, Disk, FileInfo, FileControl = FakeDisk.new()
 
@@ -64,6 +64,42 @@ test "a merge says what it took with it, and can be undone" {
   var driver = Driver.editing(product)
   expect driver.press("{to_small}m\r").contains("That also removed 1 price rule.")
   expect not driver.press("u").contains("not saved") and driver.published() == product
+}
+
+test "deleting or merging a value says which surcharges went with it" {
+  var driver = Driver.editing(saved_after(tee(), [
+    :add_rule(Rule { values: [small], price: 15 }),
+    :add_exclusion([small, blue]),
+    surcharge([small], 1),
+    surcharge([small, red], 2),
+    surcharge([medium], 3),
+  ]))
+  expect driver.press("{to_small}{each("d", "m\r")}")
+    .contains("That also removed 1 price rule, 1 exclusion and 2 surcharges.")
+  expect summary(driver.published())[2] == "TEE-003 M / Red 23.00"
+}
+
+test "deleting an option tells the surcharges that went from those that were added up" {
+  var driver = Driver.editing(saved_after(tee(), [
+    surcharge([], 1),
+    surcharge([small], 2),
+    surcharge([medium], 3),
+  ]))
+  expect driver.press("{to_size}d\r")
+    .contains("That also removed 1 surcharge. 2 surcharges were added up into 1")
+}
+
+test "deleting an option is refused if a sum of surcharges is too large" {
+  least = Money.units(Int.min_value())
+  product = saved_after(tee(), [
+    :set_own_price([small, red], 1),
+    :set_own_price([medium, red], 1),
+    surcharge([red], least),
+    surcharge([small, red], -1),
+  ])
+  var driver = Driver.editing(product)
+  expect driver.press("{to_size}d\r").contains("their sum is too large to hold")
+  expect driver.published() == product
 }
 
 test "a huge number of combinations has to be confirmed" {

@@ -15,6 +15,8 @@ pub fn explained<T>(action: fn() -> T fails NameError | SurchargeError | TooMuch
       NameError(:unprintable) => "A name can't have control characters."
       NameError(:taken(name)) => "{name} is already there."
       SurchargeError(:repeated) => "There's already a surcharge for exactly those values."
+      SurchargeError(:sum_too_large) =>
+        "Two surcharges would become one, and their sum is too large to hold."
       TooMuchStock(_) => "That's more stock than can be added up."
     }
 
@@ -23,6 +25,12 @@ pub fn explained<T>(action: fn() -> T fails NameError | SurchargeError | TooMuch
 }
 
 pub fn variant_count(count: Int) -> Text { count.with_noun("variant", "variants") }
+
+// Joins the items as in "a, b and c".
+pub fn list_text(items: [Text]) -> Text {
+  if items.size < 2 { return items.join("") }
+  "{items[..items.size - 1].join(", ")} and {items[items.size - 1]}"
+}
 
 pub fn totals_text(review: Review) -> Text {
   continuing = review.fates.count(fate => fate is :continues(_))
