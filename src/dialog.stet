@@ -3,9 +3,9 @@ import ./catalog { Count, Prefix }
 import ./combination { Combination, Pattern, ValueId }
 import ./draft { Draft, Edit }
 import ./form { Form }
-import ./pricing { Price, Rule, parse_price }
+import ./pricing { Money, Price, Rule, Surcharge, parse_amount, parse_price }
 import ./review { Review }
-import ./wording { Refused, explained, pattern_text }
+import ./wording { Refused, explained, pattern_text, signed_text }
 
 // Options and values are given by their positions.
 pub type Question =
@@ -17,6 +17,7 @@ pub type Question =
   | new_option_values(name: Text)
   | more_values(option: Size)
   | rule_price(replaced: Size?, Pattern)
+  | surcharge_amount(replaced: Size?, Pattern)
   | own_price(Combination)
   | stock(variant: Size)
 
@@ -25,8 +26,8 @@ pub data Prompt { question: Question, typed: Text = "", error: Text = "" }
 pub data Choice { label: Text, change: Edit }
 pub data Menu { title: Text, hint: Text, choices: Frozen<List<Choice>>, selected: Size = 0 }
 
-// What a pattern is for, with the position of the exclusion or rule that it replaces, if any.
-pub type Purpose = exclusion(Size?) | rule(Size?)
+// What a pattern is for, with the position of the entry that it replaces, if any.
+pub type Purpose = exclusion(Size?) | rule(Size?) | surcharge(Size?)
 
 // `chosen` has an entry for each option: the position of a value, or none for any value.
 pub data Picker { purpose: Purpose, chosen: List<Size?>, selected: Size = 0 }
@@ -65,6 +66,8 @@ pub fn Question.wording(self, draft: Draft) -> (Text, Text) {
     :new_option_values(name) => ("Values of {name}", "Put commas between them, as in S, M, L.")
     :more_values(option) => ("Add to {options[option].name}", "Put commas between several values.")
     :rule_price(_, pattern) => ("Price", pattern_text(draft.form, pattern))
+    :surcharge_amount(_, pattern) =>
+      ("Surcharge", "{pattern_text(draft.form, pattern)}. Begin with - for a reduction.")
     :own_price(values) =>
       ("Price of {draft.form.describe(values)}", "Leave it blank to follow the price rules.")
     :stock(variant) => (
@@ -87,6 +90,10 @@ pub fn Prompt.outcome(self, draft: Draft) -> Outcome {
     :rule_price(none, values) => :change(:add_rule(Rule { values, price: read_price(@typed) }))
     :rule_price(some(at), values) =>
       :change(:replace_rule(at, Rule { values, price: read_price(@typed) }))
+    :surcharge_amount(none, values) =>
+      :change(:add_surcharge(Surcharge { values, amount: read_amount(@typed) }))
+    :surcharge_amount(some(at), values) =>
+      :change(:replace_surcharge(at, Surcharge { values, amount: read_amount(@typed) }))
     :own_price(values) if @typed.is_blank() => :change(:set_own_price(values, none))
     :own_price(values) => :change(:set_own_price(values, read_price(@typed)))
     :stock(variant) => :change(:count_stock(variant, read_count(@typed)))
@@ -106,6 +113,10 @@ fn read_count(typed: Str) -> Count {
 fn read_price(typed: Str) -> Price {
   parse_price(typed)
     else fail Refused { reason: "Type an amount of 0 or more, such as 19 or 19.50." }
+}
+
+fn read_amount(typed: Str) -> Money {
+  parse_amount(typed) else fail Refused { reason: "Type an amount, such as 4, +4.50 or -1.50." }
 }
 
 // A comma at the end is harmless, so it's ignored.
@@ -200,7 +211,8 @@ pub fn Picker.turn(edit self, form: Form, step: Int) {
   @chosen[@selected] = if next == 0 { none } else { next - 1 }
 }
 
-pub fn Picker.outcome(self, form: Form) -> Outcome {
+pub fn Picker.outcome(self, draft: Draft) -> Outcome {
+  form = draft.form
   var pattern = Pattern()
   for option, chosen in @chosen {
     if chosen is some(value) { pattern.push(form.options[option].values[value].id) }
@@ -212,5 +224,11 @@ pub fn Picker.outcome(self, form: Form) -> Outcome {
     :exclusion(some(at)) => :change(:replace_exclusion(at, pattern))
     :rule(none) => :ask(ask(:rule_price(none, pattern)))
     :rule(some(at)) => :ask(ask(:rule_price(at, pattern), "{form.rules[at].price}"))
+    :surcharge(replaced) => {
+      // A repeat is reported now, while the values can still be changed.
+      explained(() => draft.check_surcharge(replaced, pattern))
+      typed = replaced.map(at => signed_text(draft.surcharges[at].amount)) else ""
+      :ask(ask(:surcharge_amount(replaced, pattern), typed))
+    }
   }
 }

@@ -74,6 +74,7 @@ fn pick(edit picker: Picker, form: Form) -> Reply {
   title = match picker.purpose {
     :exclusion(_) => "What isn't made?"
     :rule(_) => "Which variants is the price for?"
+    :surcharge(_) => "Which variants is the surcharge for?"
   }
 
   ui.dialog("picker", title, width: dialog_width, () => {

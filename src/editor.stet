@@ -199,7 +199,7 @@ fn Editor.follow_dialog(edit self) {
   outcome: Outcome = match copy @dialog {
     some(:prompt(prompt)) => prompt.outcome(@draft.value)
     some(:menu(menu)) => :change(menu.choices[menu.selected].change)
-    some(:picker(picker)) => picker.outcome(@draft.form)
+    some(:picker(picker)) => picker.outcome(@draft.value)
     some(:very_large(change, next)) => return @accept(change, next)
     some(:saving | :leaving | :outdated) | none => return
   }

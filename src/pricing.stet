@@ -91,9 +91,12 @@ pub fn total_of(price: Price, surcharges: [Surcharge], combination: [ValueId]) -
   :priced(Money.units(Int.of(cents) else return :too_large))
 }
 
-// Reads a price as it's typed, such as 19 or 19.50. Nothing is rounded.
-pub fn parse_price(typed: Str) -> Price? {
+// Reads an amount as it's typed, such as 4, +4 or -1.50. Nothing is rounded.
+pub fn parse_amount(typed: Str) -> Money? {
   // `Money.read` would take 2e4 for 20000.
   if typed.bytes.any(byte => byte.is_letter()) { return none }
-  Price.of(try Money.read(typed.trim()))
+  Money.read(typed.trim())
 }
+
+// Reads a price as it's typed, such as 19 or 19.50.
+pub fn parse_price(typed: Str) -> Price? { Price.of(try parse_amount(typed)) }

@@ -74,10 +74,11 @@ fn plain_cents(text: Str) -> Int? {
 
   scaled = (try digits.to_int()) * 100
   unit = 10.pow(places.size)
-  if scaled % unit != 0 or (text.starts_with("-") and scaled > 0) { none } else { scaled / unit }
+  if scaled % unit != 0 { return none }
+  if text.starts_with("-") { -scaled / unit } else { scaled / unit }
 }
 
-test "any short text is either refused or is the price that it looks like" {
+test "any short text is either refused or is the amount or price that it looks like" {
   keys = ["", "0", "2", ".", ",", "+", "-", "e", "E", "x", "_"]
   var texts: List<Text> = [""]
   for _ in 0..4 {
@@ -85,6 +86,9 @@ test "any short text is either refused or is the price that it looks like" {
   }
 
   for text in texts {
-    expect (text, parse_price(text)?.units) == (text, plain_cents(text))
+    cents = plain_cents(text)
+    is_price = cents is some(amount) and amount >= 0
+    expect (text, parse_amount(text)?.units) == (text, cents)
+    expect (text, parse_price(text)?.units) == (text, if is_price { cents } else { none })
   }
 }

@@ -1,14 +1,15 @@
-// The pages that list the combinations that aren't made, and the price rules.
+// The pages that list the combinations that aren't made, and the price rules and surcharges.
 import extra/term_ui as ui
-import ./combination { matches }
-import ./dialog { pick_pattern }
+import ./combination { ValueId, matches }
+import ./dialog { Purpose, pick_pattern }
+import ./draft { Edit }
 import ./editor { Editor }
-import ./pricing { Rule }
+import ./pricing { Rule, Surcharge }
 import ./review { Review }
 import ./widgets { alarm, muted }
-import ./wording { pattern_text, variant_count }
+import ./wording { pattern_text, signed_text, variant_count }
 
-const rule_columns = [
+const price_columns = [
   ui.TableColumn { title: "Applies to" },
   ui.TableColumn { title: "Price", width: :fit, align: :right },
   ui.TableColumn { title: "Effect", width: :fixed(30) },
@@ -32,16 +33,13 @@ pub fn show_exclusions(edit editor: Editor) {
   }
 
   if exclusions.is_empty() { return }
-  if ui.is_pressed(:enter, help: "change") {
-    editor.dialog = pick_pattern(draft.form, :exclusion(selected), exclusions[selected])
-  }
-
-  if ui.is_pressed(:char('d'), help: "delete") { editor.perform(:remove_exclusion(selected)) }
+  entry_keys(edit editor, :exclusion(selected), exclusions[selected], :remove_exclusion(selected))
 }
 
 pub fn show_prices(edit editor: Editor) {
   draft = editor.draft
   rules = draft.form.rules
+  surcharges = draft.surcharges
   ui.text(
     if rules.is_empty() {
       "There are no price rules. Start with a base price, by leaving every option at (any)."
@@ -50,11 +48,20 @@ pub fn show_prices(edit editor: Editor) {
     },
     style: muted,
   )
-  selected = ui.table_list("rules", rule_columns, rules.size, editor.row(), (at, column) => {
-    match column {
-      0 => ui.text(pattern_text(draft.form, rules[at].values))
-      1 => ui.label("{rules[at].price}", align: :right)
-      else => show_effect(editor.review.value, rules, rules[at])
+  if not surcharges.is_empty() {
+    ui.text(
+      "Each surcharge that matches is then added, unless a variant has its own price.",
+      style: muted,
+    )
+  }
+
+  // The surcharges follow the rules, in one list.
+  row_count = rules.size + surcharges.size
+  selected = ui.table_list("prices", price_columns, row_count, editor.row(), (row, column) => {
+    if row < rules.size {
+      rule_cell(editor, rules[row], column)
+    } else {
+      surcharge_cell(editor, surcharges[row - rules.size], column)
     }
   })
 
@@ -64,12 +71,47 @@ pub fn show_prices(edit editor: Editor) {
     editor.dialog = pick_pattern(draft.form, :rule(none), [])
   }
 
-  if rules.is_empty() { return }
-  if ui.is_pressed(:enter, help: "change") {
-    editor.dialog = pick_pattern(draft.form, :rule(selected), rules[selected].values)
+  if ui.is_pressed(:char('+'), help: "add a surcharge") {
+    editor.dialog = pick_pattern(draft.form, :surcharge(none), [])
   }
 
-  if ui.is_pressed(:char('d'), help: "delete") { editor.perform(:remove_rule(selected)) }
+  if selected < rules.size {
+    entry_keys(edit editor, :rule(selected), rules[selected].values, :remove_rule(selected))
+  } else if selected < row_count {
+    at = selected - rules.size
+    entry_keys(edit editor, :surcharge(at), surcharges[at].values, :remove_surcharge(at))
+  }
+}
+
+fn entry_keys(edit editor: Editor, purpose: Purpose, values: [ValueId], removal: Edit) {
+  if ui.is_pressed(:enter, help: "change") {
+    editor.dialog = pick_pattern(editor.draft.form, purpose, values)
+  }
+
+  if ui.is_pressed(:char('d'), help: "delete") { editor.perform(removal) }
+}
+
+fn rule_cell(editor: Editor, rule: Rule, column: Size) {
+  match column {
+    0 => ui.text(pattern_text(editor.draft.form, rule.values))
+    1 => ui.label("{rule.price}", align: :right)
+    else => show_effect(editor.review.value, editor.draft.form.rules, rule)
+  }
+}
+
+fn surcharge_cell(editor: Editor, surcharge: Surcharge, column: Size) {
+  match column {
+    0 => ui.text(pattern_text(editor.draft.form, surcharge.values))
+    1 => ui.label(signed_text(surcharge.amount), align: :right)
+    else => {
+      matched = editor.review.fates.count(fate => {
+        offer = fate.offer() else return false
+        offer.pricing is not :own(_) and matches(surcharge.values, offer.values)
+      })
+
+      ui.label("surcharge on {variant_count(matched)}", style: muted)
+    }
+  }
 }
 
 // A ruling names just one or two rules, but every match that's as specific has the same say.

@@ -2,6 +2,7 @@
 import ./combination { ValueId }
 import ./draft { SurchargeError, TooMuchStock }
 import ./form { Form, NameError }
+import ./pricing { Money }
 import ./review { Offer, Pricing, Review }
 
 // An answer or an edit that can't be used, and why.
@@ -47,6 +48,10 @@ pub fn pattern_text(form: Form, pattern: [ValueId]) -> Text {
   form.options
     .filter_map(option => "{option.name} {option.values[try option.find_in(pattern)].name}")
     .join(" + ")
+}
+
+pub fn signed_text(amount: Money) -> Text {
+  if amount < 0 { "{amount}" } else { "+{amount}" }
 }
 
 pub fn price_text(offer: Offer) -> Text {
