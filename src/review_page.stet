@@ -130,7 +130,7 @@ fn change_text(before: Str, after: Str) -> Text {
 }
 
 fn explanation(draft: Draft, fate: Fate, position: Size) -> Text {
-  if fate.offer() is some(offer) { return price_source(draft.form, offer.pricing) }
+  if fate.offer() is some(offer) { return price_source(draft, offer) }
   cause = match draft.holdings[position].place {
     :merged_into(target) if draft.form.makes(target) =>
       "It was merged into {draft.form.describe(target)}."

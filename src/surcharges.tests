@@ -2,8 +2,9 @@
 import system { FakeDisk }
 import ./catalog { Product }
 import ./driver { Driver, clear, down, escape, left, right, saved_products, write_catalog }
-import ./pricing { Rule }
-import ./samples { restocked, saved_after, stocks, summary, surcharge }
+import ./editor { Editor }
+import ./pricing { Money, Rule }
+import ./samples { edited, restocked, saved_after, stocks, summary, surcharge }
 
 with Fs, Disk, FileInfo, FileControl = FakeDisk.new()
 
@@ -38,6 +39,9 @@ fn prices(product: Product) -> Text {
     .join(" ")
 }
 
+// Types the keys, and returns the screen as one line, since an explanation may wrap.
+fn Driver.paragraph(edit self, keys: Str) -> Text { @press(keys).replace("\n", " ") }
+
 test "surcharges are entered, saved as totals, and follow a new base price" {
   var driver = Driver.editing(plain_tee())
   screen = driver.press("3+{xxl}\r+4\r+{black}\r+2\r")
@@ -71,6 +75,9 @@ test "a total of 0.00 is fine, and one below 0 has to be settled" {
   expect screen.contains("Every variant 20.00 prices 6 variants")
   expect driver.press("4").contains("TEE-001 S / Red below 0 0\nTEE-002 S / Black 0.00 0")
   expect driver.press("5").contains("continues! TEE-001 S / Red 20.00 → below 0")
+  expect driver.paragraph("").contains(
+    "Its total is below 0. Priced by the rule for Every variant. That's 20.00, with -22.00 for Size S."
+  )
   expect driver.press("s\r").contains("Not saved: 1 still to settle.")
   expect saved_products() == [tee()]
   expect driver.press("p5\rs\r").contains("Saved to")
@@ -165,4 +172,61 @@ test "a colleague's surcharge refuses a save even if it changed no price" {
   write_catalog([theirs])
   expect driver.press("r{clear}Vest\rss\r").contains("Somebody else has changed this product")
   expect saved_products() == [theirs]
+}
+
+test "a variant's price is explained by its rule, and then each surcharge" {
+  var driver = Driver.editing(tee())
+  page = each(4, 5)
+  expect driver.paragraph(go_to(page, 0)).contains("for Every variant. That's 20.00. ")
+  expect driver.paragraph(go_to(page, 5))
+    .contains("That's 20.00, with +4.00 for Size XXL and +2.00 for Color Black.")
+  expect not driver.press("p25\r").contains("+4.00")
+}
+
+test "a total that's too large to hold is a problem, and says so" {
+  var driver = Driver.editing(tee())
+  expect driver.press("3+{small}\r92233720368547738.07\r4")
+    .contains("TEE-001 S / Red 92233720368547758.07 0\nTEE-002 S / Black too large 0")
+  screen = driver.press("ss\r")
+  expect screen.contains("Its total is too large to hold.") and screen.contains("1 still to settle")
+}
+
+type OptionCount = Size where 1 <= it <= 6
+type Words = Size where it <= 3
+
+test "an explanation accounts for every surcharge, however many there are" (
+  options: OptionCount,
+  words: Words,
+  cents: Int,
+) {
+  // There's one variant, and a surcharge for each set of its values.
+  var draft = edited(Product.blank("BOX"), [:add_rule(Rule { values: [], price: 20 })])
+  for at in 0..options {
+    draft.apply(:add_option("{"word ".repeat(words)}{at}", ["x"], 0))
+  }
+
+  count = 1 << options
+  for set in 0..count {
+    values = List.filled_by(options, at => Size(at + 1)).filter(id => ((set >> (id - 1)) & 1) == 1)
+    draft.apply(surcharge(values, Money.units(cents)))
+  }
+
+  var driver = Driver.editing(tee())
+  driver.app.editor = Editor.new(draft)
+  screen = driver.paragraph(each("4", "5"))
+  sign = if cents < 0 { "" } else { "+" }
+  named = screen.count("{sign}{Money.units(cents)} for ")
+  expect screen.contains("BOX-001") and named >= min(count, 3)
+  if named == count {
+    expect not screen.contains(" more that ")
+    return
+  }
+
+  (_, some(rest)) =
+    screen.cut_text(" and {count - named} more that ") else panic("it says how many")
+  sum = rest.words().get(2) else panic("it says what they come to")
+  expected = i128(cents) * (count - named)
+  digits = "{if expected < 0 { -expected } else { expected }}".pad_start(3, '0')
+  expect sum
+    == "{if cents < 0 { "-" } else { "+" }}{digits[..digits.size - 2]}.{digits[digits.size - 2..]}."
 }

@@ -31,7 +31,7 @@ pub fn show(edit editor: Editor) {
 
   position = listed[selected]
   offer = copy editor.review.offer_at(position)
-  ui.text(price_source(editor.draft.form, offer.pricing), style: muted)
+  ui.text(price_source(editor.draft.value, offer), style: muted)
   if ui.is_pressed(:char('p'), help: "own price") {
     editor.dialog = ask_own_price(editor.draft.value, offer.values)
   }

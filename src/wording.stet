@@ -1,9 +1,14 @@
 // Puts the model's values and refusals into words for the screen.
-import ./combination { ValueId }
-import ./draft { SurchargeError, TooMuchStock }
+import ./combination { ValueId, matches }
+import ./draft { Draft, SurchargeError, TooMuchStock }
 import ./form { Form, NameError }
-import ./pricing { Money }
-import ./review { Offer, Pricing, Review }
+import ./pricing { Money, Surcharge, Total }
+import ./review { Offer, Review }
+
+// An explanation shares the screen with a list. So it names this many surcharges, and then only
+// those that keep it within about three lines.
+const always_named = 3
+const room_for_surcharges = 200
 
 // An answer or an edit that can't be used, and why.
 pub data Refused { reason: Text }
@@ -50,8 +55,12 @@ pub fn pattern_text(form: Form, pattern: [ValueId]) -> Text {
     .join(" + ")
 }
 
-pub fn signed_text(amount: Money) -> Text {
-  if amount < 0 { "{amount}" } else { "+{amount}" }
+pub fn signed_text(amount: Money) -> Text { signed_cents(amount.units) }
+
+// This takes cents, since a sum of amounts may not fit in `Money`.
+fn signed_cents(cents: i128) -> Text {
+  (sign, size) = if cents < 0 { ("-", -cents) } else { ("+", cents) }
+  "{sign}{size / 100}.{Int(size % 100).zero_pad(2)}"
 }
 
 pub fn price_text(offer: Offer) -> Text {
@@ -65,14 +74,46 @@ pub fn price_text(offer: Offer) -> Text {
 }
 
 // Says where a variant's price comes from, or why it has none.
-pub fn price_source(form: Form, pricing: Pricing) -> Text {
-  match pricing {
+pub fn price_source(draft: Draft, offer: Offer) -> Text {
+  form = draft.form
+  match offer.pricing {
     :own(_) => "It has its own price."
-    :by_rule(at, _) => "Priced by the rule for {pattern_text(form, form.rules[at].values)}."
+    :by_rule(at, total) => {
+      rule = form.rules[at]
+      matching = draft.surcharges.filter(surcharge => matches(surcharge.values, offer.values))
+      added = if matching.is_empty() { "" } else { ", with {surcharges_text(form, matching)}" }
+      "{total_fault(total)}Priced by the rule for {pattern_text(form, rule.values)}. That's {rule.price}{added}."
+    }
     :tied(first, second) =>
       "Rules disagree: {rule_text(form, first)}, and {rule_text(form, second)}."
     :no_rule => "No price rule matches it. Add one on page 3, or give it its own price."
   }
+}
+
+table total_fault(total: Total) -> Str {
+  :priced(_)  => ""
+  :below_zero => "Its total is below 0. "
+  :too_large  => "Its total is too large to hold. "
+}
+
+fn surcharges_text(form: Form, surcharges: [Surcharge]) -> Text {
+  var items = List<Text>(), length = 0
+  for surcharge in surcharges {
+    item = "{signed_text(surcharge.amount)} for {pattern_text(form, surcharge.values)}"
+    length += item.char_count()
+    if items.size >= always_named and length > room_for_surcharges { break }
+    items.push(item)
+  }
+
+  left_out = surcharges[items.size..]
+  if not left_out.is_empty() {
+    cents = left_out.sum(surcharge => i128(surcharge.amount.units))
+    items.push(
+      "{left_out.size.with_noun("more that comes", "more that come")} to {signed_cents(cents)}"
+    )
+  }
+
+  list_text(items)
 }
 
 fn rule_text(form: Form, at: Size) -> Text {
