@@ -3,7 +3,7 @@ import ./catalog { Count, Prefix }
 import ./combination { Combination, Pattern, ValueId }
 import ./draft { Draft, Edit }
 import ./form { Form }
-import ./pricing { Money, Price, Rule, Surcharge, parse_amount, parse_price }
+import ./pricing { Money, Price, Rule, Surcharge, looks_like_surcharge, parse_amount, parse_price }
 import ./review { Review }
 import ./wording { Refused, explained, pattern_text, signed_text }
 
@@ -111,8 +111,14 @@ fn read_count(typed: Str) -> Count {
 }
 
 fn read_price(typed: Str) -> Price {
-  parse_price(typed)
-    else fail Refused { reason: "Type an amount of 0 or more, such as 19 or 19.50." }
+  if parse_price(typed) is some(price) { return price }
+  reason = if looks_like_surcharge(typed) {
+    "A price can't begin with +. For a surcharge, press + on the Prices page."
+  } else {
+    "Type an amount of 0 or more, such as 19 or 19.50."
+  }
+
+  fail Refused { reason }
 }
 
 fn read_amount(typed: Str) -> Money {

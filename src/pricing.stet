@@ -98,5 +98,11 @@ pub fn parse_amount(typed: Str) -> Money? {
   Money.read(typed.trim())
 }
 
+// Whoever types +4 means 4 more, and not a price of 4.
+pub fn looks_like_surcharge(typed: Str) -> Bool { typed.trim().starts_with("+") }
+
 // Reads a price as it's typed, such as 19 or 19.50.
-pub fn parse_price(typed: Str) -> Price? { Price.of(try parse_amount(typed)) }
+pub fn parse_price(typed: Str) -> Price? {
+  if looks_like_surcharge(typed) { return none }
+  Price.of(try parse_amount(typed))
+}

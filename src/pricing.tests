@@ -87,7 +87,7 @@ test "any short text is either refused or is the amount or price that it looks l
 
   for text in texts {
     cents = plain_cents(text)
-    is_price = cents is some(amount) and amount >= 0
+    is_price = cents is some(amount) and amount >= 0 and not text.starts_with("+")
     expect (text, parse_amount(text)?.units) == (text, cents)
     expect (text, parse_price(text)?.units) == (text, if is_price { cents } else { none })
   }

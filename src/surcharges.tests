@@ -230,3 +230,10 @@ test "an explanation accounts for every surcharge, however many there are" (
   expect sum
     == "{if cents < 0 { "-" } else { "+" }}{digits[..digits.size - 2]}.{digits[digits.size - 2..]}."
 }
+
+test "a rule's price or an own price that begins with + is refused" {
+  var driver = Driver.editing(tee())
+  open = each("3a{xxl}\r", "3\r\r", "4p", "5p")
+  expect driver.press("{open}{clear}{each("+4", " +4")}\r").contains("For a surcharge, press +")
+  expect driver.published() == tee()
+}
