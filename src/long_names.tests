@@ -4,7 +4,7 @@ import extra/term_ui as ui
 import ./catalog { Product }
 import ./driver { Driver, down, right, write_catalog }
 import ./pricing { Rule }
-import ./samples { saved_after }
+import ./samples { saved_after, surcharge }
 
 with Fs, Disk, FileInfo, FileControl = FakeDisk.new()
 
@@ -27,6 +27,7 @@ fn shirt(words: Words) -> Product {
     :add_exclusion([3, 4]),
     :add_exclusion([3, 5]),
     :add_rule(Rule { values: [2, 5], price: 22 }),
+    surcharge([1, 4], 2),
   ])
 }
 
@@ -48,7 +49,7 @@ test "every list shows the whole of its names" (words: Words, extra: ExtraColumn
     ("\roFit\r{name(words, "Slim")},{name(words, "Wide")}\r", ["Slim", "Wide"]),
     ("\r2", ["Color L Red Size", "Blue Color L Size"]),
     ("\r2a{right}", ["S Size", "Color"]),
-    ("\r3", ["", "Blue Color M Size"]),
+    ("\r3", ["", "Blue Color M Size", "Color Red S Size"]),
     ("\r4", ["Red S", "Blue S", "M Red", "Blue M"]),
     ("\r4x5", ["Red S", "Blue S", "M Red", "Blue M"]),
     ("\r4x5m", ["Blue S", "M Red", "Blue M"]),

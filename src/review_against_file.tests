@@ -22,6 +22,8 @@ type Typing =
   | exclude(row: Pick)
   | include
   | add_rule(value: Pick, price: Pick)
+  | add_surcharge(value: Pick, amount: Figure)
+  | delete_price(row: Pick)
   | own_price(row: Pick, price: Pick)
   | count(row: Pick, units: Pick)
   | write_off(row: Pick)
@@ -45,6 +47,9 @@ fn keys_for(typing: Typing, name: Str) -> Text {
     :exclude(row) => "{go_to(4, row)}x"
     :include => "2d"
     :add_rule(value, price) => "3a{down.repeat(value % 2)}{right.repeat(value / 2)}\r{price}\r"
+    :add_surcharge(value, amount) =>
+      "3+{down.repeat(value % 2)}{right.repeat(value / 2)}\r{amount * 7}\r"
+    :delete_price(row) => "{go_to(3, row)}d"
     :own_price(row, price) => "{go_to(4, row)}p{clear}{price}.5\r"
     :count(row, units) => "{go_to(4, row)}c{units}\r"
     :write_off(row) => "{go_to(5, row)}w"

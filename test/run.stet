@@ -1,5 +1,5 @@
 // Types into the built program, PROGRAM, on a terminal of its own. It takes a product of 100,000
-// variants through a save, a restart, a merge and another save.
+// variants, with surcharges, through a save, a restart, a merge and another save.
 import exec
 import io
 import net
@@ -8,6 +8,7 @@ import tasks
 import extra/tui
 
 const down = "\x1b[B"
+const right = "\x1b[C"
 
 // Plays the program's output on `screen`, which is a terminal emulator, until that shows `text`.
 fn wait_for(terminal: net.Conn, edit screen: tui.Pane, text: Str) {
@@ -48,7 +49,9 @@ fn main() {
   options = ["A", "B", "C", "D", "E"].map(name => "o{name}\r0,1,2,3,4,5,6,7,8,9\r").join("")
   run_session([
     ("nBolt\r\r{options}", "100,000 variants"),
-    ("3a\r2.50\rs", "0 continuing, 100000 appearing, 0 retiring"),
+    ("3a\r2.50\r+\r-.25\r", "surcharge on 100,000 variants"),
+    ("+{right}\r1\r+{down}{right}\r.5\r4", "3.75"),
+    ("s", "0 continuing, 100000 appearing, 0 retiring"),
     ("s\r", "Saved to"),
     ("4c12\rs", "0 → 12"),
     ("s\r", "Saved to"),
@@ -61,7 +64,9 @@ fn main() {
     ("s\r", "Saved to"),
   ])
 
-  if not io.read_text("catalog.json").contains(`"to": "BOL-10001"`) {
-    panic("the move wasn't saved")
+  written = io.read_text("catalog.json")
+  if not written.contains(`"to": "BOL-10001"`) { panic("the move wasn't saved") }
+  if written.count(`"price": 2.75`) != 9000 or written.count(`"price": 2.25`) != 81000 {
+    panic("the totals weren't saved")
   }
 }
