@@ -218,6 +218,13 @@ pub fn Draft.apply(edit self, change: Edit) {
     }
   }
 
+  // Nor do they touch anything that a price comes from.
+  claim if change.is_cosmetic() {
+    @form.rules == old @form.rules
+      and @surcharges == old @surcharges
+      and identical(@own_prices, old @own_prices)
+  }
+
   claim if change is not :count_stock(_, _) {
     every position in 0..@holdings.size {
       @holdings[position].stock == (old @holdings)[position].stock

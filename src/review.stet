@@ -149,6 +149,13 @@ fn stocks_after(draft: Draft, fates: [Fate]) -> List<Stock> {
 fn offer_for(draft: Draft, values: Combination) -> Offer {
   claim result.values == values and is_right_offer(draft, result)
 
+  // A total is only a problem if it really is below 0 or too large.
+  claim if result.pricing is :by_rule(at, total) {
+    rule = draft.form.rules[at]
+    governs(rule, draft.form.rules, values)
+      and total.stands_for(exact_total(rule.price, draft.surcharges, values))
+  }
+
   if draft.own_prices.get(values) is some(price) { return Offer { values, pricing: :own(price) } }
   rules = draft.form.rules
   pricing: Pricing = match ruling(rules, values) {

@@ -103,6 +103,13 @@ spec fn is_fair_price(draft: Draft, values: Combination, price: Price) -> Bool {
   }
 }
 
+// A price comes from nothing but these three, and the order of the surcharges has no say in it.
+pub proof fn same_price_in_any_order(one: Draft, other: Draft, values: Combination) {
+  require one.form.rules == other.form.rules and identical(one.own_prices, other.own_prices)
+  require is_permutation(one.surcharges, other.surcharges)
+  claim offer_for(one, values) == offer_for(other, values)
+}
+
 spec fn is_right_offer(draft: Draft, offer: Offer) -> Bool {
   (if offer.pricing is :by_rule(rule, _) { rule < draft.form.rules.size })
     and if offer.price() is some(price) { is_fair_price(draft, offer.values, price) }
