@@ -1,7 +1,9 @@
 // Edits a product by drawn keys, and compares the review page with what each save then writes. The
-// rows that it expects come from the file alone.
+// rows that it expects come from the file alone, but for the marks on dropped counts, which aren't
+// saved. src/dropped_counts.tests checks which counts those are.
 import system { FakeDisk }
 import ./catalog { Product, Retirement, Variant }
+import ./draft { Draft }
 import ./driver { Driver, clear, down, escape, right, saved_products, write_catalog }
 import ./samples { restocked, stocked_tee }
 
@@ -122,10 +124,12 @@ fn row_for(before: Variant?, after: Variant) -> Text? {
   }
 }
 
-fn expect_shown(screen: Str, before: Product, after: Product) {
+fn expect_shown(screen: Str, draft: Draft, before: Product, after: Product) {
   var rows = List<Text>()
   for position, variant in after.variants {
-    if row_for(before.variants.get(position), variant) is some(row) { rows.push(row) }
+    row = row_for(before.variants.get(position), variant) else continue
+    mark = draft.dropped_count(position).map(count => " (count of {count} dropped)") else ""
+    rows.push(row + mark)
   }
 
   expect rows_on(screen).sorted() == rows.sorted()
@@ -140,6 +144,7 @@ fn expect_shown(screen: Str, before: Product, after: Product) {
 // `last_read` is the product as the file had it when the editor last looked.
 fn Driver.save(edit self, edit last_read: Product) {
   shown = @press("5")
+  draft = copy @app.editor?.draft else panic("a product is open")
   before = saved_products()[0]
   reply = @press("s\r")
   after = saved_products()[0]
@@ -150,7 +155,7 @@ fn Driver.save(edit self, edit last_read: Product) {
 
   if reply.contains("Saved to") {
     expect before == last_read or before == after
-    expect_shown(shown, last_read, after)
+    expect_shown(shown, draft.value, last_read, after)
   } else {
     expect reply.contains("the stock in the file has changed")
     expect before != last_read and after == before
@@ -159,7 +164,7 @@ fn Driver.save(edit self, edit last_read: Product) {
   last_read = after
 }
 
-test "what's saved is what the review page showed" (actions: Actions, last: Pick) {
+fn expect_saved_as_shown(actions: Actions, last: Pick) {
   var driver = Driver.editing(stocked_tee()), last_read = stocked_tee()
   driver.session.resize((120, 50))
 
@@ -183,4 +188,12 @@ test "what's saved is what the review page showed" (actions: Actions, last: Pick
   }
 
   expect not driver.press("").contains("not saved")
+}
+
+test "what's saved is what the review page showed" (actions: Actions, last: Pick) {
+  expect_saved_as_shown(actions, last)
+}
+
+test "a row that's marked with a dropped count is saved as it's shown" {
+  expect_saved_as_shown([:edit_by(:count(0, 1)), :restock(0, 0)], 0)
 }
