@@ -15,6 +15,8 @@ None.
 9. Cutting variants from a product that records its number of codes never frees a code.
 10. A variant without an own price is saved at exactly its rule's price plus each surcharge that matches it, once each, and never below 0.
 11. Renaming, reordering and the order in which surcharges were entered never change a price.
+12. A delivery changes no code, no price and no other variant's stock.
+13. An entry that's refused changes nothing.
 
 ## Other rules that a user would notice
 **Codes**
@@ -43,13 +45,22 @@ None.
 - A typed price with a letter in it, such as `2e4`, is refused. So is a rule's price or an own price that begins with `+`, with a pointer to surcharges.
 - A rule is as specific as the number of options that it names. Rules disagree only where they leave a variant's price in doubt. So changing a rule settles it, and so does a more specific rule or the variant's own price.
 - On the prices page, a rule counts each variant for which it's among the most specific. So two that agree both count it.
-- Stock is a whole number. A figure below 0 in the file is units owed, and is shown and kept. Staff type only counts of 0 or more.
-- Staff count stock in the form, once the variant has been saved and has a code.
+- Stock is a whole number. A figure below 0 in the file is units owed, and is shown and kept. A count is 0 or more.
+- Staff count stock and book deliveries in the form, once the variant has been saved and has a code.
 - A retiring variant's stock is either all moved to another variant of the product, or written off.
 - What's owed counts as stock: the variant can't retire without a decision, a move adds the figure to its destination, and a write-off records it.
-- A product's stock on hand has to add up within 64 bits, and so has what it owes. A file or a count that goes past either is refused.
+- A product's stock on hand has to add up within 64 bits, and so has what it owes. A file, a count or a delivery that goes past either is refused.
 - Counting a variant as 0 and retiring it in the same save still needs a decision.
 - A decision is asked for again if the variant comes back and retires again, or if the stock's destination is no longer made.
+
+**Deliveries**
+- In the question about stock, a plain number is a count, and `+` followed directly by a whole number of 1 or more is a delivery. Anything else leaves the question open, with the reason.
+- A delivery adds to the figure on the screen, even if that's owed, was counted or has had other deliveries. A count replaces the figure, deliveries and all.
+- On the variants page and the review, the selected variant's explanation gives the units delivered since it was last counted or saved, if any. The file has no record of them but the figure.
+- Each delivery is one step to undo. It's a change to save, even if a count and a delivery together come to the file's figure.
+- If the file's figure changes before the save, the deliveries are added to the new one, and the review is shown again (4). That's so even if the file now has the very figure that the save would write, as when two people each book 12. If the sum is too large to hold, the save is refused.
+- A count before those deliveries is dropped and marked as usual. A delivery before a count is part of that count, and is dropped with it.
+- If a save fails while writing, and the file can't then be seen to be as it was, the deliveries may be in it already. So that they aren't added twice, each of their figures becomes a count, and the notice says so. Undo can't go back past that.
 
 **Surcharges**
 - A surcharge applies to every variant, to one value, or to values of several options. Its amount is typed like a price, and may begin with `+` or `-`. It may be 0. There are no percentages.
