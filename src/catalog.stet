@@ -15,6 +15,9 @@ fn is_prefix(text: Str) -> Bool {
 pub type Stock = Int
 pub type Count = Int where it >= 0
 
+// Where units are owed, there's room for a delivery of more than an Int holds.
+pub type Delivery = u64 where it >= 1
+
 pub data Listing { values: Combination, price: Price, has_own_price: Bool, stock: Stock }
 
 // What became of the stock that a variant had when it retired.

@@ -1,6 +1,6 @@
 // A product as it's being edited. A draft follows each saved variant through the changes to the
 // form, so that the variant keeps its code.
-import ./catalog { Count, Prefix, Product, Stock, Variant, is_countable }
+import ./catalog { Count, Delivery, Prefix, Product, Stock, Variant, is_countable }
 import ./combination { Combination, Pattern, ValueId, substitute, without }
 import ./form { Form, clean_name }
 import ./pricing { Money, Price, Rule, Surcharge }
@@ -15,7 +15,12 @@ pub type Place =
 // What staff want done with the stock of a variant that retires.
 pub type Decision = write_off | move_to(Combination)
 
-pub data Holding { place: Place, stock: Stock, decision: Decision? = none }
+pub data Holding {
+  place: Place,
+  stock: Stock,
+  delivered: u64 = 0,  // How much of the stock has come since it was last counted or saved.
+  decision: Decision? = none,
+}
 
 pub data TooMuchStock {}
 
@@ -58,6 +63,7 @@ pub type Edit =
   | remove_surcharge(Size)
   | set_own_price(Combination, Price?)
   | count_stock(variant: Size, Count)
+  | deliver(variant: Size, Delivery)
   | decide(variant: Size, Decision?)
   // Sends each merged variant's stock to the variant that took its place, unless it's been decided.
   | move_merged_stock
@@ -92,6 +98,7 @@ pub fn Draft.new(take saved: Product) -> Draft {
   claim every position, variant in result.saved.variants {
     holding = result.holdings[position]
     holding.decision is none
+      and holding.delivered == 0
       and if variant.status is :on_sale(listing) {
         holding.place == :at(listing.values) and holding.stock == listing.stock
       }
@@ -121,7 +128,8 @@ fn holding_of(variant: Variant) -> Holding {
   }
 }
 
-// A count is a change only if it has left a figure that differs from the file's.
+// A count is a change only if it has left a figure that differs from the file's. A delivery
+// always is.
 pub fn Draft.has_changes(self) -> Bool {
   self != Draft { ..Draft.new(@saved.value), counts: @counts }
 }
@@ -129,7 +137,8 @@ pub fn Draft.has_changes(self) -> Bool {
 // Returns the variant's count, if a different figure from the file has replaced it.
 pub fn Draft.dropped_count(self, position: Size) -> Count? {
   count = try @counts.get(position)
-  if count == @holdings[position].stock { none } else { count }
+  holding = @holdings[position]
+  if i128(count) + holding.delivered == holding.stock { none } else { count }
 }
 
 // Carries the edits over to a newer copy of the product, if only its stock differs. Where that has
@@ -225,7 +234,7 @@ pub fn Draft.apply(edit self, change: Edit) {
       and identical(@own_prices, old @own_prices)
   }
 
-  claim if change is not :count_stock(_, _) {
+  claim if change is not :count_stock(_, _) | :deliver(_, _) {
     every position in 0..@holdings.size {
       @holdings[position].stock == (old @holdings)[position].stock
     }
@@ -284,8 +293,8 @@ pub fn Draft.apply(edit self, change: Edit) {
     :remove_surcharge(at) => _ = @surcharges.remove(at)
     :set_own_price(combination, some(price)) => @own_prices[combination] = price
     :set_own_price(combination, none) => @own_prices.swap_remove(combination)
-    // allow(slow-guard): it looks through the options once for each count that's typed.
     :count_stock(variant, stock) => @count_stock(variant, stock)
+    :deliver(variant, units) => @deliver(variant, units)
     :decide(variant, decision) => @holdings[variant].decision = decision
     :move_merged_stock => @move_merged_stock()
   }
@@ -318,13 +327,24 @@ fn Draft.drop_moot_decisions(edit self) {
 }
 
 fn Draft.count_stock(edit self, variant: Size, stock: Count) {
+  @set_stock(variant, stock)
+  @holdings[variant].delivered = 0
+  @counts[variant] = stock
+}
+
+fn Draft.deliver(edit self, variant: Size, units: Delivery) {
+  stock = Int.of(i128(@holdings[variant].stock) + units) else fail TooMuchStock {}
+  @set_stock(variant, stock)
+  @holdings[variant].delivered += units
+}
+
+fn Draft.set_stock(edit self, variant: Size, stock: Stock) {
   require variant < @holdings.size and @continues_as(variant) is not none
 
   var stocks = @holdings.map(holding => holding.stock)
   stocks[variant] = stock
   if not is_countable(stocks) { fail TooMuchStock {} }
   @holdings[variant].stock = stock
-  @counts[variant] = stock
 }
 
 fn Draft.move_merged_stock(edit self) {

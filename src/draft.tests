@@ -94,6 +94,34 @@ test "what's owed doesn't make room for a count that's too large" {
   expect edited(owing, [:count_stock(2, Int.max_value())]) fails TooMuchStock {}
 }
 
+test "deliveries add to the figure and to each other, until a count replaces them" {
+  delivered = [Edit.deliver(0, 6), :deliver(2, 1), :deliver(0, 4)]
+  figures = edited(stocked_tee(), delivered).holdings.map(held => (held.stock, held.delivered))
+  expect figures == [(15, 10), (0, 0), (8, 1), (1, 0)]
+
+  draft = edited(stocked_tee(), delivered + [:count_stock(0, 2), :deliver(0, 3)])
+  expect draft.holdings[0].stock == 5 and draft.holdings[0].delivered == 3
+  expect draft.dropped_count(0) is none
+}
+
+test "a delivery is a change, even if it brings a count back to the file's figure" {
+  expect edited(stocked_tee(), [:count_stock(0, 2), :deliver(0, 3)]).has_changes()
+  expect not edited(stocked_tee(), [:deliver(0, 3), :count_stock(0, 5)]).has_changes()
+}
+
+test "a delivery is refused just when the product's stock would be too large to hold" {
+  full = edited(stocked_tee(), [:deliver(0, u64(Int.max_value() - 13))])
+  var draft = copy full
+  expect draft.apply(:deliver(each(0..4), each(1, 14, u64.max_value()))) fails TooMuchStock {}
+  expect draft == full
+}
+
+test "deliveries can take a figure from the least to the most" {
+  owing = restocked(tee(), 0, Int.min_value())
+  holding = edited(owing, [:deliver(0, u64.max_value() - 1), :deliver(0, 1)]).holdings[0]
+  expect holding.stock == Int.max_value() and holding.delivered == u64.max_value()
+}
+
 test "surcharges are added, changed and deleted" {
   changed = Surcharge { values: [red], amount: 1 }
   draft = edited(tee(), [

@@ -47,6 +47,7 @@ fn round_of_edits(round: Size) -> List<Edit> {
     :remove_surcharge(0),
     :set_own_price([1, 11, 21], pricing.Money.units(round)),
     :count_stock(0, round + 1),
+    :deliver(0, 12),
     :add_exclusion([1, 11, 21]),
     :decide(0, :write_off),
     :replace_exclusion(0, [1]),

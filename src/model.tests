@@ -24,6 +24,7 @@ type Step =
   | remove_surcharge(u8)
   | own_price(u8, u8)
   | count(u8, u8)
+  | deliver(u8, u8)
   | decide(u8, u8)
   | move_merged_stock
   | restock(u8, u8)  // Another program changes a figure in the file, perhaps to below 0.
@@ -285,6 +286,12 @@ fn Model.edit_for(edit self, draft: Draft, step: Step) -> Edit? {
       position = try @position(made[Int(pick) % made.size])
       @items[position].stock = units
       :count_stock(position, units)
+    }
+    :deliver(pick, drawn) if not made.is_empty() => {
+      position = try @position(made[Int(pick) % made.size])
+      units = drawn % 12 + 1
+      @items[position].stock += units
+      :deliver(position, units)
     }
     :decide(pick, target) => {
       waiting = List.filled_by(@items.size, at => at).filter(at => @items[at].needs_choice(made))
