@@ -1,11 +1,11 @@
 // The questions that the editor can ask, and the edits that their answers stand for.
-import ./catalog { Count, Prefix }
+import ./catalog { Count, Delivery, Prefix }
 import ./combination { Combination, Pattern, ValueId }
 import ./draft { Draft, Edit }
 import ./form { Form }
 import ./pricing { Money, Price, Rule, Surcharge, looks_like_surcharge, parse_amount, parse_price }
 import ./review { Review }
-import ./wording { Refused, explained, pattern_text, signed_text }
+import ./wording { Refused, explained, pattern_text, signed_text, too_much_stock }
 
 // Options and values are given by their positions.
 pub type Question =
@@ -72,7 +72,8 @@ pub fn Question.wording(self, draft: Draft) -> (Text, Text) {
       ("Price of {draft.form.describe(values)}", "Leave it blank to follow the price rules.")
     :stock(variant) => (
       "Stock of {draft.saved.code_at(variant)}",
-      "How many are there? The count so far is {draft.holdings[variant].stock}.",
+      "How many are there? The count so far is {draft.holdings[variant].stock}.\n"
+        + "Type a count, or + and a number for a delivery, as in +12.",
     )
   }
 }
@@ -96,7 +97,7 @@ pub fn Prompt.outcome(self, draft: Draft) -> Outcome {
       :change(:replace_surcharge(at, Surcharge { values, amount: read_amount(@typed) }))
     :own_price(values) if @typed.is_blank() => :change(:set_own_price(values, none))
     :own_price(values) => :change(:set_own_price(values, read_price(@typed)))
-    :stock(variant) => :change(:count_stock(variant, read_count(@typed)))
+    :stock(variant) => :change(read_stock(variant, @typed))
   }
 }
 
@@ -105,9 +106,27 @@ pub fn read_prefix(typed: Str) -> Prefix {
     else fail Refused { reason: "Use the letters A to Z and digits, as in TEE." }
 }
 
-fn read_count(typed: Str) -> Count {
-  if typed.trim().to_int() is some(number) and Count.of(number) is some(count) { return count }
+fn read_stock(variant: Size, typed: Str) -> Edit {
+  entry = typed.trim()
+  digits = entry.strip_prefix("+") else return :count_stock(variant, read_count(entry))
+  :deliver(variant, read_delivery(digits))
+}
+
+fn read_count(entry: Str) -> Count {
+  if entry.to_int() is some(number) and Count.of(number) is some(count) { return count }
   fail Refused { reason: "Type a whole number of 0 or more." }
+}
+
+fn read_delivery(digits: Str) -> Delivery {
+  if digits.to_u64() is some(number) and Delivery.of(number) is some(units) { return units }
+  is_too_large = digits.bytes.all(byte => byte.is_digit()) and digits.bytes.any(byte => byte != '0')
+  reason = if is_too_large {
+    too_much_stock
+  } else {
+    "Type a whole number of 1 or more directly after the +."
+  }
+
+  fail Refused { reason }
 }
 
 fn read_price(typed: Str) -> Price {

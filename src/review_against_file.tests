@@ -28,6 +28,7 @@ type Typing =
   | delete_price(row: Pick)
   | own_price(row: Pick, price: Pick)
   | count(row: Pick, units: Pick)
+  | deliver(row: Pick, units: Pick)
   | write_off(row: Pick)
   | move_stock(row: Pick, target: Pick)
   | undo
@@ -54,6 +55,7 @@ fn keys_for(typing: Typing, name: Str) -> Text {
     :delete_price(row) => "{go_to(3, row)}d"
     :own_price(row, price) => "{go_to(4, row)}p{clear}{price}.5\r"
     :count(row, units) => "{go_to(4, row)}c{units}\r"
+    :deliver(row, units) => "{go_to(4, row)}c+{units}\r"
     :write_off(row) => "{go_to(5, row)}w"
     :move_stock(row, target) => "{go_to(5, row)}m{down.repeat(target)}\r"
     :undo => "u"

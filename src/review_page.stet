@@ -6,7 +6,7 @@ import ./draft { Draft }
 import ./editor { Editor }
 import ./review { Disposal, Fate, Review }
 import ./widgets { alarm, muted, strong, warning }
-import ./wording { price_source, price_text, totals_text }
+import ./wording { delivered_line, price_source, price_text, totals_text }
 
 const columns = [
   ui.TableColumn { title: "", width: :fixed(10) },
@@ -34,7 +34,10 @@ pub fn show(edit editor: Editor) {
 
   position = rows.get(selected) else return
   fate = review.fates[position]
-  ui.text(explanation(draft.value, fate, position), style: muted)
+  ui.text(
+    explanation(draft.value, fate, position) + delivered_line(draft.value, position),
+    style: muted,
+  )
   if fate.offer() is some(offer) and ui.is_pressed(:char('p'), help: "own price") {
     editor.dialog = ask_own_price(draft.value, offer.values)
   }

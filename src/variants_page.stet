@@ -4,7 +4,7 @@ import extra/tui { Style }
 import ./dialog { ask, ask_own_price }
 import ./editor { Editor }
 import ./widgets { alarm, muted }
-import ./wording { price_source, price_text }
+import ./wording { delivered_line, price_source, price_text }
 
 const columns = [
   ui.TableColumn { title: "Code", width: :fit },
@@ -31,7 +31,8 @@ pub fn show(edit editor: Editor) {
 
   position = listed[selected]
   offer = copy editor.review.offer_at(position)
-  ui.text(price_source(editor.draft.value, offer), style: muted)
+  draft = editor.draft
+  ui.text(price_source(draft.value, offer) + delivered_line(draft.value, position), style: muted)
   if ui.is_pressed(:char('p'), help: "own price") {
     editor.dialog = ask_own_price(editor.draft.value, offer.values)
   }

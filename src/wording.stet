@@ -10,6 +10,8 @@ import ./review { Offer, Review }
 const always_named = 3
 const room_for_surcharges = 200
 
+pub const too_much_stock = "That's more stock than can be added up."
+
 // An answer or an edit that can't be used, and why.
 pub data Refused { reason: Text }
 
@@ -23,7 +25,7 @@ pub fn explained<T>(action: fn() -> T fails NameError | SurchargeError | TooMuch
       SurchargeError(:repeated) => "There's already a surcharge for exactly those values."
       SurchargeError(:sum_too_large) =>
         "Two surcharges would become one, and their sum is too large to hold."
-      TooMuchStock(_) => "That's more stock than can be added up."
+      TooMuchStock(_) => too_much_stock
     }
 
     fail Refused { reason }
@@ -71,6 +73,12 @@ pub fn price_text(offer: Offer) -> Text {
     :tied(_, _) => "tied"
     :no_rule => "no price"
   }
+}
+
+// Returns a line to end a variant's explanation with, if it has had deliveries.
+pub fn delivered_line(draft: Draft, position: Size) -> Text {
+  units = draft.holdings.get(position)?.delivered else 0
+  if units == 0 { "" } else { "\n{units} delivered since it was last counted or saved." }
 }
 
 // Says where a variant's price comes from, or why it has none.

@@ -1,0 +1,130 @@
+// Typing +12 for a variant's stock books a delivery, which adds to its figure.
+import system { FakeDisk }
+import ./catalog { Product }
+import ./driver { Driver, clear, down, escape, saved_products }
+import ./pricing { Rule }
+import ./samples { restocked, saved_after, stocks, summary }
+
+with Fs, Disk, FileInfo, FileControl = FakeDisk.new()
+
+const home = "\x1b[H"
+const asks_to_discard = "Discard your changes?"
+
+// TEE-001 to TEE-006 are S, M and XXL, each in Red and then Black.
+fn six_tees() -> Product {
+  counted = saved_after(
+    saved_after(Product.blank("TEE"), [
+      :rename_product("Tee"),
+      :add_option("Size", ["S", "M", "XXL"], 0),
+      :add_option("Color", ["Red", "Black"], 0),
+      :add_rule(Rule { values: [], price: 20 }),
+    ]),
+    [:count_stock(0, 5), :count_stock(2, 8)],
+  )
+  restocked(counted, 3, -4)
+}
+
+fn Driver.enter(edit self, row: Size, typed: Str) -> ignorable Text {
+  @press("4{home}{down.repeat(row)}c{typed}\r")
+}
+
+// Saves, and returns the figures in the file.
+fn Driver.save(edit self) -> List<Int> {
+  expect @press("5s\r").contains("Saved to")
+  stocks(saved_products()[0])
+}
+
+fn shows(screen: Str, row: Str, delivered: Int?) -> Bool {
+  units = delivered else return screen.lines().has(row) and not screen.contains("deliver")
+  screen.lines().has(row)
+    and screen.lines().has("{units} delivered since it was last counted or saved.")
+}
+
+test "a delivery is shown, reviewed and saved once" {
+  var driver = Driver.editing(six_tees())
+  expect shows(driver.enter(0, "+12"), "TEE-001 S / Red 20.00 17", 12)
+  expect shows(driver.press(down), "TEE-001 S / Red 20.00 17", none)
+  expect shows(driver.press("5"), "continues TEE-001 S / Red 20.00 5 → 17", 12)
+  expect driver.save() == [17, 0, 8, -4, 0, 0]
+  expect shows(driver.press("4"), "TEE-001 S / Red 20.00 17", none)
+  expect driver.save() == [17, 0, 8, -4, 0, 0]
+  driver.enter(0, "+1")
+  expect driver.save() == [18, 0, 8, -4, 0, 0]
+  expect saved_products() == [restocked(six_tees(), 0, 18)]
+}
+
+test "deliveries add up, and are undone one at a time" {
+  var driver = Driver.editing(six_tees())
+  driver.enter(1, "+6")
+  expect shows(driver.enter(1, "+4"), "TEE-002 S / Black 20.00 10", 10)
+  expect shows(driver.press("u"), "TEE-002 S / Black 20.00 6", 6)
+  expect shows(driver.press("u"), "TEE-002 S / Black 20.00 0", none)
+  expect driver.press("q").contains("Products in")
+}
+
+test "a delivery adds to a count, and a count replaces a delivery" {
+  var driver = Driver.editing(six_tees())
+  driver.enter(2, "6")
+  expect shows(driver.enter(2, "+10"), "TEE-003 M / Red 20.00 16", 10)
+  expect not driver.press("5").contains("dropped")
+  expect shows(driver.enter(2, "15"), "TEE-003 M / Red 20.00 15", none)
+  expect driver.save() == [5, 0, 15, -4, 0, 0]
+}
+
+test "a delivery adds to what's owed" {
+  var driver = Driver.editing(six_tees())
+  driver.enter(3, "+3")
+  expect driver.save() == [5, 0, 8, -1, 0, 0]
+  driver.enter(3, "+3")
+  expect driver.save() == [5, 0, 8, 2, 0, 0]
+}
+
+test "a refused entry leaves the question open, says why and changes nothing" {
+  (typed, reason) = each(
+    ("+0", "1 or more directly after the +"),
+    ("+", "1 or more directly after the +"),
+    ("+ 3", "1 or more directly after the +"),
+    ("++3", "1 or more directly after the +"),
+    ("+1.5", "1 or more directly after the +"),
+    ("-3", "a whole number of 0 or more"),
+    ("+9223372036854775807", "more stock than can be added up"),
+    ("+99999999999999999999", "more stock than can be added up"),
+  )
+  var driver = Driver.editing(six_tees())
+  screen = driver.enter(0, typed)
+  expect screen.contains("Stock of TEE-001") and screen.contains(reason)
+  expect shows(driver.press(escape), "TEE-001 S / Red 20.00 5", none)
+  expect driver.press("q").contains("Products in")
+}
+
+test "a delivery isn't discarded unasked, and follows its variant through renaming and reordering" {
+  var driver = Driver.editing(six_tees())
+  driver.enter(4, "+2")
+  expect driver.press("q").contains(asks_to_discard)
+  driver.press(escape)
+  driver.press("1{down.repeat(4)}r{clear}2XL\r{down}[")
+  expect driver.save() == [5, 0, 8, -4, 2, 0]
+  expect summary(saved_products()[0])[4] == "TEE-005 Red / 2XL 20.00"
+}
+
+test "a variant has to be saved before it can take a delivery" {
+  var driver = Driver.editing(six_tees())
+  expect driver.press("{down}aL\r4{down.repeat(6)}c").contains("Save first")
+  expect driver.save() == [5, 0, 8, -4, 0, 0, 0, 0]
+  driver.enter(6, "+24")
+  expect driver.save() == [5, 0, 8, -4, 0, 0, 24, 0]
+  expect summary(saved_products()[0])[6] == "TEE-007 L / Red 20.00"
+}
+
+test "the question says that both can be typed" {
+  var driver = Driver.editing(six_tees())
+  expect driver.press("4c").contains("Type a count, or + and a number for a delivery, as in +12.")
+}
+
+test "what was delivered to a variant that retires needs a decision" {
+  var driver = Driver.editing(six_tees())
+  driver.enter(1, "+6")
+  expect shows(driver.press("x5"), "retires! TEE-002 S / Black 0 → 6 undecided", 6)
+  driver.press("m\r")
+  expect driver.save() == [11, 0, 8, -4, 0, 0]
+}
