@@ -1,7 +1,7 @@
 // Typing +12 for a variant's stock books a delivery, which adds to its figure.
 import system { FakeDisk }
 import ./catalog { Product }
-import ./driver { Driver, clear, down, escape, saved_products }
+import ./driver { Driver, clear, down, escape, saved_products, write_catalog }
 import ./pricing { Rule }
 import ./samples { restocked, saved_after, stocks, summary }
 
@@ -127,4 +127,43 @@ test "what was delivered to a variant that retires needs a decision" {
   expect shows(driver.press("x5"), "retires! TEE-002 S / Black 0 → 6 undecided", 6)
   driver.press("m\r")
   expect driver.save() == [11, 0, 8, -4, 0, 0]
+}
+
+// Another program changes a figure in the file.
+fn restock(variant: Size, units: Int) {
+  write_catalog([restocked(saved_products()[0], variant, units)])
+}
+
+test "a delivery is added to a figure that changes in the file, however often it does" {
+  var driver = Driver.editing(six_tees())
+  driver.enter(0, "+12")
+  restock(0, 3)
+  screen = driver.press("5s\r")
+  expect screen.contains("has changed. Your deliveries are added to it.")
+  expect shows(screen, "continues TEE-001 S / Red 20.00 3 → 15", 12)
+
+  restock(0, -1)
+  expect shows(driver.press("s\r"), "continues TEE-001 S / Red 20.00 -1 → 11", 12)
+  expect driver.press("q").contains(asks_to_discard)
+  driver.press(escape)
+  expect driver.save() == [11, 0, 8, -4, 0, 0]
+}
+
+test "the file's figure replaces a count, but not the deliveries after it" {
+  var driver = Driver.editing(six_tees())
+  for (row, typed) in [(0, "6"), (0, "+10"), (1, "+10"), (1, "9"), (2, "7"), (2, "+1")] {
+    driver.enter(row, typed)
+  }
+
+  for row, figure in [4, 1, 7] { restock(row, figure) }
+  screen = driver.press("5s\r")
+  expect screen.contains("2 counts were dropped")
+  expect screen.contains("""
+    continues TEE-001 S / Red 20.00 4 → 14 (count of 6 dropped)
+    continues TEE-002 S / Black 20.00 1 (count of 9 dropped)
+    continues TEE-003 M / Red 20.00 7 → 8
+
+    """)
+
+  expect driver.save() == [14, 1, 8, -4, 0, 0]
 }

@@ -134,6 +134,8 @@ pub fn Draft.has_changes(self) -> Bool {
   self != Draft { ..Draft.new(@saved.value), counts: @counts }
 }
 
+pub fn Draft.has_deliveries(self) -> Bool { @holdings.any(holding => holding.delivered > 0) }
+
 // Returns the variant's count, if a different figure from the file has replaced it.
 pub fn Draft.dropped_count(self, position: Size) -> Count? {
   count = try @counts.get(position)
@@ -142,7 +144,8 @@ pub fn Draft.dropped_count(self, position: Size) -> Count? {
 }
 
 // Carries the edits over to a newer copy of the product, if only its stock differs. Where that has
-// changed, the file's figure replaces a count, and a decision has to be made again.
+// changed, the file's figure replaces a count, deliveries are added to it, and a decision has to be
+// made again.
 pub fn Draft.with_stock_of(self, current: Product) -> Draft? {
   claim (result is not none)
     == (current.differs_only_in_stock(@saved.value)
@@ -164,6 +167,7 @@ pub fn Draft.with_stock_of(self, current: Product) -> Draft? {
       is_same_figure = current.variants[position].stock() == @saved.variants[position].stock()
       holding.place == @holdings[position].place
         and holding.stock == @newest_stock(current, position)
+        and holding.delivered == @holdings[position].delivered
         and holding.decision == if is_same_figure { @holdings[position].decision } else { none }
     }
   }
@@ -174,7 +178,7 @@ pub fn Draft.with_stock_of(self, current: Product) -> Draft? {
   var holdings = copy @holdings
   for position, variant in current.variants {
     if variant.stock() != @saved.variants[position].stock() {
-      holdings[position].stock = variant.stock()
+      holdings[position].stock = try Int.of(i128(variant.stock()) + holdings[position].delivered)
       holdings[position].decision = none
     }
   }
@@ -196,11 +200,12 @@ pub fn Draft.with_stock_of(self, current: Product) -> Draft? {
   Draft { ..self, saved: Frozen.of(current), holdings }
 }
 
-// The file's figure if that has changed, and otherwise the draft's.
+// The file's figure plus the deliveries if that figure has changed, and otherwise the draft's.
 spec fn Draft.newest_stock(self, current: Product, position: Int) -> Int {
   before = @saved.variants.get(position) else return 0
   now = current.variants.get(position) else return 0
-  if now.stock() == before.stock() { @holdings[position].stock } else { now.stock() }
+  holding = @holdings[position]
+  if now.stock() == before.stock() { holding.stock } else { now.stock() + holding.delivered }
 }
 
 // Only a product that has never been saved can change its prefix.

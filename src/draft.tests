@@ -89,6 +89,12 @@ test "a draft isn't carried over if its counts and the file's couldn't be added 
   expect counted.with_stock_of(restocked(tee(), 1, 2)) is none
 }
 
+test "a draft isn't carried over if a delivery wouldn't fit on top of the file's figure" {
+  delivered = edited(tee(), [:deliver(0, 2)])
+  expect delivered.with_stock_of(restocked(tee(), 0, Int.max_value() - 2)) is not none
+  expect delivered.with_stock_of(restocked(tee(), 0, Int.max_value() - 1)) is none
+}
+
 test "what's owed doesn't make room for a count that's too large" {
   owing = restocked(restocked(tee(), 0, -5), 1, 1)
   expect edited(owing, [:count_stock(2, Int.max_value())]) fails TooMuchStock {}

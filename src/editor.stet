@@ -181,7 +181,8 @@ fn restock_notice(draft: Draft) -> Text {
     ", and {dropped.with_noun("count was", "counts were")} dropped"
   }
 
-  "Not saved: the stock in the file has changed{loss}. Check these figures, and save again."
+  kept = if draft.has_deliveries() { " Your deliveries are added to it." } else { "" }
+  "Not saved: the stock in the file has changed{loss}.{kept} Check these figures, and save again."
 }
 
 // Acts on what has been typed or chosen in the dialog.

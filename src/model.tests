@@ -38,6 +38,7 @@ data Item {
   names: Names?,  // This is none once the variant has retired, or lost a merge.
   stock: Int = 0,
   stock_in_file: Int = 0,
+  delivered: Int = 0,
   merged_into: Names? = none,
   choice: Choice? = none,
   retirement: Retirement? = none,
@@ -285,12 +286,14 @@ fn Model.edit_for(edit self, draft: Draft, step: Step) -> Edit? {
     :count(pick, units) if not made.is_empty() => {
       position = try @position(made[Int(pick) % made.size])
       @items[position].stock = units
+      @items[position].delivered = 0
       :count_stock(position, units)
     }
     :deliver(pick, drawn) if not made.is_empty() => {
       position = try @position(made[Int(pick) % made.size])
       units = drawn % 12 + 1
       @items[position].stock += units
+      @items[position].delivered += units
       :deliver(position, units)
     }
     :decide(pick, target) => {
@@ -354,7 +357,7 @@ fn Model.restock(edit self, edit draft: Draft, pick: u8, units: Int) {
   edit item = @items[position]
   if item.retirement is not none { return }
   if item.stock_in_file != units {
-    item = Item { ..item, stock: units, stock_in_file: units, choice: none }
+    item = Item { ..item, stock: units + item.delivered, stock_in_file: units, choice: none }
   }
 
   draft = draft.with_stock_of(restocked(draft.saved.value, position, units))
@@ -401,7 +404,10 @@ fn Model.save(edit self, edit draft: Draft, pick: u8) -> Product {
     @retire(position)
   }
 
-  for edit item in @items { item.stock_in_file = item.stock }
+  for edit item in @items {
+    item = Item { ..item, stock_in_file: item.stock, delivered: 0 }
+  }
+
   @own_prices.retain((names, _) => made.has(names))
   publish(draft)
 }
