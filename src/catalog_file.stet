@@ -41,12 +41,14 @@ pub fn CatalogFile.save(edit self, draft: Draft) -> Catalog {
     written_to == old @path and publish(draft) returned _
   }
 
-  claim before updated(_, has_existed, _, _) {
+  claim before updated(_, has_existed, _, _, _) {
     if old @has_existed { has_existed }
   }
 
-  claim before updated(_, _, began_from, product) {
-    began_from == draft.saved.value and publish(draft) returned product
+  claim before updated(_, _, began_from, product, has_deliveries) {
+    began_from == draft.saved.value
+      and publish(draft) returned product
+      and has_deliveries == any holding in draft.holdings { holding.delivered != 0 }
   }
 
   claim if succeeds { io.update returned _ and last updated returned result }
@@ -54,17 +56,18 @@ pub fn CatalogFile.save(edit self, draft: Draft) -> Catalog {
   claim never uses files except [io.update]
 
   product = publish(draft)
+  has_deliveries = draft.has_deliveries()
   var catalog = Catalog { products: [] }
   io.update(@path, wait: time_to_wait, contents => {
     // These are the bytes that the file has, and the bytes that replace them.
     claim if succeeds {
       result == encode(catalog)
-        and catalog == updated(contents, @has_existed, draft.saved.value, product)
+        and catalog == updated(contents, @has_existed, draft.saved.value, product, has_deliveries)
         and is_sound(catalog)  // So it can be read again, as `reads_back` proves.
     }
 
     if contents is not none { @has_existed = true }
-    catalog = updated(contents, @has_existed, draft.saved.value, product)
+    catalog = updated(contents, @has_existed, draft.saved.value, product, has_deliveries)
     encode(catalog)
   }) catch io.Error(error) {
     // The whole folder may have gone.
@@ -77,12 +80,19 @@ pub fn CatalogFile.save(edit self, draft: Draft) -> Catalog {
 }
 
 // Returns the catalog that a file with these contents should be given.
-fn updated(contents: [u8]?, has_existed: Bool, began_from: Product, product: Product) -> Catalog {
+fn updated(
+  contents: [u8]?,
+  has_existed: Bool,
+  began_from: Product,
+  product: Product,
+  has_deliveries: Bool,
+) -> Catalog {
   require began_from.prefix == product.prefix
 
   // Nobody's save is overwritten, and nothing else stops a sound product.
   claim if catalog_in(contents, has_existed) returns found {
-    is_current = has_version(found, began_from) or has_version(found, product)
+    is_current =
+      has_version(found, began_from) or (not has_deliveries and has_version(found, product))
     succeeds == (is_current and is_sound_product(product))
   } else {
     fails
@@ -99,11 +109,11 @@ fn updated(contents: [u8]?, has_existed: Bool, began_from: Product, product: Pro
 
   var catalog = catalog_in(contents, has_existed)
 
-  // A save that was reported as failed may have reached the file, and can be tried again.
+  // A save that was reported as failed may have reached the file, and can be tried again. But a
+  // figure that matches a delivery's is somebody else's change, to which the delivery is still due.
   current = catalog.product(product.prefix)
-  if not current.is_same_version(began_from) and not current.is_same_version(product) {
-    fail Outdated { catalog }
-  }
+  is_repeat = not has_deliveries and current.is_same_version(product)
+  if not current.is_same_version(began_from) and not is_repeat { fail Outdated { catalog } }
 
   catalog.put(product)
   catalog

@@ -4,7 +4,7 @@ import ./catalog { Product }
 import ./catalog_format { Damaged }
 import ./pricing { Rule }
 import ./review { Unsettled }
-import ./samples { blue, edited, medium, saved_after, stocked_tee, summary }
+import ./samples { blue, edited, medium, saved_after, stocked_tee, stocks, summary }
 
 with Fs, Disk, FileInfo, FileControl = FakeDisk.new()
 
@@ -113,6 +113,23 @@ test "of three people who save at once, only one can give out a product's next c
   simulate(only: [], () => saved = tasks.map(drafts, draft => is_saved(draft)))
   expect saved[0] != saved[1] and saved[2]
   expect load(file).products == [publish(drafts[if saved[0] { 0 } else { 1 }]), publish(drafts[2])]
+}
+
+// Books a delivery of TEE-001, and catches up with the file until that's saved.
+fn book(units: u64) -> Bool {
+  var draft = edited(stocked_tee(), [:deliver(0, units)])
+  while not is_saved(draft) {
+    draft = draft.with_stock_of(load(file).product("TEE")) else return false
+  }
+
+  true
+}
+
+test "of three people who book deliveries at once, each adds theirs" {
+  start_with_tee()
+  deliveries: List<u64> = [12, 12, 24]
+  simulate(only: [], () => expect tasks.map(deliveries, units => book(units)) == [true, true, true])
+  expect stocks(load(file).product("TEE")) == [53, 0, 7, 1]
 }
 
 test "a power cut leaves the old catalog or the new one, and the new one after a success" {

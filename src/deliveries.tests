@@ -167,3 +167,12 @@ test "the file's figure replaces a count, but not the deliveries after it" {
 
   expect driver.save() == [14, 1, 8, -4, 0, 0]
 }
+
+test "two people who each book 12 add 24" {
+  var first = Driver.editing(six_tees()), second = Driver.editing(six_tees())
+  first.enter(0, "+12")
+  second.enter(0, "+12")
+  expect first.save() == [17, 0, 8, -4, 0, 0]
+  expect shows(second.press("5s\r"), "continues TEE-001 S / Red 20.00 17 → 29", 12)
+  expect second.save() == [29, 0, 8, -4, 0, 0]
+}
