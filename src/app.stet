@@ -54,7 +54,7 @@ pub fn App.open_selected(edit self) {
   }
 }
 
-// Writes the product that's open to the file. If that can't be done, the draft stays as it is.
+// Writes the product that's open to the file. If that can't be done, the edits are kept.
 pub fn App.save(edit self) {
   claim before CatalogFile.save(file, draft) {
     file == old @file and old @editor is some(shown) and identical(draft, shown.draft.value)
@@ -73,6 +73,10 @@ pub fn App.save(edit self) {
         @catalog = Frozen.of(outdated.catalog)
         editor.catch_up(@catalog.product(editor.draft.saved.prefix))
       }
+    }
+
+    if editor.draft.has_deliveries() and @file.may_have_saved(editor.draft.value) {
+      editor.doubt_deliveries()
     }
 
     return

@@ -18,7 +18,11 @@ pub data Unsound { fault: Text }
 pub data Missing {}
 
 // No file means a new catalog, but only until this run has read or written one.
-pub type CatalogFile { pub readonly path: Path, pub readonly has_existed: Bool = false }
+pub type CatalogFile {
+  pub readonly path: Path,
+  pub readonly has_existed: Bool = false,
+  began_writing: Bool = false,  // The last save got past its checks.
+}
 
 pub fn CatalogFile.new(take path: Path) -> CatalogFile { CatalogFile { path } }
 
@@ -55,6 +59,7 @@ pub fn CatalogFile.save(edit self, draft: Draft) -> Catalog {
   claim if succeeds or old @has_existed { @has_existed }
   claim never uses files except [io.update]
 
+  @began_writing = false
   product = publish(draft)
   has_deliveries = draft.has_deliveries()
   var catalog = Catalog { products: [] }
@@ -67,7 +72,9 @@ pub fn CatalogFile.save(edit self, draft: Draft) -> Catalog {
     }
 
     if contents is not none { @has_existed = true }
+    @began_writing = false  // This runs again if the file changes meanwhile.
     catalog = updated(contents, @has_existed, draft.saved.value, product, has_deliveries)
+    @began_writing = true
     encode(catalog)
   }) catch io.Error(error) {
     // The whole folder may have gone.
@@ -77,6 +84,14 @@ pub fn CatalogFile.save(edit self, draft: Draft) -> Catalog {
 
   @has_existed = true
   catalog
+}
+
+// After a save of this draft has failed, says whether it may have reached the file all the same, as
+// it has if only the last sync failed.
+pub fn CatalogFile.may_have_saved(edit self, draft: Draft) -> Bool {
+  if not @began_writing { return false }
+  catalog = @load() catch _ { return true }
+  not catalog.product(draft.saved.prefix).is_same_version(draft.saved.value)
 }
 
 // Returns the catalog that a file with these contents should be given.

@@ -1,7 +1,7 @@
 // Typing +12 for a variant's stock books a delivery, which adds to its figure.
 import system { FakeDisk }
 import ./catalog { Product }
-import ./driver { Driver, clear, down, escape, saved_products, write_catalog }
+import ./driver { Driver, clear, down, escape, file, saved_products, write_catalog }
 import ./pricing { Rule }
 import ./samples { restocked, saved_after, stocks, summary }
 
@@ -175,4 +175,65 @@ test "two people who each book 12 add 24" {
   expect first.save() == [17, 0, 8, -4, 0, 0]
   expect shows(second.press("5s\r"), "continues TEE-001 S / Red 20.00 17 → 29", 12)
   expect second.save() == [29, 0, 8, -4, 0, 0]
+}
+
+// Returns an editor whose save of two deliveries reached the file, but then failed to sync.
+fn after_failed_sync() -> Driver {
+  var driver = Driver.editing(six_tees())
+  driver.enter(0, "+12")
+  driver.enter(3, "+3")
+  Fs.syncs_before_failure = 1
+  screen = driver.press("5s\r")
+  Fs.syncs_before_failure = none
+  expect screen.contains("Not saved") and screen.contains("may be in the file already")
+  expect stocks(saved_products()[0]) == [17, 0, 8, -1, 0, 0]
+  driver
+}
+
+test "a failed save that reached the file is repeated, and adds nothing twice" {
+  var driver = after_failed_sync()
+  driver.press("u")
+  expect driver.save() == [17, 0, 8, -1, 0, 0]
+}
+
+test "nor is anything added twice after another delivery and a sale" {
+  var driver = after_failed_sync()
+  driver.enter(0, "+1")
+  restock(3, -2)
+  screen = driver.press("5s\r")
+  expect screen.contains("TEE-004 M / Black 20.00 -2 (count of -1 dropped)")
+  expect driver.save() == [18, 0, 8, -2, 0, 0]
+}
+
+test "a failed save that left the file as it was leaves a delivery as it was" {
+  var driver = Driver.editing(six_tees())
+  driver.enter(0, "+12")
+  room = Fs.free_bytes
+  if each(true, false) { Fs.free_bytes = 0 } else { Fs.denied = [file] }
+  screen = driver.press("5s\r")
+  expect screen.contains("Not saved")
+    and shows(screen, "continues TEE-001 S / Red 20.00 5 → 17", 12)
+
+  Fs.free_bytes = room
+  Fs.denied = []
+  sold = each(3, 17)
+  restock(0, sold)
+  driver.press("s\r")
+  expect driver.save() == [sold + 12, 0, 8, -4, 0, 0]
+}
+
+test "wherever the disk fails in a save, saving again adds the delivery once" {
+  var driver = Driver.editing(six_tees())
+  driver.enter(0, "+12")
+  if each(true, false) {
+    Disk.power_loss_after = each(0..12)
+    driver.press("5s\r")
+    Disk.restart(each(0..4))
+  } else {
+    Fs.failing_calls = [each(0..40)]
+    driver.press("5s\r")
+    Fs.failing_calls = []
+  }
+
+  expect driver.save() == [17, 0, 8, -4, 0, 0]
 }

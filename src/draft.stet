@@ -33,7 +33,7 @@ pub type Draft {
   pub readonly holdings: List<Holding>,  // One for each saved variant, in the same order.
   pub readonly own_prices: Map<Combination, Price>,
   // The last count of each variant that's had one, by position, even if it's since been replaced.
-  pub readonly counts: Map<Size, Count> = Map(),
+  pub readonly counts: Map<Size, Stock> = Map(),
 }
   claim @holdings.size == @saved.variants.size
 
@@ -137,7 +137,7 @@ pub fn Draft.has_changes(self) -> Bool {
 pub fn Draft.has_deliveries(self) -> Bool { @holdings.any(holding => holding.delivered > 0) }
 
 // Returns the variant's count, if a different figure from the file has replaced it.
-pub fn Draft.dropped_count(self, position: Size) -> Count? {
+pub fn Draft.dropped_count(self, position: Size) -> Stock? {
   count = try @counts.get(position)
   holding = @holdings[position]
   if i128(count) + holding.delivered == holding.stock { none } else { count }
@@ -206,6 +206,17 @@ spec fn Draft.newest_stock(self, current: Product, position: Int) -> Int {
   now = current.variants.get(position) else return 0
   holding = @holdings[position]
   if now.stock() == before.stock() { holding.stock } else { now.stock() + holding.delivered }
+}
+
+// Keeps every figure, but as a count where it had deliveries. So a newer figure in the file would
+// replace it, and not be added to.
+pub fn Draft.with_deliveries_as_counts(self) -> Draft {
+  var counts = copy @counts
+  for position, holding in @holdings {
+    if holding.delivered > 0 { counts[position] = holding.stock }
+  }
+
+  Draft { ..self, holdings: @holdings.map(holding => Holding { ..holding, delivered: 0 }), counts }
 }
 
 // Only a product that has never been saved can change its prefix.

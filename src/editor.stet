@@ -173,6 +173,14 @@ pub fn Editor.catch_up(edit self, current: Product) {
   }
 }
 
+// A save that failed may have put the deliveries in the file, so they mustn't be added to it again.
+pub fn Editor.doubt_deliveries(edit self) {
+  @restart(
+    @draft.with_deliveries_as_counts(),
+    "{@notice}\nYour deliveries may be in the file already, so they're now counts. Save again.",
+  )
+}
+
 fn restock_notice(draft: Draft) -> Text {
   dropped = draft.counts.count((position, _) => draft.dropped_count(position) is not none)
   loss = if dropped == 0 {
