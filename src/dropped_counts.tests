@@ -70,14 +70,14 @@ test "neither a mark nor a count that agrees with the file is a change to save" 
 type Which = Size where it < 3
 type Typed = Int where 0 <= it <= 2
 type Figure = Int where -1 <= it <= 2
-type Step = count(Which, Typed) | restock(Which, Figure) | save | reopen
+type Step = count(Which, Typed) | deliver(Which, Typed) | restock(Which, Figure) | save | reopen
 type Steps = List<Step> where it.size <= 12
 
 // What staff know of one variant.
-data Shelf { last_read: Int = 0, count: Int? = none, is_dropped: Bool = false }
+data Shelf { last_read: Int = 0, count: Int? = none, is_dropped: Bool = false, delivered: Int = 0 }
 
 fn Shelf.to_save(self) -> Int {
-  if @is_dropped { @last_read } else { @count else @last_read }
+  @delivered + if @is_dropped { @last_read } else { @count else @last_read }
 }
 
 fn shelves_in_file() -> List<Shelf> {
@@ -88,7 +88,8 @@ fn Driver.save(edit self, edit shelves: List<Shelf>) {
   in_file = stocks(saved_products()[0])
   wanted = shelves.map(shelf => shelf.to_save())
   screen = @press("5s\r")
-  if in_file == shelves.map(shelf => shelf.last_read) or in_file == wanted {
+  is_there_already = in_file == wanted and shelves.all(shelf => shelf.delivered == 0)
+  if in_file == shelves.map(shelf => shelf.last_read) or is_there_already {
     expect screen.contains("Saved to") and stocks(saved_products()[0]) == wanted
     shelves = shelves_in_file()
     return
@@ -102,6 +103,7 @@ fn Driver.save(edit self, edit shelves: List<Shelf>) {
   }
 
   expect screen.contains(match shelves.count(shelf => shelf.is_dropped) {
+    0 if shelves.any(shelf => shelf.delivered > 0) => "has changed. Your deliveries are added"
     0 => "has changed. Check"
     1 => " 1 count was dropped"
     else => " {shelves.count(shelf => shelf.is_dropped)} counts were dropped"
@@ -117,6 +119,10 @@ test "every count is either saved or marked as dropped" (first: Steps, later: St
         driver.count(at, units)
         shelves[at] = Shelf { last_read: shelves[at].last_read, count: units }
       }
+      :deliver(at, units) => {
+        driver.press("4{home}{down.repeat(at)}c+{units + 1}\r")
+        shelves[at].delivered += units + 1
+      }
       :restock(at, units) => restock(at, units)
       :save => driver.save(edit shelves)
       :reopen => {
@@ -130,7 +136,8 @@ test "every count is either saved or marked as dropped" (first: Steps, later: St
       row = rows.first_where(line => line.contains("TEE-00{at + 1}")) else panic("it has no row")
       expect row.contains("dropped") == shelf.is_dropped
       if shelf.is_dropped and shelf.count is some(count) {
-        expect row.ends_with(" {shelf.last_read} (count of {count} dropped)")
+        added = if shelf.delivered == 0 { "" } else { " → {shelf.to_save()}" }
+        expect row.ends_with(" {shelf.last_read}{added} (count of {count} dropped)")
       }
     }
   }

@@ -1,5 +1,5 @@
 // Types into the built program, PROGRAM, on a terminal of its own. It takes a product of 100,000
-// variants, with surcharges, through a save, a restart, a merge and another save.
+// variants, with surcharges, through a save, a delivery, a restart, a merge and another save.
 import exec
 import io
 import net
@@ -55,12 +55,14 @@ fn main() {
     ("s\r", "Saved to"),
     ("4c12\rs", "0 → 12"),
     ("s\r", "Saved to"),
+    ("4c+24\rs", "12 → 36"),
+    ("s\r", "Saved to"),
   ])
 
   run_session([
     ("\r{down}{down}m\rs", "90000 continuing, 0 appearing, 10000 retiring"),
     ("s", "Not saved: 1 still to settle."),
-    ("a", "12 to BOL-10001"),
+    ("a", "36 to BOL-10001"),
     ("s\r", "Saved to"),
   ])
 
