@@ -177,6 +177,17 @@ pub fn Draft.with_stock_of(self, current: Product) -> Draft? {
 
   var holdings = copy @holdings
   for position, variant in current.variants {
+    invariant holdings.size == @holdings.size and every other, holding in holdings {
+      before = @holdings[other]
+      is_changed =
+        other < position and current.variants[other].stock() != @saved.variants[other].stock()
+      holding.place == before.place
+        and holding.delivered == before.delivered
+        and holding.stock
+          == (if other < position { @newest_stock(current, other) } else { before.stock })
+        and holding.decision == if is_changed { none } else { before.decision }
+    }
+
     if variant.stock() != @saved.variants[position].stock() {
       holdings[position].stock = try Int.of(i128(variant.stock()) + holdings[position].delivered)
       holdings[position].decision = none
@@ -211,8 +222,24 @@ spec fn Draft.newest_stock(self, current: Product, position: Int) -> Int {
 // Keeps every figure, but as a count where it had deliveries. So a newer figure in the file would
 // replace it, and not be added to.
 pub fn Draft.with_deliveries_as_counts(self) -> Draft {
+  claim identical(result, Draft { ..self, holdings: result.holdings, counts: result.counts })
+  claim every position, holding in @holdings {
+    result.holdings[position] == Holding { ..holding, delivered: 0 }
+      and result.counts.get(position)
+        == if holding.delivered > 0 { some(holding.stock) } else { @counts.get(position) }
+  }
+
   var counts = copy @counts
   for position, holding in @holdings {
+    invariant every other, held in @holdings {
+      counts.get(other)
+        == if other < position and held.delivered > 0 {
+          some(held.stock)
+        } else {
+          @counts.get(other)
+        }
+    }
+
     if holding.delivered > 0 { counts[position] = holding.stock }
   }
 
@@ -253,15 +280,38 @@ pub fn Draft.apply(edit self, change: Edit) {
   claim if change is not :count_stock(_, _) | :deliver(_, _) {
     every position in 0..@holdings.size {
       @holdings[position].stock == (old @holdings)[position].stock
+        and @holdings[position].delivered == (old @holdings)[position].delivered
     }
   }
 
   claim if change is :count_stock(variant, stock) {
     every position, holding in @holdings {
       is_counted = succeeds and position == variant
-      holding.stock == if is_counted { stock } else { (old @holdings)[position].stock }
+      holding.stock == (if is_counted { stock } else { (old @holdings)[position].stock })
+        and holding.delivered == if is_counted { 0 } else { (old @holdings)[position].delivered }
     }
   }
+
+  // A delivery adds exactly its units to one variant. It touches nothing that a code or a price
+  // comes from.
+  claim if change is :deliver(variant, units) {
+    @form == old @form
+      and @surcharges == old @surcharges
+      and identical(@own_prices, old @own_prices)
+      and every position, holding in @holdings {
+        before = (old @holdings)[position]
+        added = if succeeds and position == variant { units } else { 0 }
+        holding.place == before.place
+          and holding.stock == before.stock + added
+          and holding.delivered == before.delivered + added
+      }
+  }
+
+  claim if change is :deliver(variant, units) {
+    succeeds == (old self).has_room_for(variant, units)
+  }
+
+  claim if fails and change is :count_stock(_, _) | :deliver(_, _) { identical(self, old self) }
 
   // A count is remembered until the variant is counted again.
   claim every position: Size {
@@ -316,6 +366,15 @@ pub fn Draft.apply(edit self, change: Edit) {
   }
 
   @drop_moot_decisions()
+}
+
+// With these units added, the product's stock could still be added up.
+spec fn Draft.has_room_for(self, variant: Size, units: Int) -> Bool {
+  stocks = @holdings.map(holding => holding.stock)
+  stock = stocks.get(variant) else return false
+  stocks.sum(other => max(other, 0)) - max(stock, 0) + max(stock + units, 0) <= Int.max_value()
+    and stocks.sum(other => min(other, 0)) - min(stock, 0) + min(stock + units, 0)
+      >= Int.min_value()
 }
 
 // Fails if a surcharge has exactly these values, unless it's the one that's being replaced.
