@@ -402,6 +402,7 @@ fn Draft.drop_moot_decisions(edit self) {
 }
 
 fn Draft.count_stock(edit self, variant: Size, stock: Count) {
+  // allow(slow-guard): it looks through the options once for each count that's typed.
   @set_stock(variant, stock)
   @holdings[variant].delivered = 0
   @counts[variant] = stock
@@ -409,6 +410,8 @@ fn Draft.count_stock(edit self, variant: Size, stock: Count) {
 
 fn Draft.deliver(edit self, variant: Size, units: Delivery) {
   stock = Int.of(i128(@holdings[variant].stock) + units) else fail TooMuchStock {}
+
+  // allow(slow-guard): it looks through the options once for each delivery that's typed.
   @set_stock(variant, stock)
   @holdings[variant].delivered += units
 }
