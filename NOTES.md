@@ -1,7 +1,7 @@
 # Notes
 
 ## Open questions about the spec
-None.
+- The ticket for deliveries doesn't say what happens to one if the file's figure changes before the save. It's added to the new figure, by rule 4. That's right after a sale, but if the other change booked the same box, staff have to notice on the review and count the variant. Is that what's wanted?
 
 ## Rules that must always hold
 1. Renaming or reordering options or their values never changes a stock code.
