@@ -39,3 +39,62 @@ Each of these was seen, and follows a rule in NOTES.md or a gap in README.md.
    that's put back by hand is on sale again.
 7. **Another program's write just before the save's rename is lost.** With that rename held up, a sale
    that took TEE-003 from 8 to 7 was back at 8 after "Saved".
+
+## 2027-01-07, a second look at the same code (2283f1a)
+**Two bugs found.** The first needs a disk fault, and the second is only on the screen. Unless a case
+says otherwise, it starts from a saved Tee with Size (S, M, XXL), Color (Red, Black) and a price of
+20.00, whose TEE-001 has 5 and whose TEE-003 has 8.
+
+Tried, on the built program in a terminal, where the last review didn't look:
+- What staff do after a save whose last sync failed, other than saving the same thing again.
+- The review's columns when a long prefix, a price change, a move and a dropped count meet.
+- Two people taking one prefix, Ctrl-Z in a question with a sale before `fg`, clicks on the footer,
+  pastes outside a question, and names in other scripts or with invisible characters.
+- With a release build too: a hard link, a link to no file, a missing folder, a folder or pipe as the
+  file, and file names that are 255 bytes long, begin with `-` or aren't UTF-8.
+- Saves to a catalog of 5,000 products while a script sold another product up to 20 times a second.
+- 150 runs of 300 random keys and clicks, among three editors on one file, with sales. Nothing
+  panicked, and none of their 223 saves changed a code or a retired variant.
+- 2,000 variants with 1,000 deliveries, exclusions and write-offs. An edit took at most 0.02 s on
+  average, and an undo after the exclusions and write-offs took 0.65 s.
+
+### Bugs
+1. **"Not saved" can be said of a save that's in the file, and the editor then acts on that.** Fail the
+   save's last sync, as with `strace -f -o /dev/null -e inject=fsync:error=EIO:when=2 tmp/main FILE`.
+   - *Input:* on page 4, press `x` on TEE-002, and save. Then press `u` and `q`.
+   - *Right:* staff are told that the save may be in the file, as they are when it has a delivery. A
+     retirement can't be taken back, so they mustn't be led to think that it never happened.
+   - *Seen:* `Not saved: "FILE": the system reported an error`. After `u` the review has "6 continuing,
+     0 appearing, 0 retiring" and no "not saved" mark, `q` doesn't ask, and the list of products has 6
+     on sale. In the file TEE-002 is retired, for good.
+   - *With a new product:* make Mug at 5.00, and save with the same fault. Change the price to 6.00, and
+     save. It says "Somebody else has just taken the prefix MUG. Choose another.", though nobody has.
+     Enter `MUG2` and save, as told. The file now sells Mug twice, as MUG-001 at 5.00 and MUG2-001 at
+     6.00, and a product can't be deleted. There should be one Mug.
+   - *With a saved product,* an edit and a second save get "Somebody else has changed this product",
+     and the edit has to be discarded.
+2. **The review can cut names short at 80 by 24, so that variants look alike.**
+   - *Input:* save a product with the prefix TSHIRT, Size (Small, Medium), Color (Heather Grey Melange),
+     Material (Organic Cotton, Organic Linen) and a price of 120. Count TSHIRT-001 as 25, and save.
+     Count it as 16, add a surcharge of 5 for every variant, and merge Small into Medium. Change its
+     stock in the file to 24. On the review press `a`, `s`, Enter and `a`.
+   - *Right:* each name can be read. NOTES.md: "A long name wraps in every list, and isn't cut short."
+   - *Seen:* the Variant column is 2 characters wide, and one row fills the list. TSHIRT-001 and -002
+     both read "Sm al l / He at he r Gr ey Me la ng e /" downward, and -003 and -004 are alike too. No
+     arrow, page key or wheel reaches the material. It stays so after the save, until the page is left.
+     At 58 columns it happens with no count and no change to the file.
+
+### For the owner to decide
+These were seen too, and are in addition to the seven above.
+1. **Deleting an option can retire the whole product.** Exclude Color Red, write off its stock and save.
+   Then delete Color, and press Enter at "Whose variants continue?", where Red is offered first. The
+   exclusion becomes "Every variant", with no notice, and all three Black variants retire. That follows
+   NOTES.md, and the review shows it. Should the menu mark a value that isn't made?
+2. **Names that look the same are taken as different.** Beside Red, a pasted `Red` with a zero-width
+   space is accepted, and so is that space alone, which shows as a blank name. So are both `Kırmızı`
+   and `KIRMIZI`, which in Turkish differ only in case. Each gets codes of its own.
+3. **Another program can undo a save.** README.md says that the other program's write may be lost, but
+   it goes the other way too. The selling script read the file before a save and wrote it back after.
+   The editor said "Saved" for 5 → 17, and the file had 5. Can that program take turns with the editor?
+4. **A hard link to the catalog is left behind by the first save,** with no warning. The two names are
+   then separate catalogs. A symbolic link is kept.
