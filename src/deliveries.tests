@@ -2,27 +2,15 @@
 import system { FakeDisk }
 import ./catalog { Product }
 import ./driver { Driver, clear, down, escape, file, saved_products, write_catalog }
-import ./pricing { Rule }
-import ./samples { restocked, saved_after, stocks, summary }
+import ./samples { restocked, stocks, summary }
 
 with Fs, Disk, FileInfo, FileControl = FakeDisk.new()
 
 const home = "\x1b[H"
 const asks_to_discard = "Discard your changes?"
 
-// TEE-001 to TEE-006 are S, M and XXL, each in Red and then Black.
-fn six_tees() -> Product {
-  counted = saved_after(
-    saved_after(Product.blank("TEE"), [
-      :rename_product("Tee"),
-      :add_option("Size", ["S", "M", "XXL"], 0),
-      :add_option("Color", ["Red", "Black"], 0),
-      :add_rule(Rule { values: [], price: 20 }),
-    ]),
-    [:count_stock(0, 5), :count_stock(2, 8)],
-  )
-  restocked(counted, 3, -4)
-}
+// TEE-004 owes 4.
+fn six_tees() -> Product { restocked(samples.six_tees(), 3, -4) }
 
 fn Driver.enter(edit self, row: Size, typed: Str) -> ignorable Text {
   @press("4{home}{down.repeat(row)}c{typed}\r")

@@ -49,6 +49,17 @@ pub fn three_sizes() -> Product {
   ])
 }
 
+// TEE-001 to TEE-006 are S, M and XXL, each in Red and then Black. TEE-001 has 5, and TEE-003 has 8.
+pub fn six_tees() -> Product {
+  unstocked = saved_after(Product.blank("TEE"), [
+    :rename_product("Tee"),
+    :add_option("Size", ["S", "M", "XXL"], 0),
+    :add_option("Color", ["Red", "Black"], 0),
+    :add_rule(Rule { values: [], price: 20 }),
+  ])
+  saved_after(unstocked, [:count_stock(0, 5), :count_stock(2, 8)])
+}
+
 // Returns the product after another program has changed one variant's figure, if that's on sale.
 pub fn restocked(take product: Product, position: Size, units: Stock) -> Product {
   if edit product.variants[position].status is :on_sale(listing) { listing.stock = units }

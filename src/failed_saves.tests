@@ -1,0 +1,124 @@
+// A save that fails while writing may be in the file all the same.
+import system { At, FakeDisk }
+import ./catalog { Catalog }
+import ./catalog_format { encode }
+import ./driver { Driver, clear, down, file, saved_products }
+import ./samples { restocked, six_tees, stocks, summary }
+
+with Fs, Disk, FileInfo, FileControl = FakeDisk.new()
+
+const in_the_file = "The save is in the file"
+const in_doubt = "may have been saved"
+const disk_error = "the system reported an error"
+const check_the_shelf = "Check your deliveries against the shelf"
+const new_mug = "nMug\r\r3a\r5\r"
+const reprice = "3\r\r{clear}6\r"
+
+// What happens to the file between a save's failure and the next look at it.
+type Meanwhile = nothing | unreadable | sale
+
+// A save reads the file once before it writes, so this steps in at the second read.
+type Meddler { meanwhile: Meanwhile, reads: Int = 0 }
+
+Meddler is Fs {
+  forward begin,
+    write,
+    list,
+    list_with_stat,
+    stat_path,
+    prefetch,
+    mkdir,
+    mkdir_above,
+    rename,
+    remove
+
+  fn read(edit self, at: At, max_bytes: Int) -> Fs.read {
+    @reads += 1
+    if @reads == 2 and @meanwhile is :unreadable { return :failed(:denied) }
+    if @reads == 2 and @meanwhile is :sale {
+      sell_one() catch _ { panic("the sale failed") }
+    }
+
+    match Fs.read(at, max_bytes) {
+      :ok(contents) => :ok(contents)
+      :failed(reason) => :failed(reason)
+      else => panic("the fake disk answers at once")
+    }
+  }
+}
+
+// Another program sells one of each product's first variant.
+fn sell_one() {
+  products = saved_products().map(product => restocked(product, 0, stocks(product)[0] - 1))
+  expect Fs.write(file, encode(Catalog { products })) is :done
+}
+
+// Returns the screen as one line, since a notice may wrap anywhere.
+fn Driver.save(edit self, meanwhile: Meanwhile = :nothing) -> ignorable Text {
+  with Fs = Meddler { meanwhile } { @press("5s\r").replace("\n", " ") }
+}
+
+// The disk's error comes after the file is replaced.
+fn Driver.save_with_late_error(edit self, meanwhile: Meanwhile = :nothing) -> ignorable Text {
+  Fs.syncs_before_failure = 1
+  screen = @save(meanwhile)
+  Fs.syncs_before_failure = none
+  screen
+}
+
+fn Driver.save_to_full_disk(edit self, meanwhile: Meanwhile = :nothing) -> Text {
+  Disk.write_at.answer_next(:failed(:full))
+  @save(meanwhile)
+}
+
+fn denies_saving(screen: Str) -> Bool {
+  screen.lower_ascii().contains("not saved") or screen.contains("haven't been saved")
+}
+
+test "a save that's in the file is said to be, and the editor carries on from it" {
+  var driver = Driver.editing(six_tees())
+  driver.press("4{down}x")
+  screen = driver.save_with_late_error()
+  expect screen.contains(in_the_file) and screen.contains(disk_error) and not denies_saving(screen)
+  expect not driver.press("u4").contains("TEE-002")
+
+  driver.press("\x1b[Hc9\r")
+  expect driver.save().contains("Saved to")
+  expect stocks(saved_products()[0])[0] == 9
+  expect summary(saved_products()[0])[1] == "TEE-002 retired"
+}
+
+test "a new product that's in the file isn't taken for somebody else's" {
+  var driver = Driver.new()
+  driver.press(new_mug)
+  driver.save_with_late_error()
+  driver.press(reprice)
+  expect driver.save().contains("Saved to")
+  expect saved_products().map(product => summary(product)) == [["MUG-001 Mug 6.00"]]
+}
+
+test "a new product that may be in the file isn't offered another prefix" {
+  var driver = Driver.new()
+  driver.press(new_mug)
+  expect driver.save_with_late_error(:unreadable).contains("Mug {in_doubt}")
+  driver.press(reprice)
+  screen = driver.save()
+  expect screen.contains("Close it and look") and not screen.contains("Choose another")
+  expect driver.press("y").contains("MUG Mug 1 0")
+  expect saved_products().map(product => summary(product)) == [["MUG-001 Mug 5.00"]]
+}
+
+test "a delivery that a full disk kept out of the file is saved once there's room" {
+  var driver = Driver.editing(six_tees())
+  driver.press("4c+12\r")
+  expect driver.save_to_full_disk().contains("Not saved")
+  expect driver.save().contains("Saved to") and stocks(saved_products()[0])[0] == 17
+}
+
+test "after a sale during a failed write, deliveries are to be checked against the shelf" {
+  var driver = Driver.editing(six_tees())
+  driver.press("4c+12\r")
+  screen = driver.save_to_full_disk(:sale)
+  expect stocks(saved_products()[0])[0] == 4
+  expect screen.contains(check_the_shelf) and not screen.contains("Save again")
+}
