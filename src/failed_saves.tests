@@ -1,8 +1,8 @@
 // A save that fails while writing may be in the file all the same.
 import system { At, FakeDisk }
-import ./catalog { Catalog }
+import ./catalog { Catalog, Product }
 import ./catalog_format { encode }
-import ./driver { Driver, clear, down, file, saved_products }
+import ./driver { Driver, clear, down, file, saved_products, write_catalog }
 import ./samples { restocked, six_tees, stocks, summary }
 
 with Fs, Disk, FileInfo, FileControl = FakeDisk.new()
@@ -47,9 +47,11 @@ Meddler is Fs {
   }
 }
 
+fn after_sale(product: Product) -> Product { restocked(product, 0, stocks(product)[0] - 1) }
+
 // Another program sells one of each product's first variant.
 fn sell_one() {
-  products = saved_products().map(product => restocked(product, 0, stocks(product)[0] - 1))
+  products = saved_products().map(product => after_sale(product))
   expect Fs.write(file, encode(Catalog { products })) is :done
 }
 
@@ -121,4 +123,53 @@ test "after a sale during a failed write, deliveries are to be checked against t
   screen = driver.save_to_full_disk(:sale)
   expect stocks(saved_products()[0])[0] == 4
   expect screen.contains(check_the_shelf) and not screen.contains("Save again")
+}
+
+// These keys start at the list of products, and leave something to save.
+const changes = ["\r4{down}x", "\r4{down}{down}c9\r", "\r4c+12\r", "\r{down}aL\r", new_mug]
+
+fn is_in_file(product: Product) -> Bool {
+  saved_products().any(found => found == product or found == after_sale(product))
+}
+
+// What staff may try next. A fault may come back, or the file may stay out of reach.
+type Next = undo | close | save | save_with_late_error | save_without_access
+
+fn Driver.go_on(edit self, next: Next) -> Text {
+  match next {
+    :undo => @press("u")
+    :close => @press("q")
+    :save => @save()
+    :save_with_late_error => @save_with_late_error()
+    :save_without_access => {
+      Fs.denied = [file]
+      screen = @save()
+      Fs.denied = []
+      screen
+    }
+  }
+}
+
+test "whichever call fails, no screen denies a save that's in the file, or claims one that isn't" {
+  set_time_limit(120s)
+  write_catalog([six_tees()])
+  var driver = Driver.new()
+  driver.press(each(changes))
+  product = driver.published()
+  calls_that_work = each(0..=20)
+  Fs.failing_calls = [calls_that_work]
+  screen = driver.save(each(Meanwhile.all))
+  if calls_that_work == 20 { expect not Fs.failing_calls.is_empty() }  // So none was left out.
+  Fs.failing_calls = []
+
+  if not is_in_file(product) {
+    expect screen.contains("Not saved") or screen.contains(in_doubt)
+    return
+  }
+
+  expect not denies_saving(screen)
+  for next in [each(Next.all), :save] {
+    if driver.app.editor is not none { expect not denies_saving(driver.go_on(next)) }
+    expect not driver.press("").contains("Choose another")
+  }
 }
