@@ -17,6 +17,7 @@
 11. Renaming, reordering and the order in which surcharges were entered never change a price.
 12. A delivery changes no code, no price and no other variant's stock.
 13. An entry that's refused changes nothing.
+14. The editor never says "Not saved" of a save that's in the file.
 
 ## Other rules that a user would notice
 **Codes**
@@ -60,7 +61,7 @@
 - Each delivery is one step to undo. It's a change to save, even if a count and a delivery together come to the file's figure.
 - If the file's figure changes before the save, the deliveries are added to the new one, and the review is shown again (4). That's so even if the file now has the very figure that the save would write, as when two people each book 12. If the sum is too large to hold, the save is refused.
 - A count before those deliveries is dropped and marked as usual. A delivery before a count is part of that count, and is dropped with it.
-- If a save fails while writing, and the file can't then be seen to be as it was, the deliveries may be in it already. So that they aren't added twice, each of their figures becomes a count, and the notice says so. Undo can't go back past that.
+- If a save with deliveries fails while writing, and the product in the file can't then be seen to be as it was, the notice says to check them against the shelf. If the save is in doubt, each of their figures becomes a count, so that they aren't added twice.
 
 **Surcharges**
 - A surcharge applies to every variant, to one value, or to values of several options. Its amount is typed like a price, and may begin with `+` or `-`. It may be 0. There are no percentages.
@@ -75,9 +76,13 @@
 **Saving**
 - `s` on the review asks whether to save, and gives the numbers continuing, appearing and retiring. Enter saves, Esc goes back, and another `s` does nothing. With problems to settle, `s` refuses and doesn't ask.
 - A refused save closes the question, so saving again takes `s` and Enter.
+- If a save fails while writing, the file is read again. If it has just what was being saved, the notice says so, with the disk's error, and the editor carries on as after any save. Otherwise, if the product is as it was, it's "Not saved".
+- In any other case, or if the file can't be read, the notice says that it may have been saved. That save is *in doubt*, as the heading says, until another is in the file or the product is closed. Closing asks, and reads the list of products again.
+- While a save is in doubt, a change to more than the stock in the file may be that save, and so may a new product's prefix that's been taken. Staff are told to close the product and look, and aren't offered another prefix.
+- If a save can't begin, because the file is out of reach, missing or damaged, it says "Can't save now" and not "Not saved" while a save is in doubt or there's no change to save (14).
 - A notice lasts until the next key. On the review, Enter doesn't clear it, so a bounce can't hide a refusal.
 - Only a save writes anything. Closing or Ctrl-C asks before it discards changes, but a signal or a closed terminal loses them.
-- Undo goes back as far as the last time that the product was read from the file or saved.
+- Undo goes back as far as the last time that the product was read from the file or saved, or may have been saved.
 - Several people may save different products in one file. Other programs may change the `stock` figures in it. They take no lock, so a write of theirs in the instant before a save may be lost.
 - If a save finds that only the product's stock has changed in the file, it keeps the edits and shows the review again. The file's figure replaces a count of that variant, and its decision is asked for again.
 - The notice then says how many counts were dropped. The review marks each such variant and gives the dropped count, until it's counted again or the product is saved or closed. A count that equals the file's new figure isn't marked.

@@ -1,7 +1,7 @@
 // The state of the whole program: the catalog's products, and the one that's open.
 import io
 import ./catalog { Catalog, Prefix, Product }
-import ./catalog_file { CatalogFile, Missing, Outdated, Unsound }
+import ./catalog_file { CatalogFile, Missing, Outdated, Unsound, WriteFailed }
 import ./catalog_format { Damaged }
 import ./dialog { read_prefix }
 import ./draft { Draft }
@@ -42,16 +42,29 @@ fn read_catalog(edit file: CatalogFile) -> Catalog {
 // Reads the file again first, since the list may have been on the screen for hours.
 pub fn App.open_selected(edit self) {
   prefix = @catalog.products[@selected].prefix
-  @catalog = Frozen.of(read_catalog(edit @file) catch refused {
-    @notice = refused.reason
-    return
-  })
+  if not @reload() { return }
 
   if @catalog.has(prefix) {
     @editor = Editor.new(Draft.new(@catalog.product(prefix)))
   } else {
     @notice = "{prefix} is no longer in the catalog."
   }
+}
+
+// Returns false, and says why in the notice, if the file can't be read.
+fn App.reload(edit self) -> Bool {
+  @catalog = Frozen.of(read_catalog(edit @file) catch refused {
+    @notice = refused.reason
+    return false
+  })
+
+  true
+}
+
+// If a save is in doubt, the list has to show what became of it.
+pub fn App.close(edit self) {
+  if @editor?.doubt is not none { _ = @reload() }
+  @editor = none
 }
 
 // Writes the product that's open to the file. If that can't be done, the edits are kept.
@@ -64,19 +77,23 @@ pub fn App.save(edit self) {
   @catalog = Frozen.of(@file.save(editor.draft.value) catch e {
     match e {
       Unsettled(unsettled) => editor.notice = unsettled_text(unsettled.problems)
-      io.Error(error) => editor.notice = "Not saved: {error}"
-      Damaged(damage) => editor.notice = "Not saved, since the file is damaged: {damage.reason}"
+      io.Error(error) => editor.report_obstacle(": {error}")
+      Damaged(damage) => editor.report_obstacle(", since the file is damaged: {damage.reason}")
       Missing(_) =>
-        editor.notice = "Not saved, since the file is missing. Put it back, and save again."
+        editor.report_obstacle(", since the file is missing. Put it back, and save again.")
       Unsound(unsound) => editor.notice = "Not saved, because of a bug: {unsound.fault}"
       Outdated(outdated) => {
         @catalog = Frozen.of(outdated.catalog)
         editor.catch_up(@catalog.product(editor.draft.saved.prefix))
       }
-    }
-
-    if editor.draft.has_deliveries() and @file.may_have_saved(editor.draft.value) {
-      editor.doubt_deliveries()
+      WriteFailed(failure) => match @file.aftermath(editor.draft.saved.value, failure.product) {
+        :as_it_was => editor.notice = "Not saved: {failure.error}"
+        :has_the_save(catalog) => {
+          @catalog = Frozen.of(catalog)
+          editor.saved_despite("{failure.error}", failure.product)
+        }
+        :unknown => editor.doubt_save("{failure.error}")
+      }
     }
 
     return

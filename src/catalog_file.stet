@@ -17,12 +17,15 @@ pub data Unsound { fault: Text }
 // The file has gone since this run read or wrote it.
 pub data Missing {}
 
+// A save failed after it began to write this product. If only its last sync failed, the file has
+// it.
+pub data WriteFailed { product: Product, error: io.Error }
+
+// What the file shows of such a save.
+pub type Aftermath = as_it_was | has_the_save(Catalog) | unknown
+
 // No file means a new catalog, but only until this run has read or written one.
-pub type CatalogFile {
-  pub readonly path: Path,
-  pub readonly has_existed: Bool = false,
-  began_writing: Bool = false,  // The last save got past its checks.
-}
+pub type CatalogFile { pub readonly path: Path, pub readonly has_existed: Bool = false }
 
 pub fn CatalogFile.new(take path: Path) -> CatalogFile { CatalogFile { path } }
 
@@ -59,10 +62,9 @@ pub fn CatalogFile.save(edit self, draft: Draft) -> Catalog {
   claim if succeeds or old @has_existed { @has_existed }
   claim never uses files except [io.update]
 
-  @began_writing = false
   product = publish(draft)
   has_deliveries = draft.has_deliveries()
-  var catalog = Catalog { products: [] }
+  var catalog = Catalog { products: [] }, began_writing = false
   io.update(@path, wait: time_to_wait, contents => {
     // These are the bytes that the file has, and the bytes that replace them.
     claim if succeeds {
@@ -72,11 +74,13 @@ pub fn CatalogFile.save(edit self, draft: Draft) -> Catalog {
     }
 
     if contents is not none { @has_existed = true }
-    @began_writing = false  // This runs again if the file changes meanwhile.
+    began_writing = false  // This runs again if the file changes meanwhile.
     catalog = updated(contents, @has_existed, draft.saved.value, product, has_deliveries)
-    @began_writing = true
+    began_writing = true
     encode(catalog)
   }) catch io.Error(error) {
+    if began_writing { fail WriteFailed { product, error } }
+
     // The whole folder may have gone.
     if @has_existed and error.reason is :missing { fail Missing {} }
     fail error
@@ -86,12 +90,25 @@ pub fn CatalogFile.save(edit self, draft: Draft) -> Catalog {
   catalog
 }
 
-// After a save of this draft has failed, says whether it may have reached the file all the same, as
-// it has if only the last sync failed.
-pub fn CatalogFile.may_have_saved(edit self, draft: Draft) -> Bool {
-  if not @began_writing { return false }
-  catalog = @load() catch _ { return true }
-  not catalog.product(draft.saved.prefix).is_same_version(draft.saved.value)
+// Reads the file again, after a failure to write `product` in place of `began_from`.
+pub fn CatalogFile.aftermath(edit self, began_from: Product, product: Product) -> Aftermath {
+  require began_from.prefix == product.prefix and not product.is_blank()
+
+  // The answer goes by what the file has, and a save that's there is never denied.
+  claim if last CatalogFile.load returned found {
+    match result {
+      :has_the_save(catalog) => catalog == found and found.products.has(product)
+      :as_it_was => not found.products.has(product) and has_version(found, began_from)
+      :unknown => not found.products.has(product) and not has_version(found, began_from)
+    }
+  } else {
+    result is :unknown
+  }
+
+  catalog = @load() catch _ { return :unknown }
+  current = catalog.product(product.prefix)
+  if current == product { return :has_the_save(catalog) }
+  if current.is_same_version(began_from) { :as_it_was } else { :unknown }
 }
 
 // Returns the catalog that a file with these contents should be given.

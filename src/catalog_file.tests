@@ -136,7 +136,7 @@ test "a power cut leaves the old catalog or the new one, and the new one after a
   start_with_tee()
   draft = adding_size("L")
   Disk.power_loss_after = each(0..12)
-  succeeded = is_saved(draft) catch io.Error(_) { false }
+  succeeded = is_saved(draft) catch io.Error(_) | WriteFailed(_) { false }
   Disk.restart(each(0..10))
   products = load(file).products
   expect products == [publish(draft)] or (products == [stocked_tee()] and not succeeded)

@@ -173,7 +173,7 @@ fn after_failed_sync() -> Driver {
   Fs.syncs_before_failure = 1
   screen = driver.press("5s\r")
   Fs.syncs_before_failure = none
-  expect screen.contains("Not saved") and screen.contains("may be in the file already")
+  expect screen.contains("The save is in the file") and screen.contains("against the shelf")
   expect stocks(saved_products()[0]) == [17, 0, 8, -1, 0, 0]
   driver
 }
@@ -188,8 +188,7 @@ test "nor is anything added twice after another delivery and a sale" {
   var driver = after_failed_sync()
   driver.enter(0, "+1")
   restock(3, -2)
-  screen = driver.press("5s\r")
-  expect screen.contains("TEE-004 M / Black 20.00 -2 (count of -1 dropped)")
+  expect driver.press("5s\r").lines().has("continues TEE-004 M / Black 20.00 -2")
   expect driver.save() == [18, 0, 8, -2, 0, 0]
 }
 

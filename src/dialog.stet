@@ -39,7 +39,7 @@ pub type Dialog =
   | very_large(Frozen<Edit>, Frozen<Draft>)  // An edit to confirm, and the draft that it makes.
   | saving
   | leaving
-  | outdated  // Somebody else has changed the product in the file.
+  | outdated  // The product has changed in the file.
 
 // What an answer leads to.
 pub type Outcome = change(Edit) | ask(Dialog) | use_prefix(Prefix)

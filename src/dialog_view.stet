@@ -15,6 +15,7 @@ pub fn show(edit editor: Editor) -> Request? {
   claim if result is some(:save) { old editor.dialog is some(:saving) and editor.dialog is none }
   claim if result is some(:save) { last save_question returned :submitted }
 
+  is_in_doubt = editor.doubt is not none
   edit open = editor.dialog else return none
   reply = match edit open {
     :prompt(asked) => {
@@ -30,7 +31,18 @@ pub fn show(edit editor: Editor) -> Request? {
       "go ahead",
     )
     :saving => save_question(editor.review.value)
+    :leaving if is_in_doubt => confirm(
+      "Discard your changes?",
+      "Those in your earlier save may be in the file. Any others will be lost.",
+      "discard",
+    )
     :leaving => confirm("Discard your changes?", "They haven't been saved.", "discard")
+    :outdated if is_in_doubt => confirm(
+      "It may have been saved",
+      "The file has a version of {editor.draft.saved.prefix} that may be from your earlier save. "
+        + "Close it and look. Any edits since then will have to be made again.",
+      "close it",
+    )
     :outdated => confirm(
       "Not saved",
       "Somebody else has changed this product since you opened it. To save, you'll have to close it and open their version.",

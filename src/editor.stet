@@ -18,6 +18,9 @@ pub table Page | key: Char | title: Str {
 // asked.
 const many_combinations = 100_000
 
+// A save failed, and there was no telling whether it had reached the file.
+pub data Doubt { had_deliveries: Bool }
+
 // The interface copies its state at every key, so whatever can be large is frozen.
 pub type Editor {
   pub readonly draft: Frozen<Draft>,
@@ -26,6 +29,7 @@ pub type Editor {
   pub readonly listed: Frozen<List<Size>> = Frozen.of([]),
   pub readonly reviewed: Frozen<List<Size>> = Frozen.of([]),
   pub readonly has_changes: Bool = false,
+  pub readonly doubt: Doubt? = none,  // This lasts until a save is known to be in the file.
   // Undo replays these edits on the first draft, since a draft for each would soon fill memory.
   first_draft: Frozen<Draft>,
   edits: List<Frozen<Edit>> = [],
@@ -150,6 +154,8 @@ pub fn Editor.restart(edit self, take draft: Draft, notice: Str) {
   @notice = notice
 }
 
+pub fn Editor.asks_before_closing(self) -> Bool { @has_changes or @doubt is not none }
+
 pub fn Editor.ask_to_save(edit self) {
   problems = @review.problem_count()
   if problems > 0 { @notice = unsettled_text(problems) } else { @dialog = :saving }
@@ -162,26 +168,60 @@ pub fn Editor.confirm_save(edit self) {
   @dialog = none
 }
 
+// Says why a save couldn't begin. `reason` is the rest of the sentence.
+pub fn Editor.report_obstacle(edit self, reason: Str) {
+  @notice = if @doubt is not none {
+    "Can't save now{reason}\nYour earlier save may be in the file."
+  } else if @has_changes {
+    "Not saved{reason}"
+  } else {
+    "Can't save now{reason}"
+  }
+}
+
 // A save has found this in the file, in place of the product that the draft began from.
 pub fn Editor.catch_up(edit self, current: Product) {
+  doubt = @doubt
   if @draft.saved.is_blank() {
-    @dialog = ask(:another_prefix)
+    // If a save is in doubt, the prefix may have been taken by this very product.
+    @dialog = if doubt is none { ask(:another_prefix) } else { :outdated }
   } else if @draft.with_stock_of(current) is some(draft) {
-    @restart(draft, restock_notice(draft))
+    @restart(draft, restock_notice(draft, doubt))
+    @doubt = doubt
   } else {
     @dialog = :outdated
   }
 }
 
-// A save that failed may have put the deliveries in the file, so they mustn't be added to it again.
-pub fn Editor.doubt_deliveries(edit self) {
+// The file has this product, though the save that wrote it ended in an error.
+pub fn Editor.saved_despite(edit self, error: Str, product: Product) {
   @restart(
-    @draft.with_deliveries_as_counts(),
-    "{@notice}\nYour deliveries may be in the file already, so they're now counts. Save again.",
+    Draft.new(product),
+    "The save is in the file, but the disk gave an error: {error}{shelf_line(@sent_deliveries())}",
   )
 }
 
-fn restock_notice(draft: Draft) -> Text {
+// The deliveries may be in the file, so they become counts, which are never added to it again.
+pub fn Editor.doubt_save(edit self, error: Str) {
+  had_deliveries = @sent_deliveries()
+  @restart(
+    @draft.with_deliveries_as_counts(),
+    "{@draft.form.name} may have been saved. The disk gave an error: {error}"
+      + shelf_line(had_deliveries),
+  )
+  @doubt = Doubt { had_deliveries }
+}
+
+// Returns whether the save that just failed had deliveries, or an earlier one that's in doubt did.
+fn Editor.sent_deliveries(self) -> Bool {
+  @draft.has_deliveries() or @doubt?.had_deliveries == true
+}
+
+fn shelf_line(had_deliveries: Bool) -> Str {
+  if had_deliveries { "\nCheck your deliveries against the shelf." } else { "" }
+}
+
+fn restock_notice(draft: Draft, doubt: Doubt?) -> Text {
   dropped = draft.counts.count((position, _) => draft.dropped_count(position) is not none)
   loss = if dropped == 0 {
     ""
@@ -190,7 +230,9 @@ fn restock_notice(draft: Draft) -> Text {
   }
 
   kept = if draft.has_deliveries() { " Your deliveries are added to it." } else { "" }
-  "Not saved: the stock in the file has changed{loss}.{kept} Check these figures, and save again."
+  news = "the stock in the file has changed{loss}.{kept} Check these figures, and save again."
+  earlier = doubt else return "Not saved: {news}"
+  "Your earlier save may be in the file, but {news}{shelf_line(earlier.had_deliveries)}"
 }
 
 // Acts on what has been typed or chosen in the dialog.

@@ -41,13 +41,13 @@ pub fn show(edit editor: Editor) -> Request? {
 
   var request: Request? = none
   if ui.is_pressed(:char('q'), help: "close") {
-    if editor.has_changes { editor.dialog = :leaving } else { request = :close }
+    if editor.asks_before_closing() { editor.dialog = :leaving } else { request = :close }
   }
 
   // Ctrl-C asks too if there's work to lose, even in a dialog. A second one ends the program.
   ui.intercept_keys(event => {
     asks = event is :key(:char('c'), :ctrl)
-      and editor.has_changes
+      and editor.asks_before_closing()
       and editor.dialog is not some(:leaving)
     if asks { editor.dialog = :leaving }
     asks
@@ -64,7 +64,11 @@ fn heading(editor: Editor) {
     ui.label(variant_count(editor.listed.size))
     problems = editor.review.problem_count()
     if problems > 0 { ui.label("{problems} to settle", style: alarm) }
-    if editor.has_changes { ui.label("not saved", style: warning) }
+    if editor.doubt is not none {
+      ui.label("save in doubt", style: warning)
+    } else if editor.has_changes {
+      ui.label("not saved", style: warning)
+    }
   })
 }
 

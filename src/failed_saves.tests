@@ -17,8 +17,8 @@ const reprice = "3\r\r{clear}6\r"
 // What happens to the file between a save's failure and the next look at it.
 type Meanwhile = nothing | unreadable | sale
 
-// A save reads the file once before it writes, so this steps in at the second read.
-type Meddler { meanwhile: Meanwhile, reads: Int = 0 }
+// Steps in at a read that comes after the save has given up its lock, which is a second file.
+type Meddler { meanwhile: Meanwhile }
 
 Meddler is Fs {
   forward begin,
@@ -32,11 +32,12 @@ Meddler is Fs {
     rename,
     remove
 
-  fn read(edit self, at: At, max_bytes: Int) -> Fs.read {
-    @reads += 1
-    if @reads == 2 and @meanwhile is :unreadable { return :failed(:denied) }
-    if @reads == 2 and @meanwhile is :sale {
-      sell_one() catch _ { panic("the sale failed") }
+  fn read(self, at: At, max_bytes: Int) -> Fs.read {
+    if Fs.files.keys() == [file] {
+      if @meanwhile is :unreadable { return :failed(:denied) }
+      if @meanwhile is :sale {
+        sell_one() catch _ { panic("the sale failed") }
+      }
     }
 
     match Fs.read(at, max_bytes) {
@@ -125,6 +126,40 @@ test "after a sale during a failed write, deliveries are to be checked against t
   expect screen.contains(check_the_shelf) and not screen.contains("Save again")
 }
 
+test "deliveries that may be in the file become counts, so that none is added twice" {
+  var driver = Driver.editing(six_tees())
+  driver.press("4c+12\r{down}c+3\r")
+  screen = driver.save_with_late_error(:unreadable)
+  expect screen.contains("Tee {in_doubt}") and screen.contains(disk_error)
+  expect screen.contains(check_the_shelf)
+
+  driver.press("u4\x1b[Hc+1\r")
+  write_catalog([restocked(saved_products()[0], 1, 2)])
+  refusal = driver.save()
+  expect refusal.contains("TEE-002 S / Black 20.00 2 (count of 3 dropped)")
+  expect refusal.contains(check_the_shelf) and not denies_saving(refusal)
+  expect driver.save().contains("Saved to") and stocks(saved_products()[0]) == [18, 2, 8, 0, 0, 0]
+  expect driver.press("q").contains("Products in")
+}
+
+test "a save that's in doubt can't be undone, and closing asks even with no change left" {
+  var driver = Driver.editing(six_tees())
+  driver.press("4{down}x")
+  screen = driver.save_with_late_error(each(:unreadable, :sale))
+  expect screen.contains(in_doubt) and not screen.contains("shelf")
+  expect not driver.press("u4").contains("TEE-002")
+  expect driver.press("2d{each("q", "\x03")}").contains("Discard your changes?")
+  expect driver.press("y").contains("TEE Tee 5 ")
+}
+
+test "a new product that's closed while its save is in doubt is listed, and keeps its prefix" {
+  var driver = Driver.new()
+  driver.press(new_mug)
+  driver.save_with_late_error(:unreadable)
+  expect driver.press("qy").contains("MUG Mug 1 0")
+  expect driver.press("nMug\r\r").contains("Another product's codes begin with MUG.")
+}
+
 // These keys start at the list of products, and leave something to save.
 const changes = ["\r4{down}x", "\r4{down}{down}c9\r", "\r4c+12\r", "\r{down}aL\r", new_mug]
 
@@ -156,10 +191,10 @@ test "whichever call fails, no screen denies a save that's in the file, or claim
   var driver = Driver.new()
   driver.press(each(changes))
   product = driver.published()
-  calls_that_work = each(0..=20)
+  calls_that_work = each(0..=30)
   Fs.failing_calls = [calls_that_work]
   screen = driver.save(each(Meanwhile.all))
-  if calls_that_work == 20 { expect not Fs.failing_calls.is_empty() }  // So none was left out.
+  if calls_that_work == 30 { expect not Fs.failing_calls.is_empty() }  // So none was left out.
   Fs.failing_calls = []
 
   if not is_in_file(product) {

@@ -49,7 +49,8 @@ pub fn three_sizes() -> Product {
   ])
 }
 
-// TEE-001 to TEE-006 are S, M and XXL, each in Red and then Black. TEE-001 has 5, and TEE-003 has 8.
+// TEE-001 to TEE-006 are S, M and XXL, each in Red and then Black. TEE-001 has 5, and TEE-003
+// has 8.
 pub fn six_tees() -> Product {
   unstocked = saved_after(Product.blank("TEE"), [
     :rename_product("Tee"),

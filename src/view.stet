@@ -20,7 +20,7 @@ pub fn show(edit app: App) {
   match editor_view.show(edit editor) {
     none => {}
     some(:save) => app.save()
-    some(:close) => app.editor = none
+    some(:close) => app.close()
   }
 }
 
