@@ -1,8 +1,9 @@
 import system { FakeDisk }
+import extra/term_ui as ui
 import ./catalog { Product }
-import ./driver { Driver, clear, down, escape }
+import ./driver { Driver, clear, down, escape, up }
 import ./pricing { Money, Rule }
-import ./samples { blue, medium, red, saved_after, small, summary, surcharge, tee }
+import ./samples { blue, medium, red, saved_after, six_tees, small, summary, surcharge, tee }
 
 with Fs, Disk, FileInfo, FileControl = FakeDisk.new()
 
@@ -52,6 +53,26 @@ test "values are added, merged and deleted, and an option is deleted" {
   expect result_of("{to_small}m\r") == saved_after(tee(), [:merge_values(0, 0, 1)])
   expect result_of("{to_red}d") == saved_after(tee(), [:remove_value(1, 0)])
   expect result_of("{to_size}d{down}\r") == saved_after(tee(), [:remove_option(0, 1)])
+}
+
+test "deleting an option starts on a value that's made, and refuses one that isn't" {
+  no_red =
+    saved_after(six_tees(), [:add_exclusion([4]), :decide(0, :write_off), :decide(2, :write_off)])
+  var driver = Driver.editing(no_red)
+  menu = driver.press("{down.repeat(5)}d")
+  expect ui.highlighted_text(driver.render()).trim() == "Black"
+  expect menu.contains("Red (not made)") and not menu.contains("Black (not made)")
+
+  expect driver.press("{up}\r").contains("Red isn't made") and driver.published() == no_red
+  expect driver.press("{down}\r5").contains("3 continuing, 0 appearing, 0 retiring")
+  expect summary(driver.published()).filter(line => not line.ends_with("retired"))
+    == ["TEE-002 S 20.00", "TEE-004 M 20.00", "TEE-006 XXL 20.00"]
+}
+
+test "if nothing is made, an option can be deleted with any value" {
+  var driver = Driver.editing(saved_after(tee(), [:add_exclusion([])]))
+  driver.press("{to_size}d{each("", down)}\r")
+  expect driver.published().form.options.size == 1
 }
 
 test "an option's last value can't be deleted" {
