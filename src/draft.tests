@@ -172,3 +172,31 @@ test "an option isn't removed if two surcharges' sum would be too large to hold"
   draft.apply(:remove_option(1, 1))
   expect draft.surcharges == before.surcharges[..1]
 }
+
+// The bits of `mask` choose among the patterns that name a value, or one of each option.
+fn tee_excluding(mask: Int) -> Draft {
+  singles: List<Pattern> = [[small], [medium], [red], [blue]]
+  var exclusions = List<Edit>()
+  for bit, pattern in singles + tee().form.expand() {
+    if ((mask >> bit) & 1) == 1 { exclusions.push(:add_exclusion(pattern)) }
+  }
+
+  edited(tee(), exclusions)
+}
+
+test "whatever is excluded, removing an option never takes a product from some variants to none" {
+  before = tee_excluding(each(0..256))
+  (option, kept) = (each(0..2), each(0..2))
+  id = before.form.options[option].values[kept].id
+  made = before.form.expand()
+  with_value = made.filter(values => values.has(id))
+
+  var draft = copy before
+  draft.apply(:remove_option(option, kept)) catch _ {
+    expect draft == before and with_value.is_empty() and not made.is_empty()
+    return
+  }
+
+  expect draft.form.expand().is_empty() == made.is_empty()
+  expect draft.form.expand() == with_value.map(values => without(values, id))
+}
