@@ -18,6 +18,7 @@
 12. A delivery changes no code, no price and no other variant's stock.
 13. An entry that's refused changes nothing.
 14. The editor never says "Not saved" of a save that's in the file.
+15. Deleting an option never takes a product from some variants to none.
 
 ## Other rules that a user would notice
 **Codes**
@@ -38,6 +39,7 @@
 - In a merge, the variant that already had the kept value keeps its code. If there was none, the merged variant carries on under its own.
 - In a merge, an own price is carried over unless the target is a saved variant or has its own price.
 - Deleting an option merges its values into the one that's chosen, in the order that they're listed. Exclusions and rules that named that value stay, without it, so they may then tie.
+- There, a value that isn't made in any combination is marked "not made" and refused, and the selection starts on the first that is made. If nothing is made, any can be chosen.
 - Surcharges that named the chosen value stay too, without it. Two that then apply to the same values become one, with their sum, even if that's 0.00, and the notice says so. If the sum is too large to hold, the deletion is refused.
 - There's no limit on size, but an edit that takes a product to more than 100,000 combinations has to be confirmed.
 

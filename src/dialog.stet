@@ -193,15 +193,18 @@ pub fn merge_menu(form: Form, option: Size, merged: Size) -> Dialog {
   )
 }
 
+// Starts at the first value that's made.
 pub fn remove_option_menu(form: Form, option: Size) -> Dialog {
   values = form.options[option].values
+  made = form.values_made(option)
   menu(
     "Remove {form.options[option].name}",
     "Whose variants continue? The others are merged into them.",
     List.filled_by(values.size, kept => Choice {
-      label: values[kept].name,
+      label: if made[kept] { values[kept].name } else { "{values[kept].name} (not made)" },
       change: :remove_option(option, kept),
     }),
+    made.find(true) else 0,
   )
 }
 

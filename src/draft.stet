@@ -24,6 +24,9 @@ pub data Holding {
 
 pub data TooMuchStock {}
 
+// Keeping only the value with this name would retire every variant.
+pub data NotMade { name: Text }
+
 pub type SurchargeError = repeated | sum_too_large
 
 pub type Draft {
@@ -478,6 +481,11 @@ fn Holding.combination(self) -> Combination? {
 }
 
 fn Draft.remove_option(edit self, option: Size, kept: Size) {
+  made = @form.values_made(option)
+  if made.has(true) and not made[kept] {
+    fail NotMade { name: @form.options[option].values[kept].name }
+  }
+
   id = @form.options[option].values[kept].id
 
   // This may be refused, so it's worked out before anything changes.

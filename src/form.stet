@@ -91,6 +91,13 @@ pub fn Form.expand(self) -> List<Combination> {
   all.filter(combination => not @exclusions.any(pattern => matches(pattern, combination)))
 }
 
+// Returns whether each of the option's values is in any combination that's made.
+pub fn Form.values_made(self, option: Size) -> List<Bool> {
+  var ids = Set<ValueId>()
+  for combination in @expand() { ids.extend(combination) }
+  @options[option].values.map(value => ids.has(value.id))
+}
+
 // Counts the excluded ones too.
 pub fn Form.combination_count(self) -> Int {
   var count = 1

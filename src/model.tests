@@ -1,7 +1,7 @@
 // Compares long runs of edits and saves with a slow model, which knows values only by their names.
 import ./catalog { Catalog, Move, Product, Retirement }
 import ./catalog_format
-import ./draft { Draft, Edit, SurchargeError }
+import ./draft { Draft, Edit, NotMade, SurchargeError }
 import ./pricing { Money, Price, Rule, Surcharge }
 import ./review { Unsettled, publish }
 import ./samples { restocked, stocked_tee }
@@ -181,7 +181,7 @@ fn ids_of(draft: Draft, names: Names) -> List<Size> {
 }
 
 // Takes the step in the model, and returns the edit that should do the same to the draft.
-fn Model.edit_options(edit self, step: Step) -> Edit? {
+fn Model.edit_options(edit self, draft: Draft, step: Step) -> Edit? {
   if step is :add_option(pick) {
     if @options.size == 4 { return none }  // This keeps the model quick.
     values: Names = [@fresh_name(), @fresh_name()]
@@ -238,6 +238,13 @@ fn Model.edit_options(edit self, step: Step) -> Edit? {
       :merge_values(option, value, kept)
     }
     :remove_option(_, _) => {
+      made = @made()
+      if not made.is_empty() and not made.any(names => names.has(name)) {
+        var trial = copy draft
+        expect trial.apply(:remove_option(option, value)) fails NotMade { name }
+        return none
+      }
+
       for other in values {
         if other != name { @merge(option, other, name) }
       }
@@ -309,7 +316,7 @@ fn Model.edit_for(edit self, draft: Draft, step: Step) -> Edit? {
 
       :move_merged_stock
     }
-    else => @edit_options(step)
+    else => @edit_options(draft, step)
   }
 }
 

@@ -60,7 +60,7 @@ test "deleting an option starts on a value that's made, and refuses one that isn
     saved_after(six_tees(), [:add_exclusion([4]), :decide(0, :write_off), :decide(2, :write_off)])
   var driver = Driver.editing(no_red)
   menu = driver.press("{down.repeat(5)}d")
-  expect ui.highlighted_text(driver.render()).trim() == "Black"
+  expect ui.highlighted_text(driver.render()).ends_with("\nBlack")
   expect menu.contains("Red (not made)") and not menu.contains("Black (not made)")
 
   expect driver.press("{up}\r").contains("Red isn't made") and driver.published() == no_red

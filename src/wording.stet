@@ -1,6 +1,6 @@
 // Puts the model's values and refusals into words for the screen.
 import ./combination { ValueId, matches }
-import ./draft { Draft, SurchargeError, TooMuchStock }
+import ./draft { Draft, NotMade, SurchargeError, TooMuchStock }
 import ./form { Form, NameError }
 import ./pricing { Money, Surcharge, Total }
 import ./review { Offer, Review }
@@ -16,12 +16,15 @@ pub const too_much_stock = "That's more stock than can be added up."
 pub data Refused { reason: Text }
 
 // Runs the action, and turns the model's failures into a `Refused`.
-pub fn explained<T>(action: fn() -> T fails NameError | SurchargeError | TooMuchStock) -> T {
+pub fn explained<T>(
+  action: fn() -> T fails NameError | NotMade | SurchargeError | TooMuchStock,
+) -> T {
   action() catch e {
     reason = match e {
       NameError(:blank) => "A name can't be blank."
       NameError(:unprintable) => "A name can't have control characters."
       NameError(:taken(name)) => "{name} is already there."
+      NotMade(value) => "{value.name} isn't made, so no variant would continue. Choose another."
       SurchargeError(:repeated) => "There's already a surcharge for exactly those values."
       SurchargeError(:sum_too_large) =>
         "Two surcharges would become one, and their sum is too large to hold."
