@@ -1,10 +1,11 @@
 // A move is added to its destination's figure, so whoever counts that variant has to be told of it.
 import system { FakeDisk }
 import ./driver { Driver, down, escape, saved_products }
-import ./samples { six_tees, stocks }
+import ./samples { restocked, six_tees, stocks }
 
 with Fs, Disk, FileInfo, FileControl = FakeDisk.new()
 
+const home = "\x1b[H"
 const merge_small_into_medium = "{down}{down}m\r"
 
 test "the variants page and the question about stock say what's being moved in" {
@@ -22,5 +23,55 @@ test "the variants page and the question about stock say what's being moved in" 
 
   driver.press(escape)
   expect driver.press("5s\r").contains("Saved to") and stocks(saved_products()[0])[2] == 12
-  expect not driver.press("4\x1b[H").contains("move")
+  expect not driver.press("4{home}").contains("move")
+}
+
+type Figure = Int where -3 <= it <= 3
+
+// Returns how the screen should give the units of these piles, or none if there are none.
+fn units_in(piles: [Int]) -> Text? {
+  on_hand = piles.filter(pile => pile > 0).sum()
+  owed = -piles.filter(pile => pile < 0).sum()
+  if owed == 0 {
+    return if on_hand == 0 { none } else { "{on_hand}" }
+  }
+
+  if on_hand == 0 { "{owed} owed" } else { "{on_hand} on hand and {owed} owed" }
+}
+
+test "the variants page accounts for each figure that's saved" (
+  figures: [Figure; 6],
+  targets: [u8; 3],
+  count: u8,
+) {
+  var product = six_tees()
+  for position, figure in figures { product = restocked(product, position, figure) }
+
+  // The first three retire. Their stock goes to the other three, or to the new variants in L.
+  var driver = Driver.editing(product)
+  driver.press("{down}aL\r4xxxc{count}\r")
+  var piles = List.filled(5, List<Int>())
+  for source, drawn in targets {
+    if figures[source] == 0 { continue }
+    driver.press("5{home}{down.repeat(source)}m{down.repeat(drawn % 5)}\r")
+    piles[drawn % 5].push(figures[source])
+  }
+
+  saved = stocks(driver.published())[3..]
+  for row, moved in piles {
+    screen = driver.press("4{home}{down.repeat(row)}")
+    question = driver.press("c")
+    driver.press(escape)
+    units = units_in(moved) else {
+      expect screen.lines().any(
+        line => line.starts_with("TEE-00{row + 4}")
+          and line.ends_with(if row < 3 { " {saved[row]}" } else { " - new" })
+      )
+      expect not screen.contains("move") and not question.contains("move")
+      continue
+    }
+
+    expect screen.lines().has("{units} being moved in, so {saved[row]} will be saved.")
+    if row < 3 { expect question.contains("{units} being moved in. Leave ") }
+  }
 }
