@@ -52,6 +52,7 @@
 - Staff count stock and book deliveries in the form, once the variant has been saved and has a code.
 - A retiring variant's stock is either all moved to another variant of the product, or written off.
 - What's owed counts as stock: the variant can't retire without a decision, a move adds the figure to its destination, and a write-off records it.
+- A move is added to its destination's count, whichever came first. The variants page lists the figure without it, and the explanation gives the units being moved in, with those on hand and those owed apart, and the figure that will be saved. The question about stock gives those units, and says to leave them out of a count.
 - A product's stock on hand has to add up within 64 bits, and so has what it owes. A file, a count or a delivery that goes past either is refused.
 - Counting a variant as 0 and retiring it in the same save still needs a decision.
 - A decision is asked for again if the variant comes back and retires again, or if the stock's destination is no longer made.

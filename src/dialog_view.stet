@@ -19,7 +19,7 @@ pub fn show(edit editor: Editor) -> Request? {
   edit open = editor.dialog else return none
   reply = match edit open {
     :prompt(asked) => {
-      (title, hint) = asked.question.wording(editor.draft.value)
+      (title, hint) = asked.question.wording(editor.draft.value, editor.review.value)
       prompt(title, hint, edit asked.typed, asked.error)
     }
     :menu(menu) => choose(edit menu)

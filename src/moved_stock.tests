@@ -13,7 +13,7 @@ test "the variants page and the question about stock say what's being moved in" 
   screen = driver.press("{merge_small_into_medium}5a4")
   expect screen.lines().has("TEE-003 M / Red 20.00 8")
   expect screen.lines().has("5 being moved in, so 13 will be saved.")
-  expect driver.press("c").contains("5 being moved in. Leave those 5 out of a count.")
+  expect driver.press("c").contains("5 being moved in. Leave that stock out of a count.")
   expect driver.press("7\r").lines().has("5 being moved in, so 12 will be saved.")
 
   for keys in ["{down}{down}", "c"] {
@@ -74,4 +74,9 @@ test "the variants page accounts for each figure that's saved" (
     expect screen.lines().has("{units} being moved in, so {saved[row]} will be saved.")
     if row < 3 { expect question.contains("{units} being moved in. Leave ") }
   }
+}
+
+test "the most that can be owed is given in full" {
+  var driver = Driver.editing(restocked(six_tees(), 0, Int.min_value()))
+  expect driver.press("{merge_small_into_medium}5a4").contains("9223372036854775808 owed being")
 }

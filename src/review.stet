@@ -177,6 +177,16 @@ pub fn Review.offer_at(self, position: Size) -> read Offer {
   @fates[position].offer() else panic("the caller names a variant that's on sale")
 }
 
+// Returns the figure of each variant whose stock is moved to this one.
+pub fn Review.moved_to(self, draft: Draft, target: Size) -> List<Stock> {
+  var figures = List<Stock>()
+  for position, fate in @fates {
+    if fate == :retires(:moved_to(target)) { figures.push(draft.holdings[position].stock) }
+  }
+
+  figures
+}
+
 pub fn Review.problem_count(self) -> Size { @fates.count(fate => fate.is_problem()) }
 
 // Returns the product as it would be saved.

@@ -4,7 +4,7 @@ import extra/tui { Style }
 import ./dialog { ask, ask_own_price }
 import ./editor { Editor }
 import ./widgets { alarm, muted }
-import ./wording { delivered_line, price_source, price_text }
+import ./wording { delivered_line, moved_in_text, price_source, price_text }
 
 const columns = [
   ui.TableColumn { title: "Code", width: :fit },
@@ -33,6 +33,10 @@ pub fn show(edit editor: Editor) {
   offer = copy editor.review.offer_at(position)
   draft = editor.draft
   ui.text(price_source(draft.value, offer) + delivered_line(draft.value, position), style: muted)
+  if moved_in_text(draft.value, editor.review.value, position) is some(moved) {
+    ui.text("{moved}, so {editor.review.stocks[position]} will be saved.", style: muted)
+  }
+
   if ui.is_pressed(:char('p'), help: "own price") {
     editor.dialog = ask_own_price(editor.draft.value, offer.values)
   }

@@ -84,6 +84,21 @@ pub fn delivered_line(draft: Draft, position: Size) -> Text {
   if units == 0 { "" } else { "\n{units} delivered since it was last counted or saved." }
 }
 
+// Says what's being moved to a variant, if anything. What's owed doesn't cancel what's on hand.
+pub fn moved_in_text(draft: Draft, review: Review, position: Size) -> Text? {
+  figures = review.moved_to(draft, position)
+  on_hand = figures.sum(figure => max(figure, 0))
+  owed = -i128(figures.sum(figure => min(figure, 0)))
+  units = match (on_hand, owed) {
+    (0, 0) => return none
+    (_, 0) => "{on_hand}"
+    (0, _) => "{owed} owed"
+    else => "{on_hand} on hand and {owed} owed"
+  }
+
+  "{units} being moved in"
+}
+
 // Says where a variant's price comes from, or why it has none.
 pub fn price_source(draft: Draft, offer: Offer) -> Text {
   form = draft.form
