@@ -34,6 +34,8 @@
 - An option always has a value. A product with no options is one variant.
 - Names can't be blank, or differ from a sibling's only in case. Values are added with commas between them, so a name gets a comma only by renaming.
 - A long name wraps in every list, and isn't cut short.
+- From 58 by 24 upward, a table gives its names at least 12 columns. Where the other columns would leave less, or a word would be split, or a name would be taller than the list, the rows are stacked: the code, then the name, and then the figures.
+- If a stacked row is taller than the list, the arrows, the page keys and the wheel move through it before they go on, and leave any notice up. An explanation is cut short if it would leave the list less than three lines.
 - A new option asks which of its values the existing variants have. Exclusions, price rules and surcharges cover all of its values.
 - Deleting a value, or merging it into another, removes the exclusions, price rules and surcharges that name it, and says so. The kept value's stay as they are.
 - In a merge, the variant that already had the kept value keeps its code. If there was none, the merged variant carries on under its own.

@@ -2,9 +2,9 @@
 import system { FakeDisk }
 import extra/term_ui as ui
 import ./catalog { Product }
-import ./driver { Driver, down, saved_products, write_catalog }
+import ./driver { Driver, down, saved_products, up, write_catalog }
 import ./pricing { Money, Rule }
-import ./samples { restocked, saved_after }
+import ./samples { restocked, saved_after, stocks }
 
 with Fs, Disk, FileInfo, FileControl = FakeDisk.new()
 
@@ -80,7 +80,7 @@ fn shirt(prefix: PrefixSize, digits: Digits, words: Words) -> Product {
   ])
 }
 
-fn expect_readable(prefix: PrefixSize, digits: Digits, words: Words, size: (Int, Int), key: Str) {
+fn expect_readable(prefix: PrefixSize, digits: Digits, words: Words, size: (Int, Int)) {
   product = shirt(prefix, digits, words)
   (small, medium) = (name("S", words), name("M", words))
   figure = 10.pow(digits - 1)
@@ -105,7 +105,7 @@ fn expect_readable(prefix: PrefixSize, digits: Digits, words: Words, size: (Int,
     var driver = Driver.new()
     driver.session.resize(size)
     driver.press(keys)
-    rows = driver.read_rows(key)
+    rows = driver.read_rows()
     expect rows.size == expected.size
     for row, text in expected { expect_words(rows[row], text) }
   }
@@ -119,9 +119,30 @@ test "from 58 by 24 upward, every table's names and figures can be read, with no
   rows: Rows,
 ) {
   set_time_limit(120s)
-  expect_readable(prefix, digits, words, (columns, rows), down)
+  expect_readable(prefix, digits, words, (columns, rows))
 }
 
 test "the end of a name that's taller than the screen can be reached" {
-  expect_readable(each(3, 40), each(1, 18), 80, (58, 24), down)
+  expect_readable(each(3, 40), each(1, 18), 80, (58, 24))
+}
+
+const page_up = "\x1b[5~"
+const page_down = "\x1b[6~"
+const wheel_up = "\x1b[<64;10;8M"
+const wheel_down = "\x1b[<65;10;8M"
+
+test "the arrows, the page keys and the wheel all move through a tall row, both ways" {
+  (forward, back) = each((down, up), (page_down, page_up), (wheel_down, wheel_up))
+  var driver = Driver.editing(shirt(3, 1, 80))
+  driver.session.resize((58, 24))
+  top = driver.press("5")
+  expect driver.press(forward) != top and driver.press(back) == top
+  expect_words(driver.read_rows(forward)[0], name("S", 80))
+}
+
+test "a tall row leaves the arrows to a menu that's open" {
+  var driver = Driver.editing(saved_after(shirt(3, 1, 80), [:add_values(0, ["XL"])]))
+  driver.session.resize((58, 24))
+  driver.press("4x5m{down}\r")
+  expect stocks(driver.published()) == [0, 1, 0, 1]
 }

@@ -1,7 +1,9 @@
 // The page that lists the codes that earlier saves retired, and what became of their stock.
 import extra/term_ui as ui
+import extra/tui { Run }
 import ./catalog { Retirement }
 import ./editor { Editor }
+import ./name_table
 import ./widgets { muted }
 
 const columns = [
@@ -21,13 +23,15 @@ pub fn show(edit editor: Editor) {
     if rows.is_empty() { "No codes have retired." } else { "These codes won't be used again." },
     style: muted,
   )
-  selected = ui.table_list("retired", columns, rows.size, editor.row(), (row, column) => {
+  selected = name_table.show("retired", columns, rows.size, editor.row(), (row, column) => {
     (position, retirement) = rows[row]
-    ui.text(match column {
+    text = match column {
       0 => saved.variants[position].code
       1 => saved.variants[position].description
       else => stock_text(retirement)
-    })
+    }
+
+    Run { text }
   })
 
   editor.select(selected)

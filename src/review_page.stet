@@ -1,11 +1,12 @@
 // The page that shows what a save would do to each variant, and takes decisions about stock.
 import extra/term_ui as ui
-import extra/tui { Style }
+import extra/tui { Run, Style }
 import ./dialog { ask_own_price, move_stock_menu }
 import ./draft { Draft }
 import ./editor { Editor }
+import ./name_table
 import ./review { Disposal, Fate, Review }
-import ./widgets { alarm, muted, strong, warning }
+import ./widgets { alarm, strong, warning }
 import ./wording { delivered_line, price_source, price_text, totals_text }
 
 const columns = [
@@ -21,23 +22,23 @@ pub fn show(edit editor: Editor) {
   review = editor.review
   rows = editor.reviewed
   totals(review.value)
-  selected = ui.table_list("review", columns, rows.size, editor.row(), (row, column) => {
-    text = cell_text(draft.value, review.value, rows[row], column)
-    ui.text(
-      text,
+  selected = name_table.show_explained(
+    "review",
+    columns,
+    rows.size,
+    editor.row(),
+    (row, column) => Run {
+      text: cell_text(draft.value, review.value, rows[row], column),
       style: style_of(draft.value, review.value, rows[row]),
-      align: columns[column].align,
-    )
-  })
+    },
+    row => explanation(draft.value, review.fates[rows[row]], rows[row])
+      + delivered_line(draft.value, rows[row]),
+  )
 
   editor.select(selected)
 
   position = rows.get(selected) else return
   fate = review.fates[position]
-  ui.text(
-    explanation(draft.value, fate, position) + delivered_line(draft.value, position),
-    style: muted,
-  )
   if fate.offer() is some(offer) and ui.is_pressed(:char('p'), help: "own price") {
     editor.dialog = ask_own_price(draft.value, offer.values)
   }

@@ -1,9 +1,11 @@
 // The pages that list the combinations that aren't made, and the price rules and surcharges.
 import extra/term_ui as ui
+import extra/tui { Run }
 import ./combination { ValueId, matches }
 import ./dialog { Purpose, pick_pattern }
 import ./draft { Edit }
 import ./editor { Editor }
+import ./name_table
 import ./pricing { Rule, Surcharge }
 import ./review { Review }
 import ./widgets { alarm, muted }
@@ -57,7 +59,7 @@ pub fn show_prices(edit editor: Editor) {
 
   // The surcharges follow the rules, in one list.
   row_count = rules.size + surcharges.size
-  selected = ui.table_list("prices", price_columns, row_count, editor.row(), (row, column) => {
+  selected = name_table.show("prices", price_columns, row_count, editor.row(), (row, column) => {
     if row < rules.size {
       rule_cell(editor, rules[row], column)
     } else {
@@ -91,31 +93,31 @@ fn entry_keys(edit editor: Editor, purpose: Purpose, values: [ValueId], removal:
   if ui.is_pressed(:char('d'), help: "delete") { editor.perform(removal) }
 }
 
-fn rule_cell(editor: Editor, rule: Rule, column: Size) {
+fn rule_cell(editor: Editor, rule: Rule, column: Size) -> Run {
   match column {
-    0 => ui.text(pattern_text(editor.draft.form, rule.values))
-    1 => ui.label("{rule.price}", align: :right)
-    else => show_effect(editor.review.value, editor.draft.form.rules, rule)
+    0 => Run { text: pattern_text(editor.draft.form, rule.values) }
+    1 => Run { text: "{rule.price}" }
+    else => effect(editor.review.value, editor.draft.form.rules, rule)
   }
 }
 
-fn surcharge_cell(editor: Editor, surcharge: Surcharge, column: Size) {
+fn surcharge_cell(editor: Editor, surcharge: Surcharge, column: Size) -> Run {
   match column {
-    0 => ui.text(pattern_text(editor.draft.form, surcharge.values))
-    1 => ui.label(signed_text(surcharge.amount), align: :right)
+    0 => Run { text: pattern_text(editor.draft.form, surcharge.values) }
+    1 => Run { text: signed_text(surcharge.amount) }
     else => {
       matched = editor.review.fates.count(fate => {
         offer = fate.offer() else return false
         offer.pricing is not :own(_) and matches(surcharge.values, offer.values)
       })
 
-      ui.label("surcharge on {variant_count(matched)}", style: muted)
+      Run { text: "surcharge on {variant_count(matched)}", style: muted }
     }
   }
 }
 
 // A ruling names just one or two rules, but every match that's as specific has the same say.
-fn show_effect(review: Review, rules: [Rule], rule: Rule) {
+fn effect(review: Review, rules: [Rule], rule: Rule) -> Run {
   var priced = 0, tied = 0
   for fate in review.fates {
     offer = fate.offer() else continue
@@ -126,8 +128,8 @@ fn show_effect(review: Review, rules: [Rule], rule: Rule) {
   }
 
   if tied > 0 {
-    ui.label("disagrees on {variant_count(tied)}", style: alarm)
+    Run { text: "disagrees on {variant_count(tied)}", style: alarm }
   } else {
-    ui.label("prices {variant_count(priced)}", style: muted)
+    Run { text: "prices {variant_count(priced)}", style: muted }
   }
 }

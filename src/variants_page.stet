@@ -1,8 +1,11 @@
 // The page that lists the variants that the form makes, with their codes, prices and stock.
 import extra/term_ui as ui
-import extra/tui { Style }
+import extra/tui { Run, Style }
 import ./dialog { ask, ask_own_price }
+import ./draft { Draft }
 import ./editor { Editor }
+import ./name_table
+import ./review { Review }
 import ./widgets { alarm, muted }
 import ./wording { delivered_line, moved_in_text, price_source, price_text }
 
@@ -21,22 +24,22 @@ pub fn show(edit editor: Editor) {
     return ui.spacer()
   }
 
-  selected = ui.table_list("variants", columns, listed.size, editor.row(), (row, column) => {
-    position = listed[row]
-    style = if editor.review.fates[position].is_problem() { alarm } else { Style {} }
-    ui.text(cell_text(editor, position, column), style: style, align: columns[column].align)
-  })
+  selected = name_table.show_explained(
+    "variants",
+    columns,
+    listed.size,
+    editor.row(),
+    (row, column) => Run {
+      text: cell_text(editor, listed[row], column),
+      style: if editor.review.fates[listed[row]].is_problem() { alarm } else { Style {} },
+    },
+    row => explanation(editor.draft.value, editor.review.value, listed[row]),
+  )
 
   editor.select(selected)
 
   position = listed[selected]
   offer = copy editor.review.offer_at(position)
-  draft = editor.draft
-  ui.text(price_source(draft.value, offer) + delivered_line(draft.value, position), style: muted)
-  if moved_in_text(draft.value, editor.review.value, position) is some(moved) {
-    ui.text("{moved}, so {editor.review.stocks[position]} will be saved.", style: muted)
-  }
-
   if ui.is_pressed(:char('p'), help: "own price") {
     editor.dialog = ask_own_price(editor.draft.value, offer.values)
   }
@@ -50,6 +53,12 @@ pub fn show(edit editor: Editor) {
   }
 
   if ui.is_pressed(:char('x'), help: "not made") { editor.perform(:add_exclusion(offer.values)) }
+}
+
+fn explanation(draft: Draft, review: Review, position: Size) -> Text {
+  text = price_source(draft, review.offer_at(position)) + delivered_line(draft, position)
+  moved = moved_in_text(draft, review, position) else return text
+  "{text}\n{moved}, so {review.stocks[position]} will be saved."
 }
 
 fn cell_text(editor: Editor, position: Size, column: Size) -> Text {

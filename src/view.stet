@@ -1,9 +1,11 @@
 // The list of products, from which the editor opens. A view runs again after every key, so the
 // state changes only inside a handler.
 import extra/term_ui as ui
+import extra/tui { Run }
 import ./app { App, NewProduct }
 import ./catalog { Product }
 import ./editor_view
+import ./name_table
 import ./widgets { footer, muted, prompt }
 
 const product_columns = [
@@ -31,14 +33,12 @@ fn product_list(edit app: App) {
       return ui.text("There are none yet. Press n to describe one.", style: muted)
     }
 
-    app.selected = ui.table_list(
+    app.selected = name_table.show(
       "products",
       product_columns,
       products.size,
       app.selected,
-      (row, column) => {
-        ui.text(product_cell(products[row], column), align: product_columns[column].align)
-      },
+      (row, column) => Run { text: product_cell(products[row], column) },
     )
   })
 
