@@ -57,3 +57,31 @@ test "a name can change its own case" {
   form.rename_value(1, 0, "RED")
   expect made(form)[0] == "S / RED"
 }
+
+// Unicode's formatting characters, and all others that it says aren't shown.
+fn unseen_chars() -> List<Char> {
+  var chars = List<Char>()
+  for code in 0..=0x10ffff {
+    char = Char.of(u32(code)) else continue
+    if unicode.category(char) is :format or unicode.is_default_ignorable(char) { chars.push(char) }
+  }
+
+  chars
+}
+
+test "no invisible character, wherever it's put, makes a name of a blank or a new one of a sibling's" {
+  for char in unseen_chars() {
+    for blank in ["{char}", " {char} {char}\u{a0}"] {
+      expect clean_name(blank, []) fails NameError.blank
+    }
+
+    // It may hide a space from trimming, or come between a letter and its accent.
+    for repeat in ["{char}Rosé", "Ro{char}sé", "ROSÉ {char}", "Rose{char}\u{301}"] {
+      expect clean_name(repeat, ["Rosé"]) fails
+      expect clean_name("Rosé", [repeat]) fails NameError.taken(_)
+    }
+
+    // Those that change the direction of text are refused in any name.
+    if not char.is_unsafe_to_print() { expect clean_name("Re{char}d", ["Rosé"]) == "Re{char}d" }
+  }
+}
