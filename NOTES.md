@@ -19,6 +19,7 @@
 13. An entry that's refused changes nothing.
 14. The editor never says "Not saved" of a save that's in the file.
 15. Deleting an option never takes a product from some variants to none.
+16. Every catalog that an earlier version opened still opens.
 
 ## Other rules that a user would notice
 **Codes**
@@ -33,6 +34,7 @@
 **Options**
 - An option always has a value. A product with no options is one variant.
 - Names can't be blank, or differ from a sibling's only in case. Values are added with commas between them, so a name gets a comma only by renaming.
+- Invisible formatting characters, such as a zero-width space, are ignored in deciding whether a new name is blank or repeats a sibling's. A name that's accepted keeps them, and the names in a file aren't checked (16).
 - A long name wraps in every list, and isn't cut short.
 - From 58 by 24 upward, a table gives its names at least 12 columns. Where the other columns would leave less, or a word would be split, or a name would be taller than the list, the rows are stacked: the code, then the name, and then the figures.
 - If a stacked row is taller than the list, the arrows, the page keys and the wheel move through it before they go on, and leave any notice up. An explanation is cut short if it would leave the list less than three lines.

@@ -34,15 +34,28 @@ pub type NameError = blank | unprintable | taken(Text)
 // Returns the name as it's stored, provided that it can be told from the `others`.
 pub fn clean_name(typed: Str, others: [Text]) -> Text {
   name = unicode.trim(typed)
-  if name.is_empty() { fail NameError.blank }
+  key = visible_key(name)
+  if key.is_empty() { fail NameError.blank }
   if name.char_list().any(char => char.is_unsafe_to_print()) { fail NameError.unprintable }
-
-  key = unicode.name_key(name)
-  if others.first_where(other => unicode.name_key(other) == key) is some(other) {
+  if others.first_where(other => visible_key(other) == key) is some(other) {
     fail NameError.taken(other)
   }
 
   name
+}
+
+// Names are compared without their invisible characters. They're stored with them, since some
+// scripts and emoji need them.
+fn visible_key(name: Str) -> Text {
+  if name.is_ascii() { return unicode.name_key(name) }
+
+  var visible = ""
+  for char in name.chars {
+    is_invisible = unicode.category(char) is :format or unicode.is_default_ignorable(char)
+    if not is_invisible { visible.push_char(char) }
+  }
+
+  unicode.name_key(visible)
 }
 
 // Returns the position of this option's value in a combination or a pattern, if it has one.
