@@ -1,9 +1,11 @@
 import system { FakeDisk }
 import extra/term_ui as ui
 import ./catalog { Product }
-import ./driver { Driver, clear, down, escape, up }
+import ./driver { Driver, clear, down, escape, saved_products, up }
 import ./pricing { Money, Rule }
-import ./samples { blue, medium, red, saved_after, six_tees, small, summary, surcharge, tee }
+import ./samples {
+  blue, medium, red, restocked, saved_after, six_tees, small, summary, surcharge, tee,
+}
 
 with Fs, Disk, FileInfo, FileControl = FakeDisk.new()
 
@@ -121,6 +123,19 @@ test "deleting an option is refused if a sum of surcharges is too large" {
   var driver = Driver.editing(product)
   expect driver.press("{to_size}d\r").contains("their sum is too large to hold")
   expect driver.published() == product
+}
+
+test "with no ids left, a new value or option is refused with a reason, and other edits are saved" {
+  var product = six_tees()
+  product.form.next_id = 72057594037927936
+  var driver = Driver.editing(product)
+  screen = driver.press(each("{down.repeat(5)}aBlue\r", "oFit\rSlim\r"))
+  expect screen.contains("next_id in the file is too large") and not screen.contains("bug")
+  expect driver.published() == product
+
+  driver.press(escape)
+  expect driver.press("4c9\r5s\r").contains("Saved to")
+  expect saved_products() == [restocked(product, 0, 9)]
 }
 
 test "a huge number of combinations has to be confirmed" {
