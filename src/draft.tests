@@ -1,4 +1,5 @@
-import ./review { Unsettled }
+import ./catalog_format { product_fault }
+import ./review { Unsettled, publish }
 import ./samples {
   blue, edited, medium, red, restocked, saved_after, small, stocked_tee, summary, surcharge, tee,
 }
@@ -199,4 +200,28 @@ test "whatever is excluded, removing an option never takes a product from some v
 
   expect draft.form.expand().is_empty() == made.is_empty()
   expect draft.form.expand() == with_value.map(values => without(values, id))
+}
+
+type FewIds = Size where it <= 4
+
+test "however few ids are left, values are added soundly if they fit, and otherwise refused" (
+  left: FewIds,
+  additions: List<(Bool, FewIds)>,
+) {
+  var product = tee()
+  product.form.next_id = Size.largest() - left
+  var draft = Draft.new(product), used = 0
+  for at, (is_option, extra) in additions {
+    names = List.filled_by(extra + 1, value => "{at}.{value}")
+    change: Edit = if is_option { :add_option("{at}", names, 0) } else { :add_values(0, names) }
+    if used + names.size <= left {
+      draft.apply(change)
+      used += names.size
+      expect product_fault(publish(draft)) is none
+    } else {
+      before = copy draft
+      expect draft.apply(change) fails
+      expect draft == before
+    }
+  }
 }
