@@ -45,6 +45,7 @@
 - Deleting an option merges its values into the one that's chosen, in the order that they're listed. Exclusions and rules that named that value stay, without it, so they may then tie.
 - There, a value that isn't made in any combination is marked "not made" and refused, and the selection starts on the first that is made. If nothing is made, any can be chosen.
 - Surcharges that named the chosen value stay too, without it. Two that then apply to the same values become one, with their sum, even if that's 0.00, and the notice says so. If the sum is too large to hold, the deletion is refused.
+- Each new value takes an id from the product's `next_id` in the file, which can't pass 72057594037927936. Values or an option that would take it further are refused.
 - There's no limit on size, but an edit that takes a product to more than 100,000 combinations has to be confirmed.
 
 **Prices and stock**

@@ -1,4 +1,5 @@
 import ./catalog_format { product_fault }
+import ./form { OutOfIds }
 import ./review { Unsettled, publish }
 import ./samples {
   blue, edited, medium, red, restocked, saved_after, small, stocked_tee, summary, surcharge, tee,
@@ -220,7 +221,7 @@ test "however few ids are left, values are added soundly if they fit, and otherw
       expect product_fault(publish(draft)) is none
     } else {
       before = copy draft
-      expect draft.apply(change) fails
+      expect draft.apply(change) fails OutOfIds {}
       expect draft == before
     }
   }

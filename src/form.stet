@@ -31,6 +31,9 @@ pub spec fn Option.has_id(self, id: Int) -> Bool {
 
 pub type NameError = blank | unprintable | taken(Text)
 
+// There aren't enough ids left for the new values. It takes a `next_id` that was set by hand.
+pub data OutOfIds {}
+
 // Returns the name as it's stored, provided that it can be told from the `others`.
 pub fn clean_name(typed: Str, others: [Text]) -> Text {
   name = unicode.trim(typed)
@@ -144,6 +147,8 @@ pub fn Form.add_values(edit self, option: Size, names: [Text]) {
 }
 
 fn new_values(option: Option, names: [Text], first_id: ValueId) -> List<Value> {
+  if names.size > ValueId.largest() - first_id { fail OutOfIds {} }
+
   var taken = option.values.map(value => value.name), added = List<Value>()
   for offset, typed in names {
     name = clean_name(typed, taken)

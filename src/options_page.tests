@@ -130,7 +130,7 @@ test "with no ids left, a new value or option is refused with a reason, and othe
   product.form.next_id = 72057594037927936
   var driver = Driver.editing(product)
   screen = driver.press(each("{down.repeat(5)}aBlue\r", "oFit\rSlim\r"))
-  expect screen.contains("next_id in the file is too large") and not screen.contains("bug")
+  expect screen.contains("That can't be added") and not screen.contains("bug")
   expect driver.published() == product
 
   driver.press(escape)

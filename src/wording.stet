@@ -1,7 +1,7 @@
 // Puts the model's values and refusals into words for the screen.
 import ./combination { ValueId, matches }
 import ./draft { Draft, NotMade, SurchargeError, TooMuchStock }
-import ./form { Form, NameError }
+import ./form { Form, NameError, OutOfIds }
 import ./pricing { Money, Surcharge, Total }
 import ./review { Offer, Review }
 
@@ -17,7 +17,7 @@ pub data Refused { reason: Text }
 
 // Runs the action, and turns the model's failures into a `Refused`.
 pub fn explained<T>(
-  action: fn() -> T fails NameError | NotMade | SurchargeError | TooMuchStock,
+  action: fn() -> T fails NameError | NotMade | OutOfIds | SurchargeError | TooMuchStock,
 ) -> T {
   action() catch e {
     reason = match e {
@@ -25,6 +25,7 @@ pub fn explained<T>(
       NameError(:unprintable) => "A name can't have control characters."
       NameError(:taken(name)) => "{name} is already there."
       NotMade(value) => "{value.name} isn't made, so no variant would continue. Choose another."
+      OutOfIds(_) => "That can't be added, since this product's next_id in the file is too large."
       SurchargeError(:repeated) => "There's already a surcharge for exactly those values."
       SurchargeError(:sum_too_large) =>
         "Two surcharges would become one, and their sum is too large to hold."
