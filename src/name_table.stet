@@ -22,7 +22,9 @@ pub fn show(
   selected: Size,
   cell: fn(Size, Size) -> Run,
 ) -> Size {
-  var chosen = min(selected, max(count - 1, 0))
+  claim result < count or result == 0
+
+  var chosen = within_list(selected, count)
   ui.with_size((full_width, full_height) => {
     room = Room { width: full_width - scrollbar_width, height: full_height - heading_height }
 
@@ -50,7 +52,9 @@ pub fn show_explained(
   cell: fn(Size, Size) -> Run,
   explanation: fn(Size) -> Text,
 ) -> Size {
-  var chosen = selected
+  claim result < count or result == 0
+
+  var chosen = within_list(selected, count)
   ui.with_size((_, height) => {
     chosen = show(id, columns, count, selected, cell)
     if count == 0 { return }
@@ -60,6 +64,9 @@ pub fn show_explained(
 
   chosen
 }
+
+// An edit may have shortened the list, and `ui.with_size` draws nothing until it knows its size.
+fn within_list(selected: Size, count: Size) -> Size { min(selected, max(count - 1, 0)) }
 
 fn name_column(columns: [ui.TableColumn]) -> Size {
   columns.find_where(column => column.width is :fill) else panic("one column fills")

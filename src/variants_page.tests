@@ -48,3 +48,8 @@ test "x excludes the selected variant, down to the last" {
   expect not driver.press("4{down}x").contains("S / Blue")
   expect driver.press("xxxx").contains("Every combination is excluded.")
 }
+
+test "the page opens when an edit elsewhere has taken away the row that was selected" {
+  var driver = Driver.editing(tee())
+  expect driver.press("4{down}x1{down}d\r4").contains("TEE-001 Red 20.00 0")
+}
