@@ -1,5 +1,6 @@
 // Types into the built program, PROGRAM, on a terminal of its own. It takes a product of 100,000
-// variants, with surcharges, through a save, a delivery, a restart, a merge and another save.
+// variants, with surcharges, through a save, a delivery, a restart, a merge and another save,
+// and then deletes an option.
 import exec
 import io
 import net
@@ -63,7 +64,10 @@ fn main() {
     ("\r{down}{down}m\rs", "90000 continuing, 0 appearing, 10000 retiring"),
     ("s", "Not saved: 1 still to settle."),
     ("a", "36 to BOL-10001"),
-    ("s\r", "Saved to"),
+    ("4", "36 being moved in, so 36 will be saved."),
+    ("ss\r", "Saved to"),
+    ("1{down}d\rs", "10000 continuing, 0 appearing, 80000 retiring"),
+    ("u", "90000 continuing"),
   ])
 
   written = io.read_text("catalog.json")
