@@ -1,7 +1,7 @@
 # Notes
 
 ## Open questions about the spec
-- The ticket for deliveries doesn't say what happens to one if the file's figure changes before the save. It's added to the new figure, by rule 4. That's right after a sale, but if the other change booked the same box, staff have to notice on the review and count the variant. Is that what's wanted?
+- Merging a value into one that isn't made retires the merged value's variants, which may be all that are left, as when Black is merged into a discontinued Red. The review shows it, and only deleting an option is refused for that (15). Should such a merge be refused too?
 
 ## Rules that must always hold
 1. Renaming or reordering options or their values never changes a stock code.
