@@ -481,6 +481,10 @@ fn Holding.combination(self) -> Combination? {
 }
 
 fn Draft.remove_option(edit self, option: Size, kept: Size) {
+  claim every position, holding in @holdings {
+    holding.decision is none or is_same_kind(holding.decision, (old @holdings)[position].decision)
+  }
+
   made = @form.values_made(option)
   if made.has(true) and not made[kept] {
     fail NotMade { name: @form.options[option].values[kept].name }
