@@ -1,7 +1,7 @@
 # Notes
 
 ## Open questions about the spec
-- Merging a value into one that isn't made retires the merged value's variants, which may be all that are left, as when Black is merged into a discontinued Red. The review shows it, and only deleting an option is refused for that (15). Should such a merge be refused too?
+None.
 
 ## Rules that must always hold
 1. Renaming or reordering options or their values never changes a stock code.
@@ -41,6 +41,7 @@
 - A new option asks which of its values the existing variants have. Exclusions, price rules and surcharges cover all of its values.
 - Deleting a value, or merging it into another, removes the exclusions, price rules and surcharges that name it, and says so. The kept value's stay as they are.
 - In a merge, the variant that already had the kept value keeps its code. If there was none, the merged variant carries on under its own.
+- A value can be merged into one that isn't made, even if that retires every variant.
 - In a merge, an own price is carried over unless the target is a saved variant or has its own price.
 - Deleting an option merges its values into the one that's chosen, in the order that they're listed. Exclusions and rules that named that value stay, without it, so they may then tie.
 - There, a value that isn't made in any combination is marked "not made" and refused, and the selection starts on the first that is made. If nothing is made, any can be chosen.
