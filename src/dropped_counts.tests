@@ -1,7 +1,7 @@
 // A newer figure in the file replaces a count, and staff have to be told which counts went.
 import system { FakeDisk }
 import ./driver { Driver, down, saved_products, write_catalog }
-import ./samples { restocked, stocks, three_sizes }
+import ./samples { restocked, six_tees, stocks, three_sizes }
 
 with Fs, Disk, FileInfo, FileControl = FakeDisk.new()
 
@@ -64,6 +64,19 @@ test "neither a mark nor a count that agrees with the file is a change to save" 
   var driver = with_dropped_count()
   expect not driver.count(0, 0).contains("not saved")
   expect not driver.press("q\r5").contains("dropped")
+}
+
+test "a count that was written off is dropped with its decision, and the file's figure is used" {
+  var driver = Driver.editing(six_tees())
+  driver.count(0, 9)
+  expect driver.press("x5w").lines().has("retires TEE-001 S / Red 5 → 9 written off")
+
+  restock(0, 4)
+  refusal = driver.press("s\r")
+  expect refusal.contains("Not saved") and refusal.contains("1 count was dropped")
+  expect refusal.lines().has("retires! TEE-001 S / Red 4 undecided (count of 9 dropped)")
+  expect driver.press("ws\r").contains("Saved to")
+  expect driver.press("6").lines().has("TEE-001 S / Red 4 written off")
 }
 
 // There are few figures, so that a count often equals the file's old or new one.

@@ -1,8 +1,9 @@
 // A save that fails while writing may be in the file all the same.
+import io
 import system { At, FakeDisk }
 import ./catalog { Catalog, Product }
 import ./catalog_format { encode }
-import ./driver { Driver, clear, down, file, saved_products, write_catalog }
+import ./driver { Driver, clear, down, escape, file, saved_products, write_catalog }
 import ./samples { restocked, six_tees, stocks, summary }
 
 with Fs, Disk, FileInfo, FileControl = FakeDisk.new()
@@ -12,10 +13,11 @@ const in_doubt = "may have been saved"
 const disk_error = "the system reported an error"
 const check_the_shelf = "Check your deliveries against the shelf"
 const new_mug = "nMug\r\r3a\r5\r"
+const elsewhere = "elsewhere.json"
 const reprice = "3\r\r{clear}6\r"
 
 // What happens to the file between a save's failure and the next look at it.
-type Meanwhile = nothing | unreadable | sale
+type Meanwhile = nothing | unreadable | sale | moved_away
 
 // Steps in at a read that comes after the save has given up its lock, which is a second file.
 type Meddler { meanwhile: Meanwhile }
@@ -37,6 +39,11 @@ Meddler is Fs {
       if @meanwhile is :unreadable { return :failed(:denied) }
       if @meanwhile is :sale {
         sell_one() catch _ { panic("the sale failed") }
+      }
+
+      if @meanwhile is :moved_away {
+        // The disk may still be failing its syncs.
+        io.rename(file, elsewhere, durable: false) catch _ { panic("the move failed") }
       }
     }
 
@@ -152,6 +159,26 @@ test "a save that's in doubt can't be undone, and closing asks even with no chan
   expect driver.press("y").contains("TEE Tee 5 ")
 }
 
+test "a save is in doubt while its file is away, and adds its delivery once when that's back" {
+  var driver = Driver.editing(six_tees())
+  driver.press("4c+12\r")
+  expect driver.save_with_late_error(:moved_away).starts_with("Tee (TEE) 6 variants save in doubt")
+
+  refusal = driver.save()
+  expect refusal.contains("Can't save now, since the file is missing")
+  expect refusal.contains("Your earlier save may be in the file.")
+  question = driver.press("q")
+  expect question.contains("Discard your changes?")
+  expect question.contains("Those in your earlier save may be in the file.")
+
+  driver.press(escape)
+  io.rename(elsewhere, file)
+  screen = driver.save()
+  expect screen.contains("Saved to") and not screen.contains("doubt")
+  expect stocks(saved_products()[0]) == [17, 0, 8, 0, 0, 0]
+  expect driver.press("q").contains("Products in")
+}
+
 test "a new product that's closed while its save is in doubt is listed, and keeps its prefix" {
   var driver = Driver.new()
   driver.press(new_mug)
@@ -193,7 +220,7 @@ test "whichever call fails, no screen denies a save that's in the file, or claim
   product = driver.published()
   calls_that_work = each(0..=30)
   Fs.failing_calls = [calls_that_work]
-  screen = driver.save(each(Meanwhile.all))
+  screen = driver.save(each(:nothing, :unreadable, :sale))
   if calls_that_work == 30 { expect not Fs.failing_calls.is_empty() }  // So none was left out.
   Fs.failing_calls = []
 

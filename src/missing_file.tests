@@ -2,7 +2,7 @@
 import io
 import system { FakeDisk }
 import ./driver { Driver, escape, file, saved_products, write_catalog }
-import ./samples { stocks, three_sizes }
+import ./samples { six_tees, stocks, three_sizes }
 
 with Fs, Disk, FileInfo, FileControl = FakeDisk.new()
 
@@ -24,6 +24,18 @@ test "while the file is away nothing opens or saves, and when it's back both wor
   io.rename(elsewhere, file)
   expect driver.press("s\r").contains("Saved to")
   expect driver.press("q\r").contains("Tee (TEE)")
+}
+
+test "with the file away, a save says Not saved only if there's a change to save" {
+  reason = "since the file is missing. Put it back, and save again."
+  var driver = Driver.editing(six_tees())
+  io.rename(file, elsewhere)
+  expect driver.press("5s\r").lines().has("Can't save now, {reason}")
+  expect driver.press("4c9\r5s\r").lines().has("Not saved, {reason}")
+
+  io.rename(elsewhere, file)
+  expect driver.press("s\r").contains("Saved to")
+  expect stocks(saved_products()[0]) == [9, 0, 8, 0, 0, 0]
 }
 
 type Outside = create | damage | move_away | put_back

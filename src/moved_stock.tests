@@ -1,6 +1,6 @@
 // A move is added to its destination's figure, so whoever counts that variant has to be told of it.
 import system { FakeDisk }
-import ./driver { Driver, down, escape, saved_products }
+import ./driver { Driver, down, escape, saved_products, write_catalog }
 import ./samples { restocked, six_tees, stocks }
 
 with Fs, Disk, FileInfo, FileControl = FakeDisk.new()
@@ -24,6 +24,26 @@ test "the variants page and the question about stock say what's being moved in" 
   driver.press(escape)
   expect driver.press("5s\r").contains("Saved to") and stocks(saved_products()[0])[2] == 12
   expect not driver.press("4{home}").contains("move")
+}
+
+test "a move and a delivery are both explained, and both added to a figure that changes in the file" {
+  var driver = Driver.editing(six_tees())
+  screen = driver.press("{merge_small_into_medium}5a4c+12\r")
+  expect screen.lines().has("TEE-003 M / Red 20.00 20")
+  expect screen.contains("""
+    Priced by the rule for Every variant. That's 20.00.
+    12 delivered since it was last counted or saved.
+    5 being moved in, so 25 will be saved.
+
+    """)
+
+  write_catalog([restocked(six_tees(), 2, 6)])
+  refusal = driver.press("5s\r")
+  expect refusal.contains("Not saved") and stocks(saved_products()[0]) == [5, 0, 6, 0, 0, 0]
+  expect refusal.lines().has("retires TEE-001 S / Red 5 to TEE-003")
+  expect refusal.lines().has("continues TEE-003 M / Red 20.00 6 → 23")
+  expect driver.press("s\r").contains("Saved to")
+  expect stocks(saved_products()[0]) == [0, 0, 23, 0, 0, 0]
 }
 
 type Figure = Int where -3 <= it <= 3

@@ -1,7 +1,7 @@
 import system { FakeDisk }
 import extra/term_ui as ui
 import ./catalog { Product }
-import ./driver { Driver, clear, down, escape, saved_products, up }
+import ./driver { Driver, clear, down, escape, right, saved_products, up }
 import ./pricing { Money, Rule }
 import ./samples {
   blue, medium, red, restocked, saved_after, six_tees, small, summary, surcharge, tee,
@@ -75,6 +75,19 @@ test "if nothing is made, an option can be deleted with any value" {
   var driver = Driver.editing(saved_after(tee(), [:add_exclusion([])]))
   driver.press("{to_size}d{each("", down)}\r")
   expect driver.published().form.options.size == 1
+}
+
+test "a merge into a value that isn't made retires what's left, and can be undone" {
+  var driver = Driver.editing(restocked(restocked(six_tees(), 0, 0), 2, 0))
+  expect driver.press("2a{down}{right}\r5s\r").contains("Saved to")
+
+  review = driver.press("1{down.repeat(7)}m\r5")
+  expect review.lines().has("0 continuing, 0 appearing, 3 retiring")
+  expect review.contains("\nIt's no longer made.")
+
+  undone = driver.press("u").lines().map(line => copy line)
+  expect undone.has("Undone.") and undone.has("3 continuing, 0 appearing, 0 retiring")
+  expect driver.press("q").contains("Products in")
 }
 
 test "an option's last value can't be deleted" {

@@ -2,7 +2,7 @@ import io
 import system { FakeDisk }
 import ./catalog { Variant }
 import ./driver { Driver, clear, down, escape, file, saved_products, write_catalog }
-import ./samples { saved_after, stocked_tee, stocks, summary }
+import ./samples { saved_after, six_tees, stocked_tee, stocks, summary }
 
 with Fs, Disk, FileInfo, FileControl = FakeDisk.new()
 
@@ -32,6 +32,15 @@ test "a new product needs a name and a prefix of its own" {
   expect driver.press("Tee dress\r\r").contains("Another product's codes begin with TEE.")
   expect driver.press("-\r").contains("Use the letters A to Z")
   expect driver.press("{clear}td\r").contains("Tee dress (TD)")
+}
+
+test "a prefix is suggested from the name's letters and digits, if it has any" {
+  var driver = Driver.new()
+  expect driver.press("nT-shirt\r").contains("│ TSH │")
+  driver.press(escape)
+  expect driver.press("n赤\r").contains("Code prefix") and driver.app.new_product?.typed == ""
+  expect driver.press("\r").contains("Use the letters A to Z and digits, as in TEE.")
+  expect driver.press("aka1\r").contains("赤 (AKA1)")
 }
 
 test "Esc drops a new product" {
@@ -105,6 +114,22 @@ test "a new product whose prefix has been taken meanwhile is given another" {
   expect driver.press("tth\rs\r").contains("Saved to")
   expect saved_products()[0] == stocked_tee()
     and summary(saved_products()[1]) == ["TTH-001 Teeth 9.00"]
+}
+
+test "a new product is asked for another prefix until it has one that's free" {
+  write_catalog([six_tees()])
+  var first = Driver.new(), second = Driver.new()
+  first.press("nMug\r\r3a\r5\r")
+  second.press("nMug\r\r3a\r6\r")
+  expect first.press("5s\r").contains("Saved to")
+
+  expect second.press("5s\r").contains("taken the prefix MUG")
+  expect second.press("tee\r").contains("The codes have changed. Save again.")
+  expect second.press("s\r").contains("taken the prefix TEE")
+  expect second.press("cup\rs\r").contains("Saved to")
+  expect saved_products()[0] == six_tees()
+  expect saved_products()[1..].map(product => summary(product))
+    == [["MUG-001 Mug 5.00"], ["CUP-001 Mug 6.00"]]
 }
 
 // No save may change a code, bring back a retired variant or drop stock without a trace.
