@@ -1,14 +1,14 @@
 // The state of the whole program: the catalog's products, and the one that's open.
 import io
 import ./catalog { Catalog, Prefix, Product }
-import ./catalog_file { CatalogFile, Missing, Outdated, Unsound, WriteFailed }
+import ./catalog_file { CatalogFile, Missing }
 import ./catalog_format { Damaged }
 import ./dialog { read_prefix }
 import ./draft { Draft }
 import ./editor { Editor }
 import ./form { clean_name }
-import ./review { Unsettled }
-import ./wording { Refused, explained, unsettled_text }
+import ./saving
+import ./wording { Refused, explained }
 
 // A new product is asked for its name, and then for its prefix.
 pub data NewProduct { name: Text? = none, typed: Text = "", error: Text = "" }
@@ -74,33 +74,8 @@ pub fn App.save(edit self) {
   }
 
   edit editor = @editor else return
-  @catalog = Frozen.of(@file.save(editor.draft.value) catch e {
-    match e {
-      Unsettled(unsettled) => editor.notice = unsettled_text(unsettled.problems)
-      io.Error(error) => editor.report_obstacle(": {error}")
-      Damaged(damage) => editor.report_obstacle(", since the file is damaged: {damage.reason}")
-      Missing(_) =>
-        editor.report_obstacle(", since the file is missing. Put it back, and save again.")
-      Unsound(unsound) => editor.notice = "Not saved, because of a bug: {unsound.fault}"
-      Outdated(outdated) => {
-        @catalog = Frozen.of(outdated.catalog)
-        editor.catch_up(@catalog.product(editor.draft.saved.prefix))
-      }
-      WriteFailed(failure) => match @file.aftermath(editor.draft.saved.value, failure.product) {
-        :as_it_was => editor.notice = "Not saved: {failure.error}"
-        :has_the_save(catalog) => {
-          @catalog = Frozen.of(catalog)
-          editor.saved_despite("{failure.error}", failure.product)
-        }
-        :unknown => editor.doubt_save("{failure.error}")
-      }
-    }
-
-    return
-  })
-
-  saved = @catalog.product(editor.draft.saved.prefix)
-  editor.restart(Draft.new(saved), "Saved to {@file.path.display()}.")
+  ending = saving.attempt(edit @file, edit @catalog, editor.draft.value)
+  saving.conclude(edit editor, ending)
 }
 
 // Takes the answer to whichever question the new product is at.

@@ -10,7 +10,7 @@ import ./wording { Refused, explained, moved_in_text, pattern_text, signed_text,
 // Options and values are given by their positions.
 pub type Question =
   | product_name
-  | another_prefix
+  | another_prefix(title: Text, hint: Text)  // The save that was refused words this one.
   | option_name(Size)
   | value_name(option: Size, value: Size)
   | new_option_name
@@ -32,6 +32,9 @@ pub type Purpose = exclusion(Size?) | rule(Size?) | surcharge(Size?)
 // `chosen` has an entry for each option: the position of a value, or none for any value.
 pub data Picker { purpose: Purpose, chosen: List<Size?>, selected: Size = 0 }
 
+// A question that takes a yes or a no. `action` says what a yes does.
+pub data Confirmation { title: Text, message: Text, action: Text }
+
 pub type Dialog =
   | prompt(Prompt)
   | menu(Menu)
@@ -39,7 +42,7 @@ pub type Dialog =
   | very_large(Frozen<Edit>, Frozen<Draft>)  // An edit to confirm, and the draft that it makes.
   | saving
   | leaving
-  | outdated  // The product has changed in the file.
+  | outdated(Confirmation)  // Whether to close a product that has changed in the file.
 
 // What an answer leads to.
 pub type Outcome = change(Edit) | ask(Dialog) | use_prefix(Prefix)
@@ -57,8 +60,7 @@ pub fn Question.wording(self, draft: Draft, review: Review) -> (Text, Text) {
   options = draft.form.options
   match self {
     :product_name => ("Rename the product", "Stock codes stay as they are.")
-    :another_prefix =>
-      ("Not saved", "Somebody else has just taken the prefix {draft.saved.prefix}. Choose another.")
+    :another_prefix(title, hint) => (title, hint)
     :option_name(option) => ("Rename {options[option].name}", "Stock codes stay as they are.")
     :value_name(option, value) =>
       ("Rename {options[option].values[value].name}", "Stock codes stay as they are.")
@@ -88,7 +90,7 @@ fn moved_in_warning(draft: Draft, review: Review, variant: Size) -> Text {
 pub fn Prompt.outcome(self, draft: Draft) -> Outcome {
   match @question {
     :product_name => :change(:rename_product(@typed))
-    :another_prefix => :use_prefix(read_prefix(@typed))
+    :another_prefix(_, _) => :use_prefix(read_prefix(@typed))
     :option_name(option) => :change(:rename_option(option, @typed))
     :value_name(option, value) => :change(:rename_value(option, value, @typed))
     :new_option_name =>

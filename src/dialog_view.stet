@@ -1,10 +1,11 @@
 // Draws the editor's dialog, if one is open.
 import extra/term_ui as ui
-import ./dialog { Menu, Picker }
+import ./dialog { Confirmation, Menu, Picker }
 import ./editor { Editor }
 import ./editor_view { Request }
 import ./form { Form }
 import ./review { Review }
+import ./saving
 import ./widgets { Reply, dialog_width, muted, prompt }
 import ./wording { totals_text }
 
@@ -15,7 +16,6 @@ pub fn show(edit editor: Editor) -> Request? {
   claim if result is some(:save) { old editor.dialog is some(:saving) and editor.dialog is none }
   claim if result is some(:save) { last save_question returned :submitted }
 
-  is_in_doubt = editor.doubt is not none
   edit open = editor.dialog else return none
   reply = match edit open {
     :prompt(asked) => {
@@ -24,30 +24,15 @@ pub fn show(edit editor: Editor) -> Request? {
     }
     :menu(menu) => choose(edit menu)
     :picker(picker) => pick(edit picker, editor.draft.form)
-    :very_large(_, next) => confirm(
-      "That's a lot of variants",
-      "The options would make {next.form.combination_count().with_commas()} combinations, "
+    :very_large(_, next) => confirm(Confirmation {
+      title: "That's a lot of variants",
+      message: "The options would make {next.form.combination_count().with_commas()} combinations, "
         + "which may take a long time and a lot of memory.",
-      "go ahead",
-    )
+      action: "go ahead",
+    })
     :saving => save_question(editor.review.value)
-    :leaving if is_in_doubt => confirm(
-      "Discard your changes?",
-      "Those in your earlier save may be in the file. Any others will be lost.",
-      "discard",
-    )
-    :leaving => confirm("Discard your changes?", "They haven't been saved.", "discard")
-    :outdated if is_in_doubt => confirm(
-      "It may have been saved",
-      "The file has a version of {editor.draft.saved.prefix} that may be from your earlier save. "
-        + "Close it and look. Any edits since then will have to be made again.",
-      "close it",
-    )
-    :outdated => confirm(
-      "Not saved",
-      "Somebody else has changed this product since you opened it. To save, you'll have to close it and open their version.",
-      "discard my changes",
-    )
+    :leaving => confirm(saving.leaving_question(editor))
+    :outdated(question) => confirm(question)
   }
 
   match reply {
@@ -57,7 +42,7 @@ pub fn show(edit editor: Editor) -> Request? {
       editor.confirm_save()
       return :save
     }
-    :submitted if editor.dialog is some(:leaving | :outdated) => return :close
+    :submitted if editor.dialog is some(:leaving | :outdated(_)) => return :close
     :submitted => editor.submit_dialog()
   }
 
@@ -133,11 +118,11 @@ fn save_question(review: Review) -> Reply {
   reply
 }
 
-fn confirm(title: Str, message: Str, action: Str) -> Reply {
+fn confirm(question: Confirmation) -> Reply {
   var reply = Reply.waiting
-  ui.dialog("confirm", title, width: dialog_width, () => {
-    ui.text(message)
-    if ui.is_pressed(:char('y'), help: action) { reply = :submitted }
+  ui.dialog("confirm", question.title, width: dialog_width, () => {
+    ui.text(question.message)
+    if ui.is_pressed(:char('y'), help: question.action) { reply = :submitted }
     if ui.is_pressed(:escape, help: "go back") or ui.is_pressed(:char('n')) { reply = :canceled }
     ui.key_help()
   })

@@ -1,9 +1,9 @@
-// The state of the form for one product. This module knows nothing about the screen or the disk.
-import ./catalog { Product }
-import ./dialog { Dialog, Outcome, ask }
+// The state of the form for one product. This module neither draws it nor uses the disk, and
+// saving.stet says what a save does to it.
+import ./dialog { Dialog, Outcome }
 import ./draft { Draft, Edit }
 import ./review { Review }
-import ./wording { explained, list_text, unsettled_text }
+import ./wording { explained, list_text }
 
 pub table Page | key: Char | title: Str {
   options      | '1'       | "Options"
@@ -147,92 +147,21 @@ pub fn Editor.undo(edit self) {
   @notice = "Undone."
 }
 
-// Goes on from a draft that's based on another saved product. Undo can't go back past this point.
-pub fn Editor.restart(edit self, take draft: Draft, notice: Str) {
+// Goes on from a draft that's based on another saved product. It shows the review, with no
+// notice, and undo can't go back past this point.
+pub fn Editor.restart(edit self, take draft: Draft, doubt: Doubt?) {
   self = Editor.new(draft)
   @page = :review
-  @notice = notice
+  @doubt = doubt
 }
 
 pub fn Editor.asks_before_closing(self) -> Bool { @has_changes or @doubt is not none }
-
-pub fn Editor.ask_to_save(edit self) {
-  problems = @review.problem_count()
-  if problems > 0 { @notice = unsettled_text(problems) } else { @dialog = :saving }
-}
 
 // Closes the question before the save is tried, so that a refused one has to be asked for again.
 pub fn Editor.confirm_save(edit self) {
   require @page is :review
 
   @dialog = none
-}
-
-// Says why a save couldn't begin. `reason` is the rest of the sentence.
-pub fn Editor.report_obstacle(edit self, reason: Str) {
-  @notice = if @doubt is not none {
-    "Can't save now{reason}\nYour earlier save may be in the file."
-  } else if @has_changes {
-    "Not saved{reason}"
-  } else {
-    "Can't save now{reason}"
-  }
-}
-
-// A save has found this in the file, in place of the product that the draft began from.
-pub fn Editor.catch_up(edit self, current: Product) {
-  doubt = @doubt
-  if @draft.saved.is_blank() {
-    // If a save is in doubt, the prefix may have been taken by this very product.
-    @dialog = if doubt is none { ask(:another_prefix) } else { :outdated }
-  } else if @draft.with_stock_of(current) is some(draft) {
-    @restart(draft, restock_notice(draft, doubt))
-    @doubt = doubt
-  } else {
-    @dialog = :outdated
-  }
-}
-
-// The file has this product, though the save that wrote it ended in an error.
-pub fn Editor.saved_despite(edit self, error: Str, product: Product) {
-  @restart(
-    Draft.new(product),
-    "The save is in the file, but the disk gave an error: {error}{shelf_line(@sent_deliveries())}",
-  )
-}
-
-// The deliveries may be in the file, so they become counts, which are never added to it again.
-pub fn Editor.doubt_save(edit self, error: Str) {
-  had_deliveries = @sent_deliveries()
-  @restart(
-    @draft.with_deliveries_as_counts(),
-    "{@draft.form.name} may have been saved. The disk gave an error: {error}"
-      + shelf_line(had_deliveries),
-  )
-  @doubt = Doubt { had_deliveries }
-}
-
-// Returns whether the save that just failed had deliveries, or an earlier one that's in doubt did.
-fn Editor.sent_deliveries(self) -> Bool {
-  @draft.has_deliveries() or @doubt?.had_deliveries == true
-}
-
-fn shelf_line(had_deliveries: Bool) -> Str {
-  if had_deliveries { "\nCheck your deliveries against the shelf." } else { "" }
-}
-
-fn restock_notice(draft: Draft, doubt: Doubt?) -> Text {
-  dropped = draft.counts.count((position, _) => draft.dropped_count(position) is not none)
-  loss = if dropped == 0 {
-    ""
-  } else {
-    ", and {dropped.with_noun("count was", "counts were")} dropped"
-  }
-
-  kept = if draft.has_deliveries() { " Your deliveries are added to it." } else { "" }
-  news = "the stock in the file has changed{loss}.{kept} Check these figures, and save again."
-  earlier = doubt else return "Not saved: {news}"
-  "Your earlier save may be in the file, but {news}{shelf_line(earlier.had_deliveries)}"
 }
 
 // Acts on what has been typed or chosen in the dialog.
@@ -252,13 +181,15 @@ fn Editor.follow_dialog(edit self) {
     some(:menu(menu)) => :change(menu.choices[menu.selected].change)
     some(:picker(picker)) => picker.outcome(@draft.value)
     some(:very_large(change, next)) => return @accept(change, next)
-    some(:saving | :leaving | :outdated) | none => return
+    some(:saving | :leaving | :outdated(_)) | none => return
   }
 
   match outcome {
     :change(change) => @apply(change)
     :ask(next) => @dialog = next
-    :use_prefix(prefix) =>
-      @restart(@draft.with_prefix(prefix), "The codes have changed. Save again.")
+    :use_prefix(prefix) => {
+      @restart(@draft.with_prefix(prefix), doubt: @doubt)
+      @notice = "The codes have changed. Save again."
+    }
   }
 }

@@ -1,4 +1,5 @@
 import tasks
+import ./catalog { Product }
 import ./pricing { Rule, Surcharge }
 import ./samples { saved_after }
 

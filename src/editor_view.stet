@@ -6,6 +6,7 @@ import ./options_page
 import ./retired_page
 import ./review_page
 import ./rule_pages
+import ./saving
 import ./variants_page
 import ./widgets { alarm, footer, strong, warning }
 import ./wording { variant_count }
@@ -34,7 +35,7 @@ pub fn show(edit editor: Editor) -> Request? {
 
   // The file is only written from the review page. On the others, the same key opens it.
   if editor.page is :review {
-    if ui.is_pressed(:char('s'), help: "save") { editor.ask_to_save() }
+    if ui.is_pressed(:char('s'), help: "save") { saving.ask_to_save(edit editor) }
   } else if ui.is_pressed(:char('s'), help: "review and save") {
     editor.page = :review
   }
@@ -64,11 +65,7 @@ fn heading(editor: Editor) {
     ui.label(variant_count(editor.listed.size))
     problems = editor.review.problem_count()
     if problems > 0 { ui.label("{problems} to settle", style: alarm) }
-    if editor.doubt is not none {
-      ui.label("save in doubt", style: warning)
-    } else if editor.has_changes {
-      ui.label("not saved", style: warning)
-    }
+    if saving.status(editor) is some(status) { ui.label(status, style: warning) }
   })
 }
 

@@ -51,8 +51,6 @@ pub fn totals_text(review: Review) -> Text {
   "{continuing} continuing, {appearing} appearing, {retiring} retiring"
 }
 
-pub fn unsettled_text(problems: Size) -> Text { "Not saved: {problems} still to settle." }
-
 // Names the options too, as in "Size M + Color Red".
 pub fn pattern_text(form: Form, pattern: [ValueId]) -> Text {
   if pattern.is_empty() { return "Every variant" }
