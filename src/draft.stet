@@ -1,5 +1,7 @@
 // A product as it's being edited. A draft follows each saved variant through the changes to the
 // form, so that the variant keeps its code.
+part draft_catch_up, draft_options, draft_proofs, draft_stock
+
 import ./catalog { Count, Delivery, Prefix, Product, Stock, Variant, is_countable }
 import ./combination { Combination, Pattern, ValueId, substitute, without }
 import ./form { Form, clean_name }
@@ -21,11 +23,6 @@ pub data Holding {
   delivered: u64 = 0,  // How much of the stock has come since it was last counted or saved.
   decision: Decision? = none,
 }
-
-pub data TooMuchStock {}
-
-// Keeping only the value with this name would retire every variant.
-pub data NotMade { name: Text }
 
 pub type SurchargeError = repeated | sum_too_large
 
@@ -71,30 +68,6 @@ pub type Edit =
   // Sends each merged variant's stock to the variant that took its place, unless it's been decided.
   | move_merged_stock
 
-spec fn Edit.is_cosmetic(self) -> Bool {
-  self is :rename_product(_)
-    | :rename_option(_, _)
-    | :rename_value(_, _, _)
-    | :swap_options(_, _)
-    | :swap_values(_, _, _)
-}
-
-// The edit is staff's way of making this decision about the variant at `position`.
-spec fn Edit.decides(self, position: Size, holding: Holding, decision: Decision?) -> Bool {
-  match self {
-    :decide(variant, chosen) => variant == position and decision == chosen
-    :move_merged_stock => holding.decision is none
-      and holding.place is :merged_into(target)
-      and decision == :move_to(target)
-    else => false
-  }
-}
-
-// A move's target follows its variant through a merge or a change of options, so that may differ.
-spec fn is_same_kind(first: Decision?, second: Decision?) -> Bool {
-  (first, second) is (some(:write_off), some(:write_off)) | (some(:move_to(_)), some(:move_to(_)))
-}
-
 pub fn Draft.new(take saved: Product) -> Draft {
   claim result.saved.value == saved and result.form == saved.form
   claim result.surcharges == saved.surcharges
@@ -135,125 +108,6 @@ fn holding_of(variant: Variant) -> Holding {
 // always is.
 pub fn Draft.has_changes(self) -> Bool {
   self != Draft { ..Draft.new(@saved.value), counts: @counts }
-}
-
-pub fn Draft.has_deliveries(self) -> Bool { @holdings.any(holding => holding.delivered > 0) }
-
-// Returns the variant's count, if a different figure from the file has replaced it.
-pub fn Draft.dropped_count(self, position: Size) -> Stock? {
-  count = try @counts.get(position)
-  holding = @holdings[position]
-  if i128(count) + holding.delivered == holding.stock { none } else { count }
-}
-
-// Carries the edits over to a newer copy of the product, if only its stock differs. Where that has
-// changed, the file's figure replaces a count, deliveries are added to it, and a decision has to be
-// made again.
-pub fn Draft.with_stock_of(self, current: Product) -> Draft? {
-  claim (result is not none)
-    == (current.differs_only_in_stock(@saved.value)
-      and range_list(0, @holdings.size).sum(position => max(@newest_stock(current, position), 0))
-        <= Int.max_value()
-      and range_list(0, @holdings.size).sum(position => min(@newest_stock(current, position), 0))
-        >= Int.min_value())
-  claim if result is some(draft) {
-    draft.saved.value == current
-      and draft.form == @form
-      and draft.surcharges == @surcharges
-      and identical(draft.own_prices, @own_prices)
-      and identical(draft.counts, @counts)
-  }
-
-  // No decision is kept that was made about a figure which has since changed.
-  claim if result is some(draft) {
-    every position, holding in draft.holdings {
-      is_same_figure = current.variants[position].stock() == @saved.variants[position].stock()
-      holding.place == @holdings[position].place
-        and holding.stock == @newest_stock(current, position)
-        and holding.delivered == @holdings[position].delivered
-        and holding.decision == if is_same_figure { @holdings[position].decision } else { none }
-    }
-  }
-
-  if current.variants.size != @holdings.size { return none }
-  if not current.without_stock().is_same_version(@saved.without_stock()) { return none }
-
-  var holdings = copy @holdings
-  for position, variant in current.variants {
-    invariant holdings.size == @holdings.size and every other, holding in holdings {
-      before = @holdings[other]
-      is_changed =
-        other < position and current.variants[other].stock() != @saved.variants[other].stock()
-      holding.place == before.place
-        and holding.delivered == before.delivered
-        and holding.stock
-          == (if other < position { @newest_stock(current, other) } else { before.stock })
-        and holding.decision == if is_changed { none } else { before.decision }
-    }
-
-    if variant.stock() != @saved.variants[position].stock() {
-      holdings[position].stock = try Int.of(i128(variant.stock()) + holdings[position].delivered)
-      holdings[position].decision = none
-    }
-  }
-
-  stocks = holdings.map(holding => holding.stock)
-  proof same_sum(
-    stocks,
-    stocks.size,
-    stock => max(stock, 0),
-    position => max(@newest_stock(current, position), 0),
-  )
-  proof same_sum(
-    stocks,
-    stocks.size,
-    stock => min(stock, 0),
-    position => min(@newest_stock(current, position), 0),
-  )
-  if not is_countable(stocks) { return none }
-  Draft { ..self, saved: Frozen.of(current), holdings }
-}
-
-// The file's figure plus the deliveries if that figure has changed, and otherwise the draft's.
-spec fn Draft.newest_stock(self, current: Product, position: Int) -> Int {
-  before = @saved.variants.get(position) else return 0
-  now = current.variants.get(position) else return 0
-  holding = @holdings[position]
-  if now.stock() == before.stock() { holding.stock } else { now.stock() + holding.delivered }
-}
-
-// Keeps every figure, but as a count where it had deliveries. So a newer figure in the file would
-// replace it, and not be added to.
-pub fn Draft.with_deliveries_as_counts(self) -> Draft {
-  claim identical(result, Draft { ..self, holdings: result.holdings, counts: result.counts })
-  claim every position, holding in @holdings {
-    result.holdings[position] == Holding { ..holding, delivered: 0 }
-      and result.counts.get(position)
-        == if holding.delivered > 0 { some(holding.stock) } else { @counts.get(position) }
-  }
-
-  var counts = copy @counts
-  for position, holding in @holdings {
-    invariant every other, held in @holdings {
-      counts.get(other)
-        == if other < position and held.delivered > 0 {
-          some(held.stock)
-        } else {
-          @counts.get(other)
-        }
-    }
-
-    if holding.delivered > 0 { counts[position] = holding.stock }
-  }
-
-  Draft { ..self, holdings: @holdings.map(holding => Holding { ..holding, delivered: 0 }), counts }
-}
-
-// Only a product that has never been saved can change its prefix.
-pub fn Draft.with_prefix(self, take prefix: Prefix) -> Draft {
-  require @saved.is_blank()
-
-  Draft { ..self, saved: Frozen.of(Product.blank(prefix)) }
 }
 
 // Returns the combination under which the saved variant at this position continues, if it does.
@@ -371,15 +225,6 @@ pub fn Draft.apply(edit self, change: Edit) {
   @drop_moot_decisions()
 }
 
-// With these units added, the product's stock could still be added up.
-spec fn Draft.has_room_for(self, variant: Size, units: Int) -> Bool {
-  stocks = @holdings.map(holding => holding.stock)
-  stock = stocks.get(variant) else return false
-  stocks.sum(other => max(other, 0)) - max(stock, 0) + max(stock + units, 0) <= Int.max_value()
-    and stocks.sum(other => min(other, 0)) - min(stock, 0) + min(stock + units, 0)
-      >= Int.min_value()
-}
-
 // Fails if a surcharge has exactly these values, unless it's the one that's being replaced.
 pub fn Draft.check_surcharge(self, replaced: Size?, values: [ValueId]) {
   claim fails == any at, other in @surcharges { other.values == values and replaced != at }
@@ -387,154 +232,4 @@ pub fn Draft.check_surcharge(self, replaced: Size?, values: [ValueId]) {
   for at, other in @surcharges {
     if other.values == values and replaced != at { fail SurchargeError.repeated }
   }
-}
-
-// A variant that's been reprieved needs a new decision if it's retired again.
-fn Draft.drop_moot_decisions(edit self) {
-  claim every position, holding in @holdings {
-    before = (old @holdings)[position]
-    holding
-      == if @continues_as(position) is none { before } else { Holding { ..before, decision: none } }
-  }
-
-  for position in 0..@holdings.size {
-    if @holdings[position].decision is not none and @continues_as(position) is not none {
-      @holdings[position].decision = none
-    }
-  }
-}
-
-fn Draft.count_stock(edit self, variant: Size, stock: Count) {
-  // allow(slow-guard): it looks through the options once for each count that's typed.
-  @set_stock(variant, stock)
-  @holdings[variant].delivered = 0
-  @counts[variant] = stock
-}
-
-fn Draft.deliver(edit self, variant: Size, units: Delivery) {
-  stock = Int.of(i128(@holdings[variant].stock) + units) else fail TooMuchStock {}
-
-  // allow(slow-guard): it looks through the options once for each delivery that's typed.
-  @set_stock(variant, stock)
-  @holdings[variant].delivered += units
-}
-
-fn Draft.set_stock(edit self, variant: Size, stock: Stock) {
-  require variant < @holdings.size and @continues_as(variant) is not none
-
-  var stocks = @holdings.map(holding => holding.stock)
-  stocks[variant] = stock
-  if not is_countable(stocks) { fail TooMuchStock {} }
-  @holdings[variant].stock = stock
-}
-
-fn Draft.move_merged_stock(edit self) {
-  for edit holding in @holdings {
-    :merged_into(target) = holding.place else continue
-    if holding.awaits_merged_move() { holding.decision = :move_to(target) }
-  }
-}
-
-pub fn Holding.awaits_merged_move(self) -> Bool {
-  @place is :merged_into(_) and @stock != 0 and @decision is none
-}
-
-fn Draft.add_option(edit self, name: Str, values: [Text], inherited: Size) {
-  @form.add_option(name, values)
-  id = @form.options[@form.options.size - 1].values[inherited].id
-
-  // The newest id is the largest, so the combinations stay in order.
-  @rewrite(combination => combination + [id])
-}
-
-fn Draft.remove_value(edit self, option: Size, value: Size) {
-  id = @form.options[option].values[value].id
-  @form.remove_value(option, value)
-  @surcharges.retain(surcharge => not surcharge.values.has(id))
-}
-
-// Where two variants become one, the one that already had the kept value keeps its code and price.
-fn Draft.merge_values(edit self, option: Size, merged: Size, kept: Size) {
-  require merged != kept
-
-  from = @form.options[option].values[merged].id
-  to = @form.options[option].values[kept].id
-  held = Set.of(@holdings.filter_map(holding => holding.combination()))
-  for edit holding in @holdings {
-    :at(combination) = holding.place else continue
-    if combination.has(from) and held.has(substitute(combination, from, to)) {
-      holding.place = :merged_into(combination)
-    }
-  }
-
-  @own_prices = @own_prices.filter((combination, _) => {
-    target = substitute(combination, from, to)
-    not combination.has(from) or not (held.has(target) or @own_prices.has(target))
-  })
-
-  @rewrite(combination => substitute(combination, from, to))
-  @remove_value(option, merged)
-}
-
-fn Holding.combination(self) -> Combination? {
-  if @place is :at(combination) { combination } else { none }
-}
-
-fn Draft.remove_option(edit self, option: Size, kept: Size) {
-  claim every position, holding in @holdings {
-    holding.decision is none or is_same_kind(holding.decision, (old @holdings)[position].decision)
-  }
-
-  made = @form.values_made(option)
-  if made.has(true) and not made[kept] {
-    fail NotMade { name: @form.options[option].values[kept].name }
-  }
-
-  id = @form.options[option].values[kept].id
-
-  // This may be refused, so it's worked out before anything changes.
-  surcharges = combined_without(@surcharges_reaching(option, kept), id)
-
-  // With the kept value first, the next one to merge is always the second.
-  kept_value = @form.options[option].values.remove(kept)
-  @form.options[option].values.insert(0, kept_value)
-  while @form.options[option].values.size > 1 { @merge_values(option, 1, 0) }
-
-  @form.remove_option(option)
-  @rewrite(combination => without(combination, id))
-  @surcharges = surcharges
-}
-
-// Returns the surcharges that name this value of the option, or none of its values.
-pub fn Draft.surcharges_reaching(self, option: Size, value: Size) -> List<Surcharge> {
-  @surcharges.filter(surcharge => {
-    named = @form.options[option].find_in(surcharge.values)
-    named is none or named == value
-  })
-}
-
-// Takes the value out of each surcharge, and adds up those that then have the same values. No more
-// than two can, so a sum that doesn't fit is never just a step on the way.
-fn combined_without(surcharges: [Surcharge], id: ValueId) -> List<Surcharge> {
-  var sums = Map<Pattern, Money>()
-  for surcharge in surcharges {
-    edit sum = sums.get_or_insert(without(surcharge.values, id), 0)
-    sum = sum.checked_add(surcharge.amount) else fail SurchargeError.sum_too_large
-  }
-
-  sums.map((values, amount) => Surcharge { values, amount })
-}
-
-// Changes every combination that the draft has stored outside its form.
-fn Draft.rewrite(edit self, change: fn([ValueId]) -> Combination) {
-  for edit holding in @holdings {
-    match edit holding.place {
-      :at(combination) | :merged_into(combination) => combination = change(combination)
-      :nowhere => {}
-    }
-
-    if edit holding.decision is some(:move_to(target)) { target = change(target) }
-  }
-
-  @own_prices = Map.of_pairs(@own_prices.map((combination, price) => (change(combination), price)))
 }
