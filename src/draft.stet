@@ -17,9 +17,14 @@ pub type Place =
 // What staff want done with the stock of a variant that retires.
 pub type Decision = write_off | move_to(Combination)
 
+// A variant's last count. It's dropped if the file's figure then changes to a different number.
+pub type LastCount = uncounted | standing(Stock) | dropped(Stock)
+
+// All that the draft knows of one saved variant's place and stock.
 pub data Holding {
   place: Place,
   stock: Stock,
+  count: LastCount = :uncounted,
   delivered: u64 = 0,  // How much of the stock has come since it was last counted or saved.
   decision: Decision? = none,
 }
@@ -32,8 +37,6 @@ pub type Draft {
   pub readonly surcharges: List<Surcharge>,
   pub readonly holdings: List<Holding>,  // One for each saved variant, in the same order.
   pub readonly own_prices: Map<Combination, Price>,
-  // The last count of each variant that's had one, by position, even if it's since been replaced.
-  pub readonly counts: Map<Size, Stock> = Map(),
 }
   claim @holdings.size == @saved.variants.size
 
@@ -74,19 +77,14 @@ pub fn Draft.new(take saved: Product) -> Draft {
   claim every position, variant in result.saved.variants {
     holding = result.holdings[position]
     holding.decision is none
+      and holding.count is :uncounted
       and holding.delivered == 0
       and if variant.status is :on_sale(listing) {
         holding.place == :at(listing.values) and holding.stock == listing.stock
       }
   }
 
-  var own_prices = Map<Combination, Price>()
-  for variant in saved.variants {
-    if variant.status is :on_sale(listing) and listing.has_own_price {
-      own_prices[listing.values] = listing.price
-    }
-  }
-
+  own_prices = own_prices_in(saved)
   holdings = saved.variants.map(variant => holding_of(variant))
   Draft {
     form: saved.form,
@@ -97,6 +95,17 @@ pub fn Draft.new(take saved: Product) -> Draft {
   }
 }
 
+fn own_prices_in(product: Product) -> Map<Combination, Price> {
+  var own_prices = Map<Combination, Price>()
+  for variant in product.variants {
+    if variant.status is :on_sale(listing) and listing.has_own_price {
+      own_prices[listing.values] = listing.price
+    }
+  }
+
+  own_prices
+}
+
 fn holding_of(variant: Variant) -> Holding {
   match variant.status {
     :on_sale(listing) => Holding { place: :at(listing.values), stock: listing.stock }
@@ -104,10 +113,20 @@ fn holding_of(variant: Variant) -> Holding {
   }
 }
 
+pub fn Draft.has_changes(self) -> Bool {
+  if @form != @saved.form or @surcharges != @saved.surcharges { return true }
+  for position, holding in @holdings {
+    if holding.differs_from(@saved.variants[position]) { return true }
+  }
+
+  @own_prices != own_prices_in(@saved.value)
+}
+
 // A count is a change only if it has left a figure that differs from the file's. A delivery
 // always is.
-pub fn Draft.has_changes(self) -> Bool {
-  self != Draft { ..Draft.new(@saved.value), counts: @counts }
+fn Holding.differs_from(self, saved: Variant) -> Bool {
+  unedited = holding_of(saved)
+  @place != unedited.place or @stock != unedited.stock or @delivered > 0 or @decision is not none
 }
 
 // Returns the combination under which the saved variant at this position continues, if it does.
@@ -171,12 +190,12 @@ pub fn Draft.apply(edit self, change: Edit) {
   claim if fails and change is :count_stock(_, _) | :deliver(_, _) { identical(self, old self) }
 
   // A count is remembered until the variant is counted again.
-  claim every position: Size {
-    @counts.get(position)
+  claim every position, holding in @holdings {
+    holding.count
       == if succeeds and change is :count_stock(variant, count) and variant == position {
-        some(count)
+        LastCount.standing(count)
       } else {
-        (old @counts).get(position)
+        (old @holdings)[position].count
       }
   }
 

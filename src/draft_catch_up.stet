@@ -16,7 +16,6 @@ pub fn Draft.with_stock_of(self, current: Product) -> Draft? {
       and draft.form == @form
       and draft.surcharges == @surcharges
       and identical(draft.own_prices, @own_prices)
-      and identical(draft.counts, @counts)
   }
 
   // No decision is kept that was made about a figure which has since changed.
@@ -25,6 +24,7 @@ pub fn Draft.with_stock_of(self, current: Product) -> Draft? {
       is_same_figure = current.variants[position].stock() == @saved.variants[position].stock()
       holding.place == @holdings[position].place
         and holding.stock == @newest_stock(current, position)
+        and holding.count == @newest_count(current, position)
         and holding.delivered == @holdings[position].delivered
         and holding.decision == if is_same_figure { @holdings[position].decision } else { none }
     }
@@ -43,11 +43,14 @@ pub fn Draft.with_stock_of(self, current: Product) -> Draft? {
         and holding.delivered == before.delivered
         and holding.stock
           == (if other < position { @newest_stock(current, other) } else { before.stock })
+        and holding.count
+          == (if other < position { @newest_count(current, other) } else { before.count })
         and holding.decision == if is_changed { none } else { before.decision }
     }
 
     if variant.stock() != @saved.variants[position].stock() {
       holdings[position].stock = try Int.of(i128(variant.stock()) + holdings[position].delivered)
+      holdings[position].count = holdings[position].count.against(variant.stock())
       holdings[position].decision = none
     }
   }
@@ -69,38 +72,32 @@ pub fn Draft.with_stock_of(self, current: Product) -> Draft? {
   Draft { ..self, saved: Frozen.of(current), holdings }
 }
 
+// A count stands if the file's new figure agrees with it, even if an earlier figure didn't.
+fn LastCount.against(self, figure: Stock) -> LastCount {
+  :standing(count) | :dropped(count) = self else return :uncounted
+  if count == figure { :standing(count) } else { :dropped(count) }
+}
+
 // Returns the variant's count, if a different figure from the file has replaced it.
 pub fn Draft.dropped_count(self, position: Size) -> Stock? {
-  count = try @counts.get(position)
-  holding = @holdings[position]
-  if i128(count) + holding.delivered == holding.stock { none } else { count }
+  if @holdings.get(position)?.count is some(:dropped(count)) { count } else { none }
 }
 
 // Keeps every figure, but as a count where it had deliveries. So a newer figure in the file would
 // replace it, and not be added to.
 pub fn Draft.with_deliveries_as_counts(self) -> Draft {
-  claim identical(result, Draft { ..self, holdings: result.holdings, counts: result.counts })
+  claim identical(result, Draft { ..self, holdings: result.holdings })
   claim every position, holding in @holdings {
-    result.holdings[position] == Holding { ..holding, delivered: 0 }
-      and result.counts.get(position)
-        == if holding.delivered > 0 { some(holding.stock) } else { @counts.get(position) }
+    count = if holding.delivered > 0 { LastCount.standing(holding.stock) } else { holding.count }
+    result.holdings[position] == Holding { ..holding, count, delivered: 0 }
   }
 
-  var counts = copy @counts
-  for position, holding in @holdings {
-    invariant every other, held in @holdings {
-      counts.get(other)
-        == if other < position and held.delivered > 0 {
-          some(held.stock)
-        } else {
-          @counts.get(other)
-        }
-    }
+  holdings = @holdings.map(holding => {
+    if holding.delivered == 0 { return holding }
+    Holding { ..holding, count: :standing(holding.stock), delivered: 0 }
+  })
 
-    if holding.delivered > 0 { counts[position] = holding.stock }
-  }
-
-  Draft { ..self, holdings: @holdings.map(holding => Holding { ..holding, delivered: 0 }), counts }
+  Draft { ..self, holdings }
 }
 
 // Only a product that has never been saved can change its prefix.

@@ -41,3 +41,15 @@ spec fn Draft.newest_stock(self, current: Product, position: Int) -> Int {
   holding = @holdings[position]
   if now.stock() == before.stock() { holding.stock } else { now.stock() + holding.delivered }
 }
+
+// A count is always remembered. If the file's figure has changed, it's dropped just when that
+// differs from it.
+spec fn Draft.newest_count(self, current: Product, position: Int) -> LastCount {
+  before = @saved.variants.get(position) else return :uncounted
+  now = current.variants.get(position) else return :uncounted
+  match @holdings[position].count {
+    :standing(count) if now.stock() != before.stock() and now.stock() != count => :dropped(count)
+    :dropped(count) if now.stock() != before.stock() and now.stock() == count => :standing(count)
+    else => @holdings[position].count
+  }
+}

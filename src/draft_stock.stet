@@ -7,7 +7,7 @@ fn Draft.count_stock(edit self, variant: Size, stock: Count) {
   // allow(slow-guard): it looks through the options once for each count that's typed.
   @set_stock(variant, stock)
   @holdings[variant].delivered = 0
-  @counts[variant] = stock
+  @holdings[variant].count = :standing(stock)
 }
 
 fn Draft.deliver(edit self, variant: Size, units: Delivery) {

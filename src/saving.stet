@@ -160,7 +160,7 @@ fn with_obstacle(verdict: Str, obstacle: Obstacle) -> Text {
 }
 
 fn restock_text(draft: Draft) -> Text {
-  dropped = draft.counts.count((position, _) => draft.dropped_count(position) is not none)
+  dropped = draft.holdings.count(holding => holding.count is :dropped(_))
   loss = if dropped == 0 {
     ""
   } else {
