@@ -138,74 +138,22 @@ pub fn Draft.continues_as(self, position: Size) -> Combination? {
 // Nothing changes if the edit is refused.
 pub fn Draft.apply(edit self, change: Edit) {
   claim @saved.value == old @saved.value
-
-  // Renaming and reordering neither retire a variant nor change which one it is.
   claim if change.is_cosmetic() {
-    every position in 0..@holdings.size {
-      @continues_as(position) == (old self).continues_as(position)
-    }
+    keeps_variants(old self, self) and keeps_prices(old self, self)
   }
 
-  // Nor do they touch anything that a price comes from.
-  claim if change.is_cosmetic() {
-    @form.rules == old @form.rules
-      and @surcharges == old @surcharges
-      and identical(@own_prices, old @own_prices)
-  }
-
-  claim if change is not :count_stock(_, _) | :deliver(_, _) {
-    every position in 0..@holdings.size {
-      @holdings[position].stock == (old @holdings)[position].stock
-        and @holdings[position].delivered == (old @holdings)[position].delivered
-    }
-  }
-
-  claim if change is :count_stock(variant, stock) {
-    every position, holding in @holdings {
-      is_counted = succeeds and position == variant
-      holding.stock == (if is_counted { stock } else { (old @holdings)[position].stock })
-        and holding.delivered == if is_counted { 0 } else { (old @holdings)[position].delivered }
-    }
-  }
-
-  // A delivery adds exactly its units to one variant. It touches nothing that a code or a price
-  // comes from.
-  claim if change is :deliver(variant, units) {
-    @form == old @form
-      and @surcharges == old @surcharges
-      and identical(@own_prices, old @own_prices)
-      and every position, holding in @holdings {
-        before = (old @holdings)[position]
-        added = if succeeds and position == variant { units } else { 0 }
-        holding.place == before.place
-          and holding.stock == before.stock + added
-          and holding.delivered == before.delivered + added
-      }
+  claim match change {
+    :count_stock(variant, count) if succeeds => counts_one(old self, self, variant, count)
+    :deliver(variant, units) if succeeds => delivers_to_one(old self, self, variant, units)
+    :count_stock(_, _) | :deliver(_, _) => identical(self, old self)
+    else => keeps_stock(old self, self)
   }
 
   claim if change is :deliver(variant, units) {
     succeeds == (old self).has_room_for(variant, units)
   }
 
-  claim if fails and change is :count_stock(_, _) | :deliver(_, _) { identical(self, old self) }
-
-  // A count is remembered until the variant is counted again.
-  claim every position, holding in @holdings {
-    holding.count
-      == if succeeds and change is :count_stock(variant, count) and variant == position {
-        LastCount.standing(count)
-      } else {
-        (old @holdings)[position].count
-      }
-  }
-
-  // Only staff decide about stock. An edit may drop a decision, but can't make or reverse one.
-  claim every position, holding in @holdings {
-    before = (old @holdings)[position]
-    holding.decision is none
-      or is_same_kind(holding.decision, before.decision)
-      or change.decides(position, before, holding.decision)
-  }
+  claim only_staff_decide(old self, self, change)
 
   match change {
     :rename_product(name) => @form.name = clean_name(name, [])

@@ -6,11 +6,7 @@ part of draft
 // made again.
 pub fn Draft.with_stock_of(self, current: Product) -> Draft? {
   claim (result is not none)
-    == (current.differs_only_in_stock(@saved.value)
-      and range_list(0, @holdings.size).sum(position => max(@newest_stock(current, position), 0))
-        <= Int.max_value()
-      and range_list(0, @holdings.size).sum(position => min(@newest_stock(current, position), 0))
-        >= Int.min_value())
+    == (current.differs_only_in_stock(@saved.value) and @newest_stock_fits(current))
   claim if result is some(draft) {
     draft.saved.value == current
       and draft.form == @form

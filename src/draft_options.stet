@@ -6,6 +6,8 @@ part of draft
 pub data NotMade { name: Text }
 
 fn Draft.add_option(edit self, name: Str, values: [Text], inherited: Size) {
+  claim makes_no_decision(old @holdings, @holdings)
+
   @form.add_option(name, values)
   id = @form.options[@form.options.size - 1].values[inherited].id
 
@@ -22,6 +24,7 @@ fn Draft.remove_value(edit self, option: Size, value: Size) {
 // Where two variants become one, the one that already had the kept value keeps its code and price.
 fn Draft.merge_values(edit self, option: Size, merged: Size, kept: Size) {
   require merged != kept
+  claim makes_no_decision(old @holdings, @holdings)
 
   from = @form.options[option].values[merged].id
   to = @form.options[option].values[kept].id
@@ -47,9 +50,7 @@ fn Holding.combination(self) -> Combination? {
 }
 
 fn Draft.remove_option(edit self, option: Size, kept: Size) {
-  claim every position, holding in @holdings {
-    holding.decision is none or is_same_kind(holding.decision, (old @holdings)[position].decision)
-  }
+  claim makes_no_decision(old @holdings, @holdings)
 
   made = @form.values_made(option)
   if made.has(true) and not made[kept] {

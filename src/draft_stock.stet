@@ -30,6 +30,8 @@ fn Draft.set_stock(edit self, variant: Size, stock: Stock) {
 pub fn Draft.has_deliveries(self) -> Bool { @holdings.any(holding => holding.delivered > 0) }
 
 fn Draft.move_merged_stock(edit self) {
+  claim only_staff_decide(old self, self, :move_merged_stock)
+
   for edit holding in @holdings {
     :merged_into(target) = holding.place else continue
     if holding.awaits_merged_move() { holding.decision = :move_to(target) }
