@@ -2,13 +2,12 @@ import system { FakeDisk }
 import tasks
 import ./catalog { Product }
 import ./catalog_format { Damaged }
+import ./driver { file }
 import ./pricing { Rule }
 import ./review { Unsettled }
 import ./samples { blue, edited, medium, saved_after, stocked_tee, stocks, summary }
 
 with Fs, Disk, FileInfo, FileControl = FakeDisk.new()
-
-const file = "catalog.json"
 
 // Each of these stands for a separate run of the program.
 fn load(path: Path) -> Catalog {

@@ -1,26 +1,15 @@
 // Typing +12 for a variant's stock books a delivery, which adds to its figure.
 import system { FakeDisk }
 import ./catalog { Product }
-import ./driver { Driver, clear, down, escape, file, saved_products, write_catalog }
-import ./samples { restocked, stocks, summary }
+import ./driver { Driver, clear, down, escape, file, restock, saved_products, saved_stocks }
+import ./samples { restocked, summary }
 
 with Fs, Disk, FileInfo, FileControl = FakeDisk.new()
 
-const home = "\x1b[H"
 const asks_to_discard = "Discard your changes?"
 
 // TEE-004 owes 4.
 fn six_tees() -> Product { restocked(samples.six_tees(), 3, -4) }
-
-fn Driver.enter(edit self, row: Size, typed: Str) -> ignorable Text {
-  @press("4{home}{down.repeat(row)}c{typed}\r")
-}
-
-// Saves, and returns the figures in the file.
-fn Driver.save(edit self) -> List<Int> {
-  expect @press("5s\r").contains("Saved to")
-  stocks(saved_products()[0])
-}
 
 fn shows(screen: Str, row: Str, delivered: Int?) -> Bool {
   units = delivered else return screen.lines().has(row) and not screen.contains("deliver")
@@ -30,21 +19,21 @@ fn shows(screen: Str, row: Str, delivered: Int?) -> Bool {
 
 test "a delivery is shown, reviewed and saved once" {
   var driver = Driver.editing(six_tees())
-  expect shows(driver.enter(0, "+12"), "TEE-001 S / Red 20.00 17", 12)
+  expect shows(driver.enter_stock(0, "+12"), "TEE-001 S / Red 20.00 17", 12)
   expect shows(driver.press(down), "TEE-001 S / Red 20.00 17", none)
   expect shows(driver.press("5"), "continues TEE-001 S / Red 20.00 5 → 17", 12)
-  expect driver.save() == [17, 0, 8, -4, 0, 0]
+  expect driver.stocks_after_saving() == [17, 0, 8, -4, 0, 0]
   expect shows(driver.press("4"), "TEE-001 S / Red 20.00 17", none)
-  expect driver.save() == [17, 0, 8, -4, 0, 0]
-  driver.enter(0, "+1")
-  expect driver.save() == [18, 0, 8, -4, 0, 0]
+  expect driver.stocks_after_saving() == [17, 0, 8, -4, 0, 0]
+  driver.enter_stock(0, "+1")
+  expect driver.stocks_after_saving() == [18, 0, 8, -4, 0, 0]
   expect saved_products() == [restocked(six_tees(), 0, 18)]
 }
 
 test "deliveries add up, and are undone one at a time" {
   var driver = Driver.editing(six_tees())
-  driver.enter(1, "+6")
-  expect shows(driver.enter(1, "+4"), "TEE-002 S / Black 20.00 10", 10)
+  driver.enter_stock(1, "+6")
+  expect shows(driver.enter_stock(1, "+4"), "TEE-002 S / Black 20.00 10", 10)
   expect shows(driver.press("u"), "TEE-002 S / Black 20.00 6", 6)
   expect shows(driver.press("u"), "TEE-002 S / Black 20.00 0", none)
   expect driver.press("q").contains("Products in")
@@ -52,19 +41,19 @@ test "deliveries add up, and are undone one at a time" {
 
 test "a delivery adds to a count, and a count replaces a delivery" {
   var driver = Driver.editing(six_tees())
-  driver.enter(2, "6")
-  expect shows(driver.enter(2, "+10"), "TEE-003 M / Red 20.00 16", 10)
+  driver.enter_stock(2, "6")
+  expect shows(driver.enter_stock(2, "+10"), "TEE-003 M / Red 20.00 16", 10)
   expect not driver.press("5").contains("dropped")
-  expect shows(driver.enter(2, "15"), "TEE-003 M / Red 20.00 15", none)
-  expect driver.save() == [5, 0, 15, -4, 0, 0]
+  expect shows(driver.enter_stock(2, "15"), "TEE-003 M / Red 20.00 15", none)
+  expect driver.stocks_after_saving() == [5, 0, 15, -4, 0, 0]
 }
 
 test "a delivery adds to what's owed" {
   var driver = Driver.editing(six_tees())
-  driver.enter(3, "+3")
-  expect driver.save() == [5, 0, 8, -1, 0, 0]
-  driver.enter(3, "+3")
-  expect driver.save() == [5, 0, 8, 2, 0, 0]
+  driver.enter_stock(3, "+3")
+  expect driver.stocks_after_saving() == [5, 0, 8, -1, 0, 0]
+  driver.enter_stock(3, "+3")
+  expect driver.stocks_after_saving() == [5, 0, 8, 2, 0, 0]
 }
 
 test "a refused entry leaves the question open, says why and changes nothing" {
@@ -79,7 +68,7 @@ test "a refused entry leaves the question open, says why and changes nothing" {
     ("+99999999999999999999", "more stock than can be added up"),
   )
   var driver = Driver.editing(six_tees())
-  screen = driver.enter(0, typed)
+  screen = driver.enter_stock(0, typed)
   expect screen.contains("Stock of TEE-001") and screen.contains(reason)
   expect shows(driver.press(escape), "TEE-001 S / Red 20.00 5", none)
   expect driver.press("q").contains("Products in")
@@ -87,20 +76,20 @@ test "a refused entry leaves the question open, says why and changes nothing" {
 
 test "a delivery isn't discarded unasked, and follows its variant through renaming and reordering" {
   var driver = Driver.editing(six_tees())
-  driver.enter(4, "+2")
+  driver.enter_stock(4, "+2")
   expect driver.press("q").contains(asks_to_discard)
   driver.press(escape)
   driver.press("1{down.repeat(4)}r{clear}2XL\r{down}[")
-  expect driver.save() == [5, 0, 8, -4, 2, 0]
+  expect driver.stocks_after_saving() == [5, 0, 8, -4, 2, 0]
   expect summary(saved_products()[0])[4] == "TEE-005 Red / 2XL 20.00"
 }
 
 test "a variant has to be saved before it can take a delivery" {
   var driver = Driver.editing(six_tees())
   expect driver.press("{down}aL\r4{down.repeat(6)}c").contains("Save first")
-  expect driver.save() == [5, 0, 8, -4, 0, 0, 0, 0]
-  driver.enter(6, "+24")
-  expect driver.save() == [5, 0, 8, -4, 0, 0, 24, 0]
+  expect driver.stocks_after_saving() == [5, 0, 8, -4, 0, 0, 0, 0]
+  driver.enter_stock(6, "+24")
+  expect driver.stocks_after_saving() == [5, 0, 8, -4, 0, 0, 24, 0]
   expect summary(saved_products()[0])[6] == "TEE-007 L / Red 20.00"
 }
 
@@ -111,22 +100,17 @@ test "the question says that both can be typed" {
 
 test "what was delivered to a variant that retires needs a decision" {
   var driver = Driver.editing(six_tees())
-  driver.enter(1, "+6")
+  driver.enter_stock(1, "+6")
   expect shows(driver.press("x5"), "retires! TEE-002 S / Black 0 → 6 undecided", 6)
   driver.press("m\r")
-  expect driver.save() == [11, 0, 8, -4, 0, 0]
-}
-
-// Another program changes a figure in the file.
-fn restock(variant: Size, units: Int) {
-  write_catalog([restocked(saved_products()[0], variant, units)])
+  expect driver.stocks_after_saving() == [11, 0, 8, -4, 0, 0]
 }
 
 test "a delivery is added to a figure that changes in the file, however often it does" {
   var driver = Driver.editing(six_tees())
-  driver.enter(0, "+12")
+  driver.enter_stock(0, "+12")
   restock(0, 3)
-  screen = driver.press("5s\r")
+  screen = driver.save()
   expect screen.contains("has changed. Your deliveries are added to it.")
   expect shows(screen, "continues TEE-001 S / Red 20.00 3 → 15", 12)
 
@@ -134,17 +118,17 @@ test "a delivery is added to a figure that changes in the file, however often it
   expect shows(driver.press("s\r"), "continues TEE-001 S / Red 20.00 -1 → 11", 12)
   expect driver.press("q").contains(asks_to_discard)
   driver.press(escape)
-  expect driver.save() == [11, 0, 8, -4, 0, 0]
+  expect driver.stocks_after_saving() == [11, 0, 8, -4, 0, 0]
 }
 
 test "the file's figure replaces a count, but not the deliveries after it" {
   var driver = Driver.editing(six_tees())
   for (row, typed) in [(0, "6"), (0, "+10"), (1, "+10"), (1, "9"), (2, "7"), (2, "+1")] {
-    driver.enter(row, typed)
+    driver.enter_stock(row, typed)
   }
 
   for row, figure in [4, 1, 7] { restock(row, figure) }
-  screen = driver.press("5s\r")
+  screen = driver.save()
   expect screen.contains("2 counts were dropped")
   expect screen.contains("""
     continues TEE-001 S / Red 20.00 4 → 14 (count of 6 dropped)
@@ -153,51 +137,51 @@ test "the file's figure replaces a count, but not the deliveries after it" {
 
     """)
 
-  expect driver.save() == [14, 1, 8, -4, 0, 0]
+  expect driver.stocks_after_saving() == [14, 1, 8, -4, 0, 0]
 }
 
 test "two people who each book 12 add 24" {
   var first = Driver.editing(six_tees()), second = Driver.editing(six_tees())
-  first.enter(0, "+12")
-  second.enter(0, "+12")
-  expect first.save() == [17, 0, 8, -4, 0, 0]
-  expect shows(second.press("5s\r"), "continues TEE-001 S / Red 20.00 17 → 29", 12)
-  expect second.save() == [29, 0, 8, -4, 0, 0]
+  first.enter_stock(0, "+12")
+  second.enter_stock(0, "+12")
+  expect first.stocks_after_saving() == [17, 0, 8, -4, 0, 0]
+  expect shows(second.save(), "continues TEE-001 S / Red 20.00 17 → 29", 12)
+  expect second.stocks_after_saving() == [29, 0, 8, -4, 0, 0]
 }
 
 // Returns an editor whose save of two deliveries reached the file, but then failed to sync.
 fn after_failed_sync() -> Driver {
   var driver = Driver.editing(six_tees())
-  driver.enter(0, "+12")
-  driver.enter(3, "+3")
+  driver.enter_stock(0, "+12")
+  driver.enter_stock(3, "+3")
   Fs.syncs_before_failure = 1
-  screen = driver.press("5s\r")
+  screen = driver.save()
   Fs.syncs_before_failure = none
   expect screen.contains("The save is in the file") and screen.contains("against the shelf")
-  expect stocks(saved_products()[0]) == [17, 0, 8, -1, 0, 0]
+  expect saved_stocks() == [17, 0, 8, -1, 0, 0]
   driver
 }
 
 test "a failed save that reached the file is repeated, and adds nothing twice" {
   var driver = after_failed_sync()
   driver.press("u")
-  expect driver.save() == [17, 0, 8, -1, 0, 0]
+  expect driver.stocks_after_saving() == [17, 0, 8, -1, 0, 0]
 }
 
 test "nor is anything added twice after another delivery and a sale" {
   var driver = after_failed_sync()
-  driver.enter(0, "+1")
+  driver.enter_stock(0, "+1")
   restock(3, -2)
-  expect driver.press("5s\r").lines().has("continues TEE-004 M / Black 20.00 -2")
-  expect driver.save() == [18, 0, 8, -2, 0, 0]
+  expect driver.save().lines().has("continues TEE-004 M / Black 20.00 -2")
+  expect driver.stocks_after_saving() == [18, 0, 8, -2, 0, 0]
 }
 
 test "a failed save that left the file as it was leaves a delivery as it was" {
   var driver = Driver.editing(six_tees())
-  driver.enter(0, "+12")
+  driver.enter_stock(0, "+12")
   room = Fs.free_bytes
   if each(true, false) { Fs.free_bytes = 0 } else { Fs.denied = [file] }
-  screen = driver.press("5s\r")
+  screen = driver.save()
   expect screen.contains("Not saved")
     and shows(screen, "continues TEE-001 S / Red 20.00 5 → 17", 12)
 
@@ -206,21 +190,21 @@ test "a failed save that left the file as it was leaves a delivery as it was" {
   sold = each(3, 17)
   restock(0, sold)
   driver.press("s\r")
-  expect driver.save() == [sold + 12, 0, 8, -4, 0, 0]
+  expect driver.stocks_after_saving() == [sold + 12, 0, 8, -4, 0, 0]
 }
 
 test "wherever the disk fails in a save, saving again adds the delivery once" {
   var driver = Driver.editing(six_tees())
-  driver.enter(0, "+12")
+  driver.enter_stock(0, "+12")
   if each(true, false) {
     Disk.power_loss_after = each(0..12)
-    driver.press("5s\r")
+    driver.save()
     Disk.restart(each(0..4))
   } else {
     Fs.failing_calls = [each(0..40)]
-    driver.press("5s\r")
+    driver.save()
     Fs.failing_calls = []
   }
 
-  expect driver.save() == [17, 0, 8, -4, 0, 0]
+  expect driver.stocks_after_saving() == [17, 0, 8, -4, 0, 0]
 }

@@ -1,28 +1,18 @@
 // A newer figure in the file replaces a count, and staff have to be told which counts went.
 import system { FakeDisk }
-import ./driver { Driver, down, saved_products, write_catalog }
-import ./samples { restocked, six_tees, stocks, three_sizes }
+import ./driver { Driver, down, restock, saved_stocks }
+import ./samples { six_tees, three_sizes }
 
 with Fs, Disk, FileInfo, FileControl = FakeDisk.new()
 
-const home = "\x1b[H"
-
-fn Driver.count(edit self, variant: Size, units: Int) -> ignorable Text {
-  @press("4{home}{down.repeat(variant)}c{units}\r")
-}
-
-fn restock(variant: Size, units: Int) {
-  write_catalog([restocked(saved_products()[0], variant, units)])
-}
-
 test "a count that the file's figure replaces is reported, and marked until the save" {
   var driver = Driver.editing(three_sizes())
-  for variant, units in [12, 7, 4] { driver.count(variant, units) }
+  for variant, units in [12, 7, 4] { driver.enter_stock(variant, "{units}") }
   restock(0, 3)
   restock(2, 4)
 
   screen = driver.press("5s\r\r\r")
-  expect stocks(saved_products()[0]) == [3, 0, 4]
+  expect saved_stocks() == [3, 0, 4]
   expect screen.contains("1 count was dropped")
   expect screen.contains("""
     continues TEE-001 S 20.00 3 (count of 12 dropped)
@@ -32,15 +22,15 @@ test "a count that the file's figure replaces is reported, and marked until the 
     """)
 
   expect not driver.press("s\r").contains("dropped")
-  expect stocks(saved_products()[0]) == [3, 7, 4]
+  expect saved_stocks() == [3, 7, 4]
 }
 
 // Returns an editor in which L was counted as 12, and has since become 3 in the file.
 fn with_dropped_count() -> Driver {
   var driver = Driver.editing(three_sizes())
-  driver.count(2, 12)
+  driver.enter_stock(2, "12")
   restock(2, 3)
-  driver.press("5s\r")
+  driver.save()
   driver
 }
 
@@ -55,20 +45,20 @@ test "a dropped count is listed first, and stays marked through edits and undo" 
 
 test "counting again removes the mark, even if the count is the file's figure" {
   var driver = with_dropped_count()
-  driver.count(2, each(3, 12))
+  driver.enter_stock(2, each("3", "12"))
   expect not driver.press("5").contains("dropped")
   expect driver.press("u").contains("(count of 12 dropped)")
 }
 
 test "neither a mark nor a count that agrees with the file is a change to save" {
   var driver = with_dropped_count()
-  expect not driver.count(0, 0).contains("not saved")
+  expect not driver.enter_stock(0, "0").contains("not saved")
   expect not driver.press("q\r5").contains("dropped")
 }
 
 test "a count that was written off is dropped with its decision, and the file's figure is used" {
   var driver = Driver.editing(six_tees())
-  driver.count(0, 9)
+  driver.enter_stock(0, "9")
   expect driver.press("x5w").lines().has("retires TEE-001 S / Red 5 → 9 written off")
 
   restock(0, 4)
@@ -93,17 +83,15 @@ fn Shelf.to_save(self) -> Int {
   @delivered + if @is_dropped { @last_read } else { @count else @last_read }
 }
 
-fn shelves_in_file() -> List<Shelf> {
-  stocks(saved_products()[0]).map(last_read => Shelf { last_read })
-}
+fn shelves_in_file() -> List<Shelf> { saved_stocks().map(last_read => Shelf { last_read }) }
 
-fn Driver.save(edit self, edit shelves: List<Shelf>) {
-  in_file = stocks(saved_products()[0])
+fn Driver.save_and_check_counts(edit self, edit shelves: List<Shelf>) {
+  in_file = saved_stocks()
   wanted = shelves.map(shelf => shelf.to_save())
-  screen = @press("5s\r")
+  screen = @save()
   is_there_already = in_file == wanted and shelves.all(shelf => shelf.delivered == 0)
   if in_file == shelves.map(shelf => shelf.last_read) or is_there_already {
-    expect screen.contains("Saved to") and stocks(saved_products()[0]) == wanted
+    expect screen.contains("Saved to") and saved_stocks() == wanted
     shelves = shelves_in_file()
     return
   }
@@ -129,15 +117,15 @@ test "every count is either saved or marked as dropped" (first: Steps, later: St
   for step in first + [:save] + later + [:save, :save] {
     match step {
       :count(at, units) => {
-        driver.count(at, units)
+        driver.enter_stock(at, "{units}")
         shelves[at] = Shelf { last_read: shelves[at].last_read, count: units }
       }
       :deliver(at, units) => {
-        driver.press("4{home}{down.repeat(at)}c+{units + 1}\r")
+        driver.enter_stock(at, "+{units + 1}")
         shelves[at].delivered += units + 1
       }
       :restock(at, units) => restock(at, units)
-      :save => driver.save(edit shelves)
+      :save => driver.save_and_check_counts(edit shelves)
       :reopen => {
         driver.press("qy\r")
         shelves = shelves_in_file()

@@ -3,7 +3,10 @@ import io
 import system { At, FakeDisk }
 import ./catalog { Catalog, Product }
 import ./catalog_format { encode }
-import ./driver { Driver, clear, down, escape, file, saved_products, write_catalog }
+import ./driver {
+  Driver, clear, down, elsewhere, escape, file, home, one_line, restock, saved_products,
+  saved_stocks, write_catalog,
+}
 import ./samples { restocked, six_tees, stocks, summary }
 
 with Fs, Disk, FileInfo, FileControl = FakeDisk.new()
@@ -13,7 +16,6 @@ const in_doubt = "may have been saved"
 const disk_error = "the system reported an error"
 const check_the_shelf = "Check your deliveries against the shelf"
 const new_mug = "nMug\r\r3a\r5\r"
-const elsewhere = "elsewhere.json"
 const reprice = "3\r\r{clear}6\r"
 
 // What happens to the file between a save's failure and the next look at it.
@@ -63,22 +65,22 @@ fn sell_one() {
   expect Fs.write(file, encode(Catalog { products })) is :done
 }
 
-// Returns the screen as one line, since a notice may wrap anywhere.
-fn Driver.save(edit self, meanwhile: Meanwhile = :nothing) -> ignorable Text {
-  with Fs = Meddler { meanwhile } { @press("5s\r").replace("\n", " ") }
+// Returns the screen as one line.
+fn Driver.save_with(edit self, meanwhile: Meanwhile) -> Text {
+  with Fs = Meddler { meanwhile } { one_line(@save()) }
 }
 
 // The disk's error comes after the file is replaced.
 fn Driver.save_with_late_error(edit self, meanwhile: Meanwhile = :nothing) -> ignorable Text {
   Fs.syncs_before_failure = 1
-  screen = @save(meanwhile)
+  screen = @save_with(meanwhile)
   Fs.syncs_before_failure = none
   screen
 }
 
 fn Driver.save_to_full_disk(edit self, meanwhile: Meanwhile = :nothing) -> Text {
   Disk.write_at.answer_next(:failed(:full))
-  @save(meanwhile)
+  @save_with(meanwhile)
 }
 
 fn denies_saving(screen: Str) -> Bool {
@@ -92,9 +94,9 @@ test "a save that's in the file is said to be, and the editor carries on from it
   expect screen.contains(in_the_file) and screen.contains(disk_error) and not denies_saving(screen)
   expect not driver.press("u4").contains("TEE-002")
 
-  driver.press("\x1b[Hc9\r")
+  driver.press("{home}c9\r")
   expect driver.save().contains("Saved to")
-  expect stocks(saved_products()[0])[0] == 9
+  expect saved_stocks()[0] == 9
   expect summary(saved_products()[0])[1] == "TEE-002 retired"
 }
 
@@ -112,7 +114,7 @@ test "a new product that may be in the file isn't offered another prefix" {
   driver.press(new_mug)
   expect driver.save_with_late_error(:unreadable).contains("Mug {in_doubt}")
   driver.press(reprice)
-  screen = driver.save()
+  screen = one_line(driver.save())
   expect screen.contains("Close it and look") and not screen.contains("Choose another")
   expect driver.press("y").contains("MUG Mug 1 0")
   expect saved_products().map(product => summary(product)) == [["MUG-001 Mug 5.00"]]
@@ -122,14 +124,14 @@ test "a delivery that a full disk kept out of the file is saved once there's roo
   var driver = Driver.editing(six_tees())
   driver.press("4c+12\r")
   expect driver.save_to_full_disk().contains("Not saved")
-  expect driver.save().contains("Saved to") and stocks(saved_products()[0])[0] == 17
+  expect driver.save().contains("Saved to") and saved_stocks()[0] == 17
 }
 
 test "after a sale during a failed write, deliveries are to be checked against the shelf" {
   var driver = Driver.editing(six_tees())
   driver.press("4c+12\r")
   screen = driver.save_to_full_disk(:sale)
-  expect stocks(saved_products()[0])[0] == 4
+  expect saved_stocks()[0] == 4
   expect screen.contains(check_the_shelf) and not screen.contains("Save again")
 }
 
@@ -140,12 +142,12 @@ test "deliveries that may be in the file become counts, so that none is added tw
   expect screen.contains("Tee {in_doubt}") and screen.contains(disk_error)
   expect screen.contains(check_the_shelf)
 
-  driver.press("u4\x1b[Hc+1\r")
-  write_catalog([restocked(saved_products()[0], 1, 2)])
-  refusal = driver.save()
+  driver.press("u4{home}c+1\r")
+  restock(1, 2)
+  refusal = one_line(driver.save())
   expect refusal.contains("TEE-002 S / Black 20.00 2 (count of 3 dropped)")
   expect refusal.contains(check_the_shelf) and not denies_saving(refusal)
-  expect driver.save().contains("Saved to") and stocks(saved_products()[0]) == [18, 2, 8, 0, 0, 0]
+  expect driver.save().contains("Saved to") and saved_stocks() == [18, 2, 8, 0, 0, 0]
   expect driver.press("q").contains("Products in")
 }
 
@@ -164,7 +166,7 @@ test "a save is in doubt while its file is away, and adds its delivery once when
   driver.press("4c+12\r")
   expect driver.save_with_late_error(:moved_away).starts_with("Tee (TEE) 6 variants save in doubt")
 
-  refusal = driver.save()
+  refusal = one_line(driver.save())
   expect refusal.contains("Can't save now, since the file is missing")
   expect refusal.contains("Your earlier save may be in the file.")
   question = driver.press("q")
@@ -175,7 +177,7 @@ test "a save is in doubt while its file is away, and adds its delivery once when
   io.rename(elsewhere, file)
   screen = driver.save()
   expect screen.contains("Saved to") and not screen.contains("doubt")
-  expect stocks(saved_products()[0]) == [17, 0, 8, 0, 0, 0]
+  expect saved_stocks() == [17, 0, 8, 0, 0, 0]
   expect driver.press("q").contains("Products in")
 }
 
@@ -220,7 +222,7 @@ test "whichever call fails, no screen denies a save that's in the file, or claim
   product = driver.published()
   calls_that_work = each(0..=30)
   Fs.failing_calls = [calls_that_work]
-  screen = driver.save(each(:nothing, :unreadable, :sale))
+  screen = driver.save_with(each(:nothing, :unreadable, :sale))
   if calls_that_work == 30 { expect not Fs.failing_calls.is_empty() }  // So none was left out.
   Fs.failing_calls = []
 
@@ -231,7 +233,7 @@ test "whichever call fails, no screen denies a save that's in the file, or claim
 
   expect not denies_saving(screen)
   for next in [each(Next.all), :save] {
-    if driver.app.editor is not none { expect not denies_saving(driver.go_on(next)) }
+    if driver.app.editor is not none { expect not denies_saving(one_line(driver.go_on(next))) }
     expect not driver.press("").contains("Choose another")
   }
 }

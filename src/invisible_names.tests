@@ -1,7 +1,7 @@
 // Two names that look the same would each get codes of their own.
 import system { FakeDisk }
-import ./driver { Driver, clear, down, saved_products }
-import ./samples { six_tees, stocks }
+import ./driver { Driver, clear, down, saved_products, saved_stocks }
+import ./samples { six_tees }
 
 with Fs, Disk, FileInfo, FileControl = FakeDisk.new()
 
@@ -35,6 +35,6 @@ test "a file that has such names opens and saves" {
   product.form.options[1].values[1].name = each("Red\u{200b}", "\u{200b}")
   var driver = Driver.editing(product)
   expect driver.press("{to_color}aBlue\r4c9\r5s\r").contains("Saved to")
-  expect stocks(saved_products()[0])[0] == 9
+  expect saved_stocks()[0] == 9
   expect saved_products()[0].form.options[1].values[..2] == product.form.options[1].values
 }

@@ -1,12 +1,11 @@
 // A file that has gone while the editor runs isn't a new catalog, in which every code is free.
 import io
 import system { FakeDisk }
-import ./driver { Driver, escape, file, saved_products, write_catalog }
-import ./samples { six_tees, stocks, three_sizes }
+import ./driver { Driver, elsewhere, escape, file, saved_stocks, write_catalog }
+import ./samples { six_tees, three_sizes }
 
 with Fs, Disk, FileInfo, FileControl = FakeDisk.new()
 
-const elsewhere = "elsewhere.json"
 const missing = "the file is missing"
 
 test "while the file is away nothing opens or saves, and when it's back both work" {
@@ -15,7 +14,7 @@ test "while the file is away nothing opens or saves, and when it's back both wor
   io.rename(file, elsewhere)
   expect driver.press("ss\r").contains(missing) and not io.exists(file)
   io.rename(elsewhere, file)
-  expect driver.press("s\r").contains("Saved to") and stocks(saved_products()[0]) == [12, 0, 0]
+  expect driver.press("s\r").contains("Saved to") and saved_stocks() == [12, 0, 0]
 
   driver.press("q")
   io.rename(file, elsewhere)
@@ -30,12 +29,12 @@ test "with the file away, a save says Not saved only if there's a change to save
   reason = "since the file is missing. Put it back, and save again."
   var driver = Driver.editing(six_tees())
   io.rename(file, elsewhere)
-  expect driver.press("5s\r").lines().has("Can't save now, {reason}")
+  expect driver.save().lines().has("Can't save now, {reason}")
   expect driver.press("4c9\r5s\r").lines().has("Not saved, {reason}")
 
   io.rename(elsewhere, file)
   expect driver.press("s\r").contains("Saved to")
-  expect stocks(saved_products()[0]) == [9, 0, 8, 0, 0, 0]
+  expect saved_stocks() == [9, 0, 8, 0, 0, 0]
 }
 
 type Outside = create | damage | move_away | put_back

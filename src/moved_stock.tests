@@ -1,12 +1,11 @@
 // A move is added to its destination's figure, so whoever counts that variant has to be told of it.
 import system { FakeDisk }
-import ./driver { Driver, down, escape, saved_products, write_catalog }
+import ./driver {
+  Driver, down, escape, go_to, home, merge_small_into_medium, restock, saved_stocks,
+}
 import ./samples { restocked, six_tees, stocks }
 
 with Fs, Disk, FileInfo, FileControl = FakeDisk.new()
-
-const home = "\x1b[H"
-const merge_small_into_medium = "{down}{down}m\r"
 
 test "the variants page and the question about stock say what's being moved in" {
   var driver = Driver.editing(six_tees())
@@ -22,7 +21,7 @@ test "the variants page and the question about stock say what's being moved in" 
   }
 
   driver.press(escape)
-  expect driver.press("5s\r").contains("Saved to") and stocks(saved_products()[0])[2] == 12
+  expect driver.save().contains("Saved to") and saved_stocks()[2] == 12
   expect not driver.press("4{home}").contains("move")
 }
 
@@ -37,13 +36,13 @@ test "a move and a delivery are both explained, and both added to a figure that 
 
     """)
 
-  write_catalog([restocked(six_tees(), 2, 6)])
-  refusal = driver.press("5s\r")
-  expect refusal.contains("Not saved") and stocks(saved_products()[0]) == [5, 0, 6, 0, 0, 0]
+  restock(2, 6)
+  refusal = driver.save()
+  expect refusal.contains("Not saved") and saved_stocks() == [5, 0, 6, 0, 0, 0]
   expect refusal.lines().has("retires TEE-001 S / Red 5 to TEE-003")
   expect refusal.lines().has("continues TEE-003 M / Red 20.00 6 → 23")
   expect driver.press("s\r").contains("Saved to")
-  expect stocks(saved_products()[0]) == [0, 0, 23, 0, 0, 0]
+  expect saved_stocks() == [0, 0, 23, 0, 0, 0]
 }
 
 type Figure = Int where -3 <= it <= 3
@@ -73,13 +72,13 @@ test "the variants page accounts for each figure that's saved" (
   var piles = List.filled(5, List<Int>())
   for source, drawn in targets {
     if figures[source] == 0 { continue }
-    driver.press("5{home}{down.repeat(source)}m{down.repeat(drawn % 5)}\r")
+    driver.press("{go_to(5, source)}m{down.repeat(drawn % 5)}\r")
     piles[drawn % 5].push(figures[source])
   }
 
   saved = stocks(driver.published())[3..]
   for row, moved in piles {
-    screen = driver.press("4{home}{down.repeat(row)}")
+    screen = driver.press(go_to(4, row))
     question = driver.press("c")
     driver.press(escape)
     units = units_in(moved) else {

@@ -2,13 +2,11 @@
 import system { FakeDisk }
 import extra/term_ui as ui
 import ./catalog { Product }
-import ./driver { Driver, down, saved_products, up, write_catalog }
+import ./driver { Driver, down, home, restock, up, write_catalog }
 import ./pricing { Money, Rule }
-import ./samples { restocked, saved_after, stocks }
+import ./samples { saved_after, stocks }
 
 with Fs, Disk, FileInfo, FileControl = FakeDisk.new()
-
-const home = "\x1b[H"
 
 fn Driver.row(self) -> Size { @app.editor?.row() else @app.selected }
 
@@ -40,7 +38,7 @@ test "the review's names and figures can all be read, with a price change, a mov
   var driver = Driver.editing(saved_after(unstocked, [:count_stock(0, 25)]))
   driver.session.resize((each(80, 58), 24))
   driver.press("4c16\r3+\r5\r1{down}{down}m\r")
-  write_catalog([restocked(saved_products()[0], 0, 24)])
+  restock(0, 24)
   driver.press("5as\ra")
 
   rows = driver.read_rows()

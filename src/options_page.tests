@@ -1,7 +1,7 @@
 import system { FakeDisk }
 import extra/term_ui as ui
 import ./catalog { Product }
-import ./driver { Driver, clear, down, escape, right, saved_products, up }
+import ./driver { Driver, clear, down, escape, right, saved_products, to_small, up }
 import ./pricing { Money, Rule }
 import ./samples {
   blue, medium, red, restocked, saved_after, six_tees, small, summary, surcharge, tee,
@@ -11,7 +11,6 @@ with Fs, Disk, FileInfo, FileControl = FakeDisk.new()
 
 // The keys that select each of the T-shirt's rows.
 const to_size = down
-const to_small = down.repeat(2)
 const to_red = down.repeat(5)
 
 fn result_of(keys: Str) -> Product {

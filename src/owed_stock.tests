@@ -1,13 +1,11 @@
 // Another program may leave a figure below 0 in the file, which means that units are owed.
 import io
 import system { FakeDisk }
-import ./driver { Driver, down, escape, file, saved_products, write_catalog }
-import ./samples { stocks, three_sizes }
+import ./driver { Driver, escape, file, saved_stocks, to_small, write_catalog }
+import ./samples { three_sizes }
 import ./wording { Refused }
 
 with Fs, Disk, FileInfo, FileControl = FakeDisk.new()
-
-const to_small = down.repeat(2)
 
 // Opens the Tee after these figures have been put in the text of its file.
 fn editing_with(figures: [Int; 3]) -> Driver {
@@ -26,11 +24,11 @@ test "what's owed is shown, needs a decision, and is added to where it's moved" 
   var driver = editing_with([-2, 5, 0])
   expect driver.press("4").contains("TEE-001 S 20.00 -2\nTEE-002 M 20.00 5")
   expect driver.press("1{to_small}m\rss\r").contains("Not saved: 1 still to settle.")
-  expect stocks(saved_products()[0]) == [-2, 5, 0]
+  expect saved_stocks() == [-2, 5, 0]
 
   expect driver.press(each("m\r", "a")).contains("S -2 to TEE-002\ncontinues TEE-002 M 20.00 5 → 3")
   expect driver.press("s\r6").contains("TEE-001 S -2 moved to TEE-002")
-  expect stocks(saved_products()[0]) == [0, 3, 0]
+  expect saved_stocks() == [0, 3, 0]
 }
 
 test "what's owed can't be typed, is recorded when it's written off, and is otherwise kept" {
@@ -38,7 +36,7 @@ test "what's owed can't be typed, is recorded when it's written off, and is othe
   expect driver.press("4c-1\r").contains("Type a whole number of 0 or more.")
   driver.press(escape)
   expect driver.press("1{to_small}d5ws\r6").contains("TEE-001 S -2 written off")
-  expect stocks(saved_products()[0]) == [0, 0, -1]
+  expect saved_stocks() == [0, 0, -1]
 }
 
 // Staff may move any of the variants' stock together.
@@ -60,9 +58,9 @@ fn expect_kept_or_refused(figures: [Int; 3]) {
 
   [small, medium, large] = figures
   var driver = editing_with(figures)
-  expect driver.press("ss\r").contains("Saved to") and stocks(saved_products()[0]) == figures
+  expect driver.press("ss\r").contains("Saved to") and saved_stocks() == figures
   expect driver.press("1{to_small}m\r5as\r").contains("Saved to")
-  expect stocks(saved_products()[0]) == [0, small + medium, large]
+  expect saved_stocks() == [0, small + medium, large]
   expect driver.press("1{to_small}m\r5as\r").contains("Saved to")
   expect driver.press("q").contains("TEE Tee 1 {small + medium + large}")
 }

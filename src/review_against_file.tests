@@ -4,12 +4,12 @@
 import system { FakeDisk }
 import ./catalog { Product, Retirement, Variant }
 import ./draft { Draft }
-import ./driver { Driver, clear, down, escape, right, saved_products, write_catalog }
+import ./driver {
+  Driver, clear, down, escape, go_to, restock, right, saved_products, write_catalog,
+}
 import ./samples { restocked, stocked_tee }
 
 with Fs, Disk, FileInfo, FileControl = FakeDisk.new()
-
-const home = "\x1b[H"
 
 type Pick = Size where it < 8
 type Figure = Int where -4 <= it < 8
@@ -35,8 +35,6 @@ type Typing =
 
 type Action = edit_by(Typing) | restock(variant: Pick, units: Figure) | settle_and_save(Pick) | save
 type Actions = List<Action> where it.size <= 12
-
-fn go_to(page: Int, row: Size) -> Text { "{page}{home}{down.repeat(row)}" }
 
 // On some rows these keys do something else, or nothing, but they never save or close.
 fn keys_for(typing: Typing, name: Str) -> Text {
@@ -144,7 +142,7 @@ fn expect_shown(screen: Str, draft: Draft, before: Product, after: Product) {
 }
 
 // `last_read` is the product as the file had it when the editor last looked.
-fn Driver.save(edit self, edit last_read: Product) {
+fn Driver.save_and_compare(edit self, edit last_read: Product) {
   shown = @press("5")
   draft = copy @app.editor?.draft else panic("a product is open")
   before = saved_products()[0]
@@ -183,9 +181,9 @@ fn expect_saved_as_shown(actions: Actions, last: Pick) {
         write_catalog([restocked(before, variant % before.variants.size, units)])
       :settle_and_save(pick) => {
         driver.settle(pick)
-        driver.save(edit last_read)
+        driver.save_and_compare(edit last_read)
       }
-      :save => driver.save(edit last_read)
+      :save => driver.save_and_compare(edit last_read)
     }
   }
 

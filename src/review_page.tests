@@ -1,11 +1,9 @@
 import system { FakeDisk }
 import extra/term_ui as ui
-import ./driver { Driver, clear, down, left }
+import ./driver { Driver, clear, down, left, merge_small_into_medium }
 import ./samples { saved_after, stocked_tee, stocks, tee }
 
 with Fs, Disk, FileInfo, FileControl = FakeDisk.new()
-
-const merge_small_into_medium = "{down}{down}m\r"
 
 test "the review shows what retires, appears and continues, and how it changes" {
   var driver = Driver.editing(stocked_tee())

@@ -40,11 +40,11 @@ test "with a problem to settle, s refuses and doesn't ask" {
 
 test "after a refusal, saving again takes s and Enter" {
   var driver = Driver.editing(three_sizes())
-  restock = restocked(three_sizes(), 0, 3)
-  write_catalog([restock])
+  newer = restocked(three_sizes(), 0, 3)
+  write_catalog([newer])
   screen = driver.press("{delete_large}ss\r\r\r")
   expect screen.contains("the stock in the file has changed") and not screen.contains(question)
-  expect driver.press("sss").contains(question) and saved_products() == [restock]
+  expect driver.press("sss").contains(question) and saved_products() == [newer]
   expect driver.press("\r").contains("Saved to")
 }
 

@@ -1,14 +1,14 @@
 // Surcharges as staff meet them: by keys, on the screen and in the file.
 import system { FakeDisk }
 import ./catalog { Product }
-import ./driver { Driver, clear, down, escape, left, right, saved_products, write_catalog }
+import ./driver {
+  Driver, clear, down, escape, go_to, left, one_line, right, saved_products, write_catalog,
+}
 import ./editor { Editor }
 import ./pricing { Money, Rule }
 import ./samples { edited, restocked, saved_after, stocks, summary, surcharge }
 
 with Fs, Disk, FileInfo, FileControl = FakeDisk.new()
-
-const home = "\x1b[H"
 
 // The keys that choose a value in a new rule or surcharge.
 const small = right
@@ -31,16 +31,11 @@ fn tee() -> Product {
   saved_after(plain_tee(), [surcharge([3], 4), surcharge([5], 2)])
 }
 
-fn go_to(page: Int, row: Size) -> Text { "{page}{home}{down.repeat(row)}" }
-
 fn prices(product: Product) -> Text {
   product.variants
     .map(variant => if variant.status is :on_sale(listing) { "{listing.price}" } else { "retired" })
     .join(" ")
 }
-
-// Types the keys, and returns the screen as one line, since an explanation may wrap.
-fn Driver.paragraph(edit self, keys: Str) -> Text { @press(keys).replace("\n", " ") }
 
 test "surcharges are entered, saved as totals, and follow a new base price" {
   var driver = Driver.editing(plain_tee())
@@ -75,7 +70,7 @@ test "a total of 0.00 is fine, and one below 0 has to be settled" {
   expect screen.contains("Every variant 20.00 prices 6 variants")
   expect driver.press("4").contains("TEE-001 S / Red below 0 0\nTEE-002 S / Black 0.00 0")
   expect driver.press("5").contains("continues! TEE-001 S / Red 20.00 → below 0")
-  expect driver.paragraph("").contains(
+  expect one_line(driver.press("")).contains(
     "Its total is below 0. Priced by the rule for Every variant. That's 20.00, with -22.00 for Size S."
   )
   expect driver.press("s\r").contains("Not saved: 1 still to settle.")
@@ -177,8 +172,8 @@ test "a colleague's surcharge refuses a save even if it changed no price" {
 test "a variant's price is explained by its rule, and then each surcharge" {
   var driver = Driver.editing(tee())
   page = each(4, 5)
-  expect driver.paragraph(go_to(page, 0)).contains("for Every variant. That's 20.00. ")
-  expect driver.paragraph(go_to(page, 5))
+  expect one_line(driver.press(go_to(page, 0))).contains("for Every variant. That's 20.00. ")
+  expect one_line(driver.press(go_to(page, 5)))
     .contains("That's 20.00, with +4.00 for Size XXL and +2.00 for Color Black.")
   expect not driver.press("p25\r").contains("+4.00")
 }
@@ -213,7 +208,7 @@ test "an explanation accounts for every surcharge, however many there are" (
 
   var driver = Driver.editing(tee())
   driver.app.editor = Editor.new(draft)
-  screen = driver.paragraph(each("4", "5"))
+  screen = one_line(driver.press(each("4", "5")))
   sign = if cents < 0 { "" } else { "+" }
   named = screen.count("{sign}{Money.units(cents)} for ")
   expect screen.contains("BOX-001") and named >= min(count, 3)

@@ -1,8 +1,8 @@
 import io
 import system { FakeDisk }
 import ./catalog { Variant }
-import ./driver { Driver, clear, down, escape, file, saved_products, write_catalog }
-import ./samples { saved_after, six_tees, stocked_tee, stocks, summary }
+import ./driver { Driver, clear, down, escape, file, saved_products, saved_stocks, write_catalog }
+import ./samples { saved_after, six_tees, stocked_tee, summary }
 
 with Fs, Disk, FileInfo, FileControl = FakeDisk.new()
 
@@ -65,7 +65,7 @@ test "a save waits for the stock to be settled, and then can't be undone" {
   expect saved_products() == [stocked_tee()]
   expect driver.press("m\rs\ru6")
     .contains("TEE-001 S / Red 5 moved to TEE-003\nTEE-002 S / Blue none")
-  expect stocks(saved_products()[0]) == [0, 0, 12, 1] and driver.published() == saved_products()[0]
+  expect saved_stocks() == [0, 0, 12, 1] and driver.published() == saved_products()[0]
 }
 
 test "after a full disk, the draft can still be saved" {
@@ -103,7 +103,7 @@ test "stock that arrives during an edit needs a decision, and the edits are kept
   expect screen.contains("the stock in the file has changed")
   expect screen.contains("TEE-001 S / Red 6 undecided\nretires! TEE-002 S / Blue 2 undecided")
   expect driver.press("w{down}m\rs\r").contains("Saved to")
-  expect stocks(saved_products()[0]) == [0, 0, 11, 1]
+  expect saved_stocks() == [0, 0, 11, 1]
 }
 
 test "a new product whose prefix has been taken meanwhile is given another" {
@@ -121,9 +121,9 @@ test "a new product is asked for another prefix until it has one that's free" {
   var first = Driver.new(), second = Driver.new()
   first.press("nMug\r\r3a\r5\r")
   second.press("nMug\r\r3a\r6\r")
-  expect first.press("5s\r").contains("Saved to")
+  expect first.save().contains("Saved to")
 
-  expect second.press("5s\r").contains("taken the prefix MUG")
+  expect second.save().contains("taken the prefix MUG")
   expect second.press("tee\r").contains("The codes have changed. Save again.")
   expect second.press("s\r").contains("taken the prefix TEE")
   expect second.press("cup\rs\r").contains("Saved to")
