@@ -22,7 +22,7 @@ fn save(path: Path, draft: Draft) -> Catalog {
 
 fn start_with_tee() { io.save(file, encode(Catalog { products: [stocked_tee()] })) }
 
-fn new_mug() -> Draft {
+fn mug_draft() -> Draft {
   edited(Product.blank("MUG"), [:rename_product("Mug"), :add_rule(Rule { values: [], price: 8 })])
 }
 
@@ -30,17 +30,17 @@ fn adding_size(name: Str) -> Draft { edited(stocked_tee(), [:add_values(0, [name
 
 test "the first save makes the file" {
   expect load(file).products.is_empty()
-  expect save(file, new_mug()) == load(file)
+  expect save(file, mug_draft()) == load(file)
   expect summary(load(file).product("MUG")) == ["MUG-001 Mug 8.00"]
 }
 
 test "the file is missing if its whole folder has been moved" {
   io.make_folders("shop")
   var in_shop = CatalogFile.new("shop/catalog.json")
-  _ = in_shop.save(new_mug())
+  _ = in_shop.save(mug_draft())
   io.rename("shop", "old shop")
   expect in_shop.load() fails Missing {}
-  expect in_shop.save(new_mug()) fails Missing {}
+  expect in_shop.save(mug_draft()) fails Missing {}
   expect not io.exists("shop")
 }
 
@@ -52,7 +52,7 @@ test "a draft with a problem isn't saved" {
 
 test "a file that's been damaged is left alone" {
   io.save(file, "shopping list")
-  expect save(file, new_mug()) fails Damaged { .. }
+  expect save(file, mug_draft()) fails Damaged { .. }
   expect io.read_text(file) == "shopping list"
 }
 
@@ -107,7 +107,7 @@ fn is_saved(draft: Draft) -> Bool {
 
 test "of three people who save at once, only one can give out a product's next code" {
   start_with_tee()
-  drafts = [adding_size("L"), adding_size("XL"), new_mug()]
+  drafts = [adding_size("L"), adding_size("XL"), mug_draft()]
   var saved = List<Bool>()
   simulate(only: [], () => saved = tasks.map(drafts, draft => is_saved(draft)))
   expect saved[0] != saved[1] and saved[2]

@@ -2,14 +2,14 @@
 import system { FakeDisk }
 import ./catalog { Product }
 import ./driver { Driver, clear, down, escape, file, restock, saved_products, saved_stocks }
-import ./samples { restocked, summary }
+import ./samples { restocked, six_tees, summary }
 
 with Fs, Disk, FileInfo, FileControl = FakeDisk.new()
 
 const asks_to_discard = "Discard your changes?"
 
-// TEE-004 owes 4.
-fn six_tees() -> Product { restocked(samples.six_tees(), 3, -4) }
+// The six tees, of which TEE-004 owes 4.
+fn owing_tees() -> Product { restocked(six_tees(), 3, -4) }
 
 fn shows(screen: Str, row: Str, delivered: Int?) -> Bool {
   units = delivered else return screen.lines().has(row) and not screen.contains("deliver")
@@ -18,7 +18,7 @@ fn shows(screen: Str, row: Str, delivered: Int?) -> Bool {
 }
 
 test "a delivery is shown, reviewed and saved once" {
-  var driver = Driver.editing(six_tees())
+  var driver = Driver.editing(owing_tees())
   expect shows(driver.enter_stock(0, "+12"), "TEE-001 S / Red 20.00 17", 12)
   expect shows(driver.press(down), "TEE-001 S / Red 20.00 17", none)
   expect shows(driver.press("5"), "continues TEE-001 S / Red 20.00 5 → 17", 12)
@@ -27,11 +27,11 @@ test "a delivery is shown, reviewed and saved once" {
   expect driver.stocks_after_saving() == [17, 0, 8, -4, 0, 0]
   driver.enter_stock(0, "+1")
   expect driver.stocks_after_saving() == [18, 0, 8, -4, 0, 0]
-  expect saved_products() == [restocked(six_tees(), 0, 18)]
+  expect saved_products() == [restocked(owing_tees(), 0, 18)]
 }
 
 test "deliveries add up, and are undone one at a time" {
-  var driver = Driver.editing(six_tees())
+  var driver = Driver.editing(owing_tees())
   driver.enter_stock(1, "+6")
   expect shows(driver.enter_stock(1, "+4"), "TEE-002 S / Black 20.00 10", 10)
   expect shows(driver.press("u"), "TEE-002 S / Black 20.00 6", 6)
@@ -40,7 +40,7 @@ test "deliveries add up, and are undone one at a time" {
 }
 
 test "a delivery adds to a count, and a count replaces a delivery" {
-  var driver = Driver.editing(six_tees())
+  var driver = Driver.editing(owing_tees())
   driver.enter_stock(2, "6")
   expect shows(driver.enter_stock(2, "+10"), "TEE-003 M / Red 20.00 16", 10)
   expect not driver.press("5").contains("dropped")
@@ -49,7 +49,7 @@ test "a delivery adds to a count, and a count replaces a delivery" {
 }
 
 test "a delivery adds to what's owed" {
-  var driver = Driver.editing(six_tees())
+  var driver = Driver.editing(owing_tees())
   driver.enter_stock(3, "+3")
   expect driver.stocks_after_saving() == [5, 0, 8, -1, 0, 0]
   driver.enter_stock(3, "+3")
@@ -67,7 +67,7 @@ test "a refused entry leaves the question open, says why and changes nothing" {
     ("+9223372036854775807", "more stock than can be added up"),
     ("+99999999999999999999", "more stock than can be added up"),
   )
-  var driver = Driver.editing(six_tees())
+  var driver = Driver.editing(owing_tees())
   screen = driver.enter_stock(0, typed)
   expect screen.contains("Stock of TEE-001") and screen.contains(reason)
   expect shows(driver.press(escape), "TEE-001 S / Red 20.00 5", none)
@@ -75,7 +75,7 @@ test "a refused entry leaves the question open, says why and changes nothing" {
 }
 
 test "a delivery isn't discarded unasked, and follows its variant through renaming and reordering" {
-  var driver = Driver.editing(six_tees())
+  var driver = Driver.editing(owing_tees())
   driver.enter_stock(4, "+2")
   expect driver.press("q").contains(asks_to_discard)
   driver.press(escape)
@@ -85,7 +85,7 @@ test "a delivery isn't discarded unasked, and follows its variant through renami
 }
 
 test "a variant has to be saved before it can take a delivery" {
-  var driver = Driver.editing(six_tees())
+  var driver = Driver.editing(owing_tees())
   expect driver.press("{down}aL\r4{down.repeat(6)}c").contains("Save first")
   expect driver.stocks_after_saving() == [5, 0, 8, -4, 0, 0, 0, 0]
   driver.enter_stock(6, "+24")
@@ -94,12 +94,12 @@ test "a variant has to be saved before it can take a delivery" {
 }
 
 test "the question says that both can be typed" {
-  var driver = Driver.editing(six_tees())
+  var driver = Driver.editing(owing_tees())
   expect driver.press("4c").contains("Type a count, or + and a number for a delivery, as in +12.")
 }
 
 test "what was delivered to a variant that retires needs a decision" {
-  var driver = Driver.editing(six_tees())
+  var driver = Driver.editing(owing_tees())
   driver.enter_stock(1, "+6")
   expect shows(driver.press("x5"), "retires! TEE-002 S / Black 0 → 6 undecided", 6)
   driver.press("m\r")
@@ -107,7 +107,7 @@ test "what was delivered to a variant that retires needs a decision" {
 }
 
 test "a delivery is added to a figure that changes in the file, however often it does" {
-  var driver = Driver.editing(six_tees())
+  var driver = Driver.editing(owing_tees())
   driver.enter_stock(0, "+12")
   restock(0, 3)
   screen = driver.save()
@@ -122,7 +122,7 @@ test "a delivery is added to a figure that changes in the file, however often it
 }
 
 test "the file's figure replaces a count, but not the deliveries after it" {
-  var driver = Driver.editing(six_tees())
+  var driver = Driver.editing(owing_tees())
   for (row, typed) in [(0, "6"), (0, "+10"), (1, "+10"), (1, "9"), (2, "7"), (2, "+1")] {
     driver.enter_stock(row, typed)
   }
@@ -141,7 +141,7 @@ test "the file's figure replaces a count, but not the deliveries after it" {
 }
 
 test "two people who each book 12 add 24" {
-  var first = Driver.editing(six_tees()), second = Driver.editing(six_tees())
+  var first = Driver.editing(owing_tees()), second = Driver.editing(owing_tees())
   first.enter_stock(0, "+12")
   second.enter_stock(0, "+12")
   expect first.stocks_after_saving() == [17, 0, 8, -4, 0, 0]
@@ -151,7 +151,7 @@ test "two people who each book 12 add 24" {
 
 // Returns an editor whose save of two deliveries reached the file, but then failed to sync.
 fn after_failed_sync() -> Driver {
-  var driver = Driver.editing(six_tees())
+  var driver = Driver.editing(owing_tees())
   driver.enter_stock(0, "+12")
   driver.enter_stock(3, "+3")
   Fs.syncs_before_failure = 1
@@ -177,7 +177,7 @@ test "nor is anything added twice after another delivery and a sale" {
 }
 
 test "a failed save that left the file as it was leaves a delivery as it was" {
-  var driver = Driver.editing(six_tees())
+  var driver = Driver.editing(owing_tees())
   driver.enter_stock(0, "+12")
   room = Fs.free_bytes
   if each(true, false) { Fs.free_bytes = 0 } else { Fs.denied = [file] }
@@ -194,7 +194,7 @@ test "a failed save that left the file as it was leaves a delivery as it was" {
 }
 
 test "wherever the disk fails in a save, saving again adds the delivery once" {
-  var driver = Driver.editing(six_tees())
+  var driver = Driver.editing(owing_tees())
   driver.enter_stock(0, "+12")
   if each(true, false) {
     Disk.power_loss_after = each(0..12)

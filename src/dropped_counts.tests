@@ -72,9 +72,16 @@ test "a count that was written off is dropped with its decision, and the file's 
 // There are few figures, so that a count often equals the file's old or new one.
 type Which = Size where it < 3
 type Typed = Int where 0 <= it <= 2
-type Figure = Int where -1 <= it <= 2
-type Step = count(Which, Typed) | deliver(Which, Typed) | restock(Which, Figure) | save | reopen
-type Steps = List<Step> where it.size <= 12
+type FileFigure = Int where -1 <= it <= 2
+
+type StockStep =
+  | count(Which, Typed)
+  | deliver(Which, Typed)
+  | restock(Which, FileFigure)
+  | save
+  | reopen
+
+type StockSteps = List<StockStep> where it.size <= 12
 
 // What staff know of one variant.
 data Shelf { last_read: Int = 0, count: Int? = none, is_dropped: Bool = false, delivered: Int = 0 }
@@ -111,7 +118,7 @@ fn Driver.save_and_check_counts(edit self, edit shelves: List<Shelf>) {
   })
 }
 
-test "every count is either saved or marked as dropped" (first: Steps, later: Steps) {
+test "every count is either saved or marked as dropped" (first: StockSteps, later: StockSteps) {
   set_time_limit(120s)
   var driver = Driver.editing(three_sizes()), shelves = shelves_in_file()
   for step in first + [:save] + later + [:save, :save] {

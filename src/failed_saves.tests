@@ -15,7 +15,7 @@ const in_the_file = "The save is in the file"
 const in_doubt = "may have been saved"
 const disk_error = "the system reported an error"
 const check_the_shelf = "Check your deliveries against the shelf"
-const new_mug = "nMug\r\r3a\r5\r"
+const describe_mug = "nMug\r\r3a\r5\r"
 const reprice = "3\r\r{clear}6\r"
 
 // What happens to the file between a save's failure and the next look at it.
@@ -102,7 +102,7 @@ test "a save that's in the file is said to be, and the editor carries on from it
 
 test "a new product that's in the file isn't taken for somebody else's" {
   var driver = Driver.new()
-  driver.press(new_mug)
+  driver.press(describe_mug)
   driver.save_with_late_error()
   driver.press(reprice)
   expect driver.save().contains("Saved to")
@@ -111,7 +111,7 @@ test "a new product that's in the file isn't taken for somebody else's" {
 
 test "a new product that may be in the file isn't offered another prefix" {
   var driver = Driver.new()
-  driver.press(new_mug)
+  driver.press(describe_mug)
   expect driver.save_with_late_error(:unreadable).contains("Mug {in_doubt}")
   driver.press(reprice)
   screen = one_line(driver.save())
@@ -183,14 +183,14 @@ test "a save is in doubt while its file is away, and adds its delivery once when
 
 test "a new product that's closed while its save is in doubt is listed, and keeps its prefix" {
   var driver = Driver.new()
-  driver.press(new_mug)
+  driver.press(describe_mug)
   driver.save_with_late_error(:unreadable)
   expect driver.press("qy").contains("MUG Mug 1 0")
   expect driver.press("nMug\r\r").contains("Another product's codes begin with MUG.")
 }
 
 // These keys start at the list of products, and leave something to save.
-const changes = ["\r4{down}x", "\r4{down}{down}c9\r", "\r4c+12\r", "\r{down}aL\r", new_mug]
+const changes = ["\r4{down}x", "\r4{down}{down}c9\r", "\r4c+12\r", "\r{down}aL\r", describe_mug]
 
 fn is_in_file(product: Product) -> Bool {
   saved_products().any(found => found == product or found == after_sale(product))

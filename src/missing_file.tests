@@ -38,8 +38,8 @@ test "with the file away, a save says Not saved only if there's a change to save
 }
 
 type Outside = create | damage | move_away | put_back
-type Step = outside(Outside) | open | describe_new | save
-type Steps = List<Step> where it.size <= 12
+type FileStep = outside(Outside) | open | describe_new | save
+type FileSteps = List<FileStep> where it.size <= 12
 
 fn change_file(change: Outside) {
   match change {
@@ -68,7 +68,7 @@ fn Driver.use_file(edit self, keys: Str, edit has_met_file: Bool) -> ignorable T
   screen
 }
 
-fn expect_no_second_file(starts_with_file: Bool, steps: List<Step>) {
+fn expect_no_second_file(starts_with_file: Bool, steps: List<FileStep>) {
   if starts_with_file { change_file(:create) }
   var driver = Driver.new(), has_met_file = starts_with_file
   for at, step in steps {
@@ -94,7 +94,7 @@ fn expect_no_second_file(starts_with_file: Bool, steps: List<Step>) {
 
 test "the file is reported missing just when this run has read or written it" (
   starts_with_file: Bool,
-  steps: Steps,
+  steps: FileSteps,
 ) {
   set_time_limit(120s)
   expect_no_second_file(starts_with_file, steps + [:outside(:move_away), :describe_new, :save])

@@ -45,7 +45,7 @@ test "a move and a delivery are both explained, and both added to a figure that 
   expect saved_stocks() == [0, 0, 23, 0, 0, 0]
 }
 
-type Figure = Int where -3 <= it <= 3
+type Pile = Int where -3 <= it <= 3
 
 // Returns how the screen should give the units of these piles, or none if there are none.
 fn units_in(piles: [Int]) -> Text? {
@@ -59,7 +59,7 @@ fn units_in(piles: [Int]) -> Text? {
 }
 
 test "the variants page accounts for each figure that's saved" (
-  figures: [Figure; 6],
+  figures: [Pile; 6],
   targets: [u8; 3],
   count: u8,
 ) {

@@ -1,10 +1,13 @@
 import system { FakeDisk }
 import extra/term_ui as ui
 import ./catalog { Product }
-import ./driver { Driver, clear, down, escape, right, saved_products, to_small, up }
+import ./driver {
+  Driver, clear, down, escape, merge_small_into_medium, right, saved_products, to_small, up,
+}
 import ./pricing { Money, Rule }
 import ./samples {
   blue, medium, red, restocked, saved_after, six_tees, small, summary, surcharge, tee,
+  unstocked_six_tees,
 }
 
 with Fs, Disk, FileInfo, FileControl = FakeDisk.new()
@@ -51,7 +54,7 @@ test "a new option asks which value the existing variants have" {
 
 test "values are added, merged and deleted, and an option is deleted" {
   expect summary(result_of("{to_small}aL\r"))[4] == "TEE-005 L / Red 20.00"
-  expect result_of("{to_small}m\r") == saved_after(tee(), [:merge_values(0, 0, 1)])
+  expect result_of(merge_small_into_medium) == saved_after(tee(), [:merge_values(0, 0, 1)])
   expect result_of("{to_red}d") == saved_after(tee(), [:remove_value(1, 0)])
   expect result_of("{to_size}d{down}\r") == saved_after(tee(), [:remove_option(0, 1)])
 }
@@ -77,7 +80,7 @@ test "if nothing is made, an option can be deleted with any value" {
 }
 
 test "a merge into a value that isn't made retires what's left, and can be undone" {
-  var driver = Driver.editing(restocked(restocked(six_tees(), 0, 0), 2, 0))
+  var driver = Driver.editing(unstocked_six_tees())
   expect driver.press("2a{down}{right}\r5s\r").contains("Saved to")
 
   review = driver.press("1{down.repeat(7)}m\r5")
@@ -97,7 +100,7 @@ test "an option's last value can't be deleted" {
 test "a merge says what it took with it, and can be undone" {
   product = saved_after(tee(), [:add_rule(Rule { values: [small], price: 15 })])
   var driver = Driver.editing(product)
-  expect driver.press("{to_small}m\r").contains("That also removed 1 price rule.")
+  expect driver.press(merge_small_into_medium).contains("That also removed 1 price rule.")
   expect not driver.press("u").contains("not saved") and driver.published() == product
 }
 

@@ -1,7 +1,9 @@
 // Another program may leave a figure below 0 in the file, which means that units are owed.
 import io
 import system { FakeDisk }
-import ./driver { Driver, escape, file, saved_stocks, to_small, write_catalog }
+import ./driver {
+  Driver, escape, file, merge_small_into_medium, saved_stocks, to_small, write_catalog,
+}
 import ./samples { three_sizes }
 import ./wording { Refused }
 
@@ -23,7 +25,7 @@ fn editing_with(figures: [Int; 3]) -> Driver {
 test "what's owed is shown, needs a decision, and is added to where it's moved" {
   var driver = editing_with([-2, 5, 0])
   expect driver.press("4").contains("TEE-001 S 20.00 -2\nTEE-002 M 20.00 5")
-  expect driver.press("1{to_small}m\rss\r").contains("Not saved: 1 still to settle.")
+  expect driver.press("1{merge_small_into_medium}ss\r").contains("Not saved: 1 still to settle.")
   expect saved_stocks() == [-2, 5, 0]
 
   expect driver.press(each("m\r", "a")).contains("S -2 to TEE-002\ncontinues TEE-002 M 20.00 5 → 3")
@@ -56,13 +58,13 @@ fn expect_kept_or_refused(figures: [Int; 3]) {
     return
   }
 
-  [small, medium, large] = figures
+  [first, second, third] = figures
   var driver = editing_with(figures)
   expect driver.press("ss\r").contains("Saved to") and saved_stocks() == figures
-  expect driver.press("1{to_small}m\r5as\r").contains("Saved to")
-  expect saved_stocks() == [0, small + medium, large]
-  expect driver.press("1{to_small}m\r5as\r").contains("Saved to")
-  expect driver.press("q").contains("TEE Tee 1 {small + medium + large}")
+  expect driver.press("1{merge_small_into_medium}5as\r").contains("Saved to")
+  expect saved_stocks() == [0, first + second, third]
+  expect driver.press("1{merge_small_into_medium}5as\r").contains("Saved to")
+  expect driver.press("q").contains("TEE Tee 1 {first + second + third}")
 }
 
 test "any figures that can be added up are read, and no save changes their total" (

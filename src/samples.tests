@@ -49,16 +49,19 @@ pub fn three_sizes() -> Product {
   ])
 }
 
-// TEE-001 to TEE-006 are S, M and XXL, each in Red and then Black. TEE-001 has 5, and TEE-003
-// has 8.
-pub fn six_tees() -> Product {
-  unstocked = saved_after(Product.blank("TEE"), [
+// TEE-001 to TEE-006 are S, M and XXL, each in Red and then Black. The ids above aren't its own.
+pub fn unstocked_six_tees() -> Product {
+  saved_after(Product.blank("TEE"), [
     :rename_product("Tee"),
     :add_option("Size", ["S", "M", "XXL"], 0),
     :add_option("Color", ["Red", "Black"], 0),
     :add_rule(Rule { values: [], price: 20 }),
   ])
-  saved_after(unstocked, [:count_stock(0, 5), :count_stock(2, 8)])
+}
+
+// The same, with 5 of TEE-001 and 8 of TEE-003.
+pub fn six_tees() -> Product {
+  saved_after(unstocked_six_tees(), [:count_stock(0, 5), :count_stock(2, 8)])
 }
 
 // Returns the product after another program has changed one variant's figure, if that's on sale.

@@ -6,29 +6,19 @@ import ./driver {
 }
 import ./editor { Editor }
 import ./pricing { Money, Rule }
-import ./samples { edited, restocked, saved_after, stocks, summary, surcharge }
+import ./samples { edited, restocked, saved_after, stocks, summary, surcharge, unstocked_six_tees }
 
 with Fs, Disk, FileInfo, FileControl = FakeDisk.new()
 
 // The keys that choose a value in a new rule or surcharge.
-const small = right
-const medium = right.repeat(2)
-const xxl = left
-const black = "{down}{left}"
-
-// TEE-001 to TEE-006 are S, M and XXL, each in Red and then Black.
-fn plain_tee() -> Product {
-  saved_after(Product.blank("TEE"), [
-    :rename_product("Tee"),
-    :add_option("Size", ["S", "M", "XXL"], 0),
-    :add_option("Color", ["Red", "Black"], 0),
-    :add_rule(Rule { values: [], price: 20 }),
-  ])
-}
+const pick_small = right
+const pick_medium = right.repeat(2)
+const pick_xxl = left
+const pick_black = "{down}{left}"
 
 // XXL is 4.00 more, and Black is 2.00 more.
-fn tee() -> Product {
-  saved_after(plain_tee(), [surcharge([3], 4), surcharge([5], 2)])
+fn surcharged_tees() -> Product {
+  saved_after(unstocked_six_tees(), [surcharge([3], 4), surcharge([5], 2)])
 }
 
 fn prices(product: Product) -> Text {
@@ -38,15 +28,15 @@ fn prices(product: Product) -> Text {
 }
 
 test "surcharges are entered, saved as totals, and follow a new base price" {
-  var driver = Driver.editing(plain_tee())
-  screen = driver.press("3+{xxl}\r+4\r+{black}\r+2\r")
+  var driver = Driver.editing(unstocked_six_tees())
+  screen = driver.press("3+{pick_xxl}\r+4\r+{pick_black}\r+2\r")
   expect screen.contains("""
     Every variant 20.00 prices 6 variants
     Size XXL +4.00 surcharge on 2 variants
     Color Black +2.00 surcharge on 3 variants
     """)
   expect not screen.contains("to settle")
-  expect driver.press("ss\r").contains("Saved to") and saved_products() == [tee()]
+  expect driver.press("ss\r").contains("Saved to") and saved_products() == [surcharged_tees()]
   expect prices(saved_products()[0]) == "20.00 22.00 20.00 22.00 24.00 26.00"
 
   var restarted = Driver.new()
@@ -54,17 +44,17 @@ test "surcharges are entered, saved as totals, and follow a new base price" {
 }
 
 test "an own price gets no surcharge, and a more specific rule does" {
-  var driver = Driver.editing(tee())
+  var driver = Driver.editing(surcharged_tees())
   expect driver.press("{go_to(4, 5)}p25\r").contains("TEE-006 XXL / Black 25.00")
   expect driver.press("3")
     .contains("+4.00 surcharge on 1 variant\nColor Black +2.00 surcharge on 2 variants")
-  expect driver.press("a{medium}{black}\r30\r4").contains("TEE-004 M / Black 32.00")
+  expect driver.press("a{pick_medium}{pick_black}\r30\r4").contains("TEE-004 M / Black 32.00")
   expect driver.press("p{clear}\r").contains("TEE-006 XXL / Black 26.00")
 }
 
 test "a total of 0.00 is fine, and one below 0 has to be settled" {
-  var driver = Driver.editing(tee())
-  screen = driver.press("3+{small}\r-22\r")
+  var driver = Driver.editing(surcharged_tees())
+  screen = driver.press("3+{pick_small}\r-22\r")
   expect screen.contains("Size S -22.00 surcharge on 2 variants")
     and screen.contains(" 1 to settle")
   expect screen.contains("Every variant 20.00 prices 6 variants")
@@ -74,16 +64,16 @@ test "a total of 0.00 is fine, and one below 0 has to be settled" {
     "Its total is below 0. Priced by the rule for Every variant. That's 20.00, with -22.00 for Size S."
   )
   expect driver.press("s\r").contains("Not saved: 1 still to settle.")
-  expect saved_products() == [tee()]
+  expect saved_products() == [surcharged_tees()]
   expect driver.press("p5\rs\r").contains("Saved to")
   expect prices(saved_products()[0]) == "5.00 0.00 20.00 22.00 24.00 26.00"
 }
 
 test "surcharges don't settle a tie, or price a variant that has no rule" {
-  var driver = Driver.editing(tee())
+  var driver = Driver.editing(surcharged_tees())
   expect driver.press("3d").contains("Size XXL +4.00 surcharge on 2 variants")
   expect driver.press("4").count(" no price ") == 6
-  expect driver.press("3a{small}\r18\ra{black}\r19\r4").contains("""
+  expect driver.press("3a{pick_small}\r18\ra{pick_black}\r19\r4").contains("""
     TEE-001 S / Red 18.00 0
     TEE-002 S / Black tied 0
     TEE-003 M / Red no price 0
@@ -94,7 +84,7 @@ test "surcharges don't settle a tie, or price a variant that has no rule" {
 }
 
 test "a merge removes a surcharge, and the others cover a new option" {
-  var driver = Driver.editing(tee())
+  var driver = Driver.editing(surcharged_tees())
   expect driver.press("{go_to(1, 7)}m\r").contains("That also removed 1 surcharge.")
   expect prices(driver.published()) == "20.00 retired 20.00 retired 24.00 retired"
   screen = driver.press("uoMaterial\rCotton, Organic\r\r3+{down}{down}{left}\r+5\r5")
@@ -103,8 +93,8 @@ test "a merge removes a surcharge, and the others cover a new option" {
 }
 
 test "deleting an option adds up the surcharges that come to have the same values" {
-  var driver = Driver.editing(tee())
-  expect driver.press("3+{xxl}{black}\r+1.50\r4").contains("TEE-006 XXL / Black 27.50")
+  var driver = Driver.editing(surcharged_tees())
+  expect driver.press("3+{pick_xxl}{pick_black}\r+1.50\r4").contains("TEE-006 XXL / Black 27.50")
   expect not driver.press("{go_to(1, 5)}d{down}\r").contains("removed")
   expect driver.press("3").contains("""
     Every variant 20.00 prices 3 variants
@@ -116,43 +106,44 @@ test "deleting an option adds up the surcharges that come to have the same value
 }
 
 test "an amount may have a sign" {
-  var driver = Driver.editing(tee())
+  var driver = Driver.editing(surcharged_tees())
   (typed, shown) = each(("4", "+4.00"), ("+4", "+4.00"), ("-1.5", "-1.50"), ("-0", "+0.00"))
   expect driver.press("3+\r{typed}\r").contains("Every variant {shown} surcharge on 6 variants")
 }
 
 test "anything else is refused as an amount" {
-  var driver = Driver.editing(tee())
+  var driver = Driver.editing(surcharged_tees())
   typed = each("4%", "2e4", "1.005", "+-1", "", " ", "92233720368547758.08")
   expect driver.press("3+\r{typed}\r").contains("Type an amount")
   expect not driver.press(escape).contains("not saved")
 }
 
 test "a second surcharge for the same values is refused" {
-  var driver = Driver.editing(tee())
-  keys = each("3+{black}\r", "{go_to(3, 1)}\r{right}{black}\r")
+  var driver = Driver.editing(surcharged_tees())
+  keys = each("3+{pick_black}\r", "{go_to(3, 1)}\r{right}{pick_black}\r")
   expect driver.press(keys).contains("There's already a surcharge for exactly those values.")
   expect not driver.press(escape).contains("not saved")
 }
 
 test "a surcharge is changed and deleted, and both can be undone" {
-  var driver = Driver.editing(tee())
+  var driver = Driver.editing(surcharged_tees())
   expect driver.press("{go_to(3, 2)}\r\r{clear}3\r").contains("Color Black +3.00")
-  expect driver.press("\r{small}\r\r").contains("Size S + Color Black +3.00 surcharge on 1 variant")
+  expect driver.press("\r{pick_small}\r\r")
+    .contains("Size S + Color Black +3.00 surcharge on 1 variant")
   expect not driver.press("d").contains("Black")
   expect prices(driver.published()) == "20.00 20.00 20.00 20.00 24.00 24.00"
-  expect not driver.press("uuu").contains("not saved") and driver.published() == tee()
+  expect not driver.press("uuu").contains("not saved") and driver.published() == surcharged_tees()
 }
 
 test "a surcharge outlasts a change of stock, and refuses a colleague's older draft" {
-  var first = Driver.editing(tee())
+  var first = Driver.editing(surcharged_tees())
   first.press("{go_to(3, 2)}\r\r{clear}+3\r")
-  write_catalog([restocked(tee(), 1, 7)])
+  write_catalog([restocked(surcharged_tees(), 1, 7)])
   var second = Driver.new()
   second.press("\rr{clear}Vest\r")
 
   expect first.press("ss\r").contains("the stock in the file has changed")
-  expect saved_products() == [restocked(tee(), 1, 7)]
+  expect saved_products() == [restocked(surcharged_tees(), 1, 7)]
   expect first.press("s\r").contains("Saved to")
   saved = saved_products()[0]
   expect summary(saved)[1] == "TEE-002 S / Black 23.00" and stocks(saved)[1] == 7
@@ -162,15 +153,15 @@ test "a surcharge outlasts a change of stock, and refuses a colleague's older dr
 }
 
 test "a colleague's surcharge refuses a save even if it changed no price" {
-  var driver = Driver.editing(tee())
-  theirs = restocked(saved_after(tee(), [surcharge([], 0)]), 1, each(0, 7))
+  var driver = Driver.editing(surcharged_tees())
+  theirs = restocked(saved_after(surcharged_tees(), [surcharge([], 0)]), 1, each(0, 7))
   write_catalog([theirs])
   expect driver.press("r{clear}Vest\rss\r").contains("Somebody else has changed this product")
   expect saved_products() == [theirs]
 }
 
 test "a variant's price is explained by its rule, and then each surcharge" {
-  var driver = Driver.editing(tee())
+  var driver = Driver.editing(surcharged_tees())
   page = each(4, 5)
   expect one_line(driver.press(go_to(page, 0))).contains("for Every variant. That's 20.00. ")
   expect one_line(driver.press(go_to(page, 5)))
@@ -179,19 +170,19 @@ test "a variant's price is explained by its rule, and then each surcharge" {
 }
 
 test "a total that's too large to hold is a problem, and says so" {
-  var driver = Driver.editing(tee())
-  expect driver.press("3+{small}\r92233720368547738.07\r4")
+  var driver = Driver.editing(surcharged_tees())
+  expect driver.press("3+{pick_small}\r92233720368547738.07\r4")
     .contains("TEE-001 S / Red 92233720368547758.07 0\nTEE-002 S / Black too large 0")
   screen = driver.press("ss\r")
   expect screen.contains("Its total is too large to hold.") and screen.contains("1 still to settle")
 }
 
 type OptionCount = Size where 1 <= it <= 6
-type Words = Size where it <= 3
+type ExtraWords = Size where it <= 3
 
 test "an explanation accounts for every surcharge, however many there are" (
   options: OptionCount,
-  words: Words,
+  words: ExtraWords,
   cents: Int,
 ) {
   // There's one variant, and a surcharge for each set of its values.
@@ -206,7 +197,7 @@ test "an explanation accounts for every surcharge, however many there are" (
     draft.apply(surcharge(values, Money.units(cents)))
   }
 
-  var driver = Driver.editing(tee())
+  var driver = Driver.editing(surcharged_tees())
   driver.app.editor = Editor.new(draft)
   screen = one_line(driver.press(each("4", "5")))
   sign = if cents < 0 { "" } else { "+" }
@@ -227,8 +218,8 @@ test "an explanation accounts for every surcharge, however many there are" (
 }
 
 test "a rule's price or an own price that begins with + is refused" {
-  var driver = Driver.editing(tee())
-  open = each("3a{xxl}\r", "3\r\r", "4p", "5p")
+  var driver = Driver.editing(surcharged_tees())
+  open = each("3a{pick_xxl}\r", "3\r\r", "4p", "5p")
   expect driver.press("{open}{clear}{each("+4", " +4")}\r").contains("For a surcharge, press +")
-  expect driver.published() == tee()
+  expect driver.published() == surcharged_tees()
 }
