@@ -1,15 +1,11 @@
 // Typing +12 for a variant's stock books a delivery, which adds to its figure.
 import system { FakeDisk }
-import ./catalog { Product }
-import ./driver { Driver, clear, down, escape, file, restock, saved_products, saved_stocks }
-import ./samples { restocked, six_tees, summary }
+import ./driver { Driver, clear, down, escape, restock, saved_products }
+import ./samples { owing_tees, restocked, summary }
 
 with Fs, Disk, FileInfo, FileControl = FakeDisk.new()
 
 const asks_to_discard = "Discard your changes?"
-
-// The six tees, of which TEE-004 owes 4.
-fn owing_tees() -> Product { restocked(six_tees(), 3, -4) }
 
 fn shows(screen: Str, row: Str, delivered: Int?) -> Bool {
   units = delivered else return screen.lines().has(row) and not screen.contains("deliver")
@@ -147,64 +143,4 @@ test "two people who each book 12 add 24" {
   expect first.stocks_after_saving() == [17, 0, 8, -4, 0, 0]
   expect shows(second.save(), "continues TEE-001 S / Red 20.00 17 → 29", 12)
   expect second.stocks_after_saving() == [29, 0, 8, -4, 0, 0]
-}
-
-// Returns an editor whose save of two deliveries reached the file, but then failed to sync.
-fn after_failed_sync() -> Driver {
-  var driver = Driver.editing(owing_tees())
-  driver.enter_stock(0, "+12")
-  driver.enter_stock(3, "+3")
-  Fs.syncs_before_failure = 1
-  screen = driver.save()
-  Fs.syncs_before_failure = none
-  expect screen.contains("The save is in the file") and screen.contains("against the shelf")
-  expect saved_stocks() == [17, 0, 8, -1, 0, 0]
-  driver
-}
-
-test "a failed save that reached the file is repeated, and adds nothing twice" {
-  var driver = after_failed_sync()
-  driver.press("u")
-  expect driver.stocks_after_saving() == [17, 0, 8, -1, 0, 0]
-}
-
-test "nor is anything added twice after another delivery and a sale" {
-  var driver = after_failed_sync()
-  driver.enter_stock(0, "+1")
-  restock(3, -2)
-  expect driver.save().lines().has("continues TEE-004 M / Black 20.00 -2")
-  expect driver.stocks_after_saving() == [18, 0, 8, -2, 0, 0]
-}
-
-test "a failed save that left the file as it was leaves a delivery as it was" {
-  var driver = Driver.editing(owing_tees())
-  driver.enter_stock(0, "+12")
-  room = Fs.free_bytes
-  if each(true, false) { Fs.free_bytes = 0 } else { Fs.denied = [file] }
-  screen = driver.save()
-  expect screen.contains("Not saved")
-    and shows(screen, "continues TEE-001 S / Red 20.00 5 → 17", 12)
-
-  Fs.free_bytes = room
-  Fs.denied = []
-  sold = each(3, 17)
-  restock(0, sold)
-  driver.press("s\r")
-  expect driver.stocks_after_saving() == [sold + 12, 0, 8, -4, 0, 0]
-}
-
-test "wherever the disk fails in a save, saving again adds the delivery once" {
-  var driver = Driver.editing(owing_tees())
-  driver.enter_stock(0, "+12")
-  if each(true, false) {
-    Disk.power_loss_after = each(0..12)
-    driver.save()
-    Disk.restart(each(0..4))
-  } else {
-    Fs.failing_calls = [each(0..40)]
-    driver.save()
-    Fs.failing_calls = []
-  }
-
-  expect driver.stocks_after_saving() == [17, 0, 8, -4, 0, 0]
 }

@@ -1,4 +1,5 @@
-// A save that fails while writing may be in the file all the same.
+// Saves that meet a disk error or a damaged file. One that fails while writing may be in the file
+// all the same.
 import io
 import system { At, FakeDisk }
 import ./catalog { Catalog, Product }
@@ -7,7 +8,7 @@ import ./driver {
   Driver, clear, down, elsewhere, escape, file, home, one_line, restock, saved_products,
   saved_stocks, write_catalog,
 }
-import ./samples { restocked, six_tees, stocks, summary }
+import ./samples { owing_tees, restocked, six_tees, stocked_tee, stocks, summary }
 
 with Fs, Disk, FileInfo, FileControl = FakeDisk.new()
 
@@ -87,6 +88,50 @@ fn denies_saving(screen: Str) -> Bool {
   screen.lower_ascii().contains("not saved") or screen.contains("haven't been saved")
 }
 
+test "after a full disk, the draft can still be saved" {
+  var driver = Driver.editing(stocked_tee())
+  room = Fs.free_bytes
+  Fs.free_bytes = 0
+  expect driver.press("r{clear}Vest\rss\r").contains("Not saved")
+  expect saved_products() == [stocked_tee()]
+  Fs.free_bytes = room
+  expect driver.press("s\r").contains("Saved to") and saved_products()[0].form.name == "Vest"
+}
+
+test "a file that's damaged during an edit is left alone, and the draft is saved once it's mended" {
+  var driver = Driver.editing(stocked_tee())
+  io.save(file, "oops")
+  expect driver.press("r{clear}Vest\rss\r").contains("Not saved, since the file is damaged")
+  expect io.read_text(file) == "oops"
+  write_catalog([stocked_tee()])
+  expect driver.press("s\r").contains("Saved to") and saved_products()[0].form.name == "Vest"
+}
+
+test "a delivery that a full disk kept out of the file is saved once there's room" {
+  var driver = Driver.editing(six_tees())
+  driver.press("4c+12\r")
+  expect driver.save_to_full_disk().contains("Not saved")
+  expect driver.save().contains("Saved to") and saved_stocks()[0] == 17
+}
+
+test "a failed save that left the file as it was leaves a delivery as it was" {
+  var driver = Driver.editing(owing_tees())
+  driver.enter_stock(0, "+12")
+  room = Fs.free_bytes
+  if each(true, false) { Fs.free_bytes = 0 } else { Fs.denied = [file] }
+  screen = driver.save()
+  expect screen.contains("Not saved")
+  expect screen.lines().has("continues TEE-001 S / Red 20.00 5 → 17")
+  expect screen.lines().has("12 delivered since it was last counted or saved.")
+
+  Fs.free_bytes = room
+  Fs.denied = []
+  sold = each(3, 17)
+  restock(0, sold)
+  driver.press("s\r")
+  expect driver.stocks_after_saving() == [sold + 12, 0, 8, -4, 0, 0]
+}
+
 test "a save that's in the file is said to be, and the editor carries on from it" {
   var driver = Driver.editing(six_tees())
   driver.press("4{down}x")
@@ -109,6 +154,31 @@ test "a new product that's in the file isn't taken for somebody else's" {
   expect saved_products().map(product => summary(product)) == [["MUG-001 Mug 6.00"]]
 }
 
+// Returns an editor whose save of two deliveries reached the file, but then failed to sync.
+fn after_failed_sync() -> Driver {
+  var driver = Driver.editing(owing_tees())
+  driver.enter_stock(0, "+12")
+  driver.enter_stock(3, "+3")
+  screen = driver.save_with_late_error()
+  expect screen.contains(in_the_file) and screen.contains(check_the_shelf)
+  expect saved_stocks() == [17, 0, 8, -1, 0, 0]
+  driver
+}
+
+test "deliveries that were saved despite an error can't be undone, and aren't added again" {
+  var driver = after_failed_sync()
+  driver.press("u")
+  expect driver.stocks_after_saving() == [17, 0, 8, -1, 0, 0]
+}
+
+test "deliveries that were saved despite an error aren't added again after another one and a sale" {
+  var driver = after_failed_sync()
+  driver.enter_stock(0, "+1")
+  restock(3, -2)
+  expect driver.save().lines().has("continues TEE-004 M / Black 20.00 -2")
+  expect driver.stocks_after_saving() == [18, 0, 8, -2, 0, 0]
+}
+
 test "a new product that may be in the file isn't offered another prefix" {
   var driver = Driver.new()
   driver.press(describe_mug)
@@ -118,13 +188,6 @@ test "a new product that may be in the file isn't offered another prefix" {
   expect screen.contains("Close it and look") and not screen.contains("Choose another")
   expect driver.press("y").contains("MUG Mug 1 0")
   expect saved_products().map(product => summary(product)) == [["MUG-001 Mug 5.00"]]
-}
-
-test "a delivery that a full disk kept out of the file is saved once there's room" {
-  var driver = Driver.editing(six_tees())
-  driver.press("4c+12\r")
-  expect driver.save_to_full_disk().contains("Not saved")
-  expect driver.save().contains("Saved to") and saved_stocks()[0] == 17
 }
 
 test "after a sale during a failed write, deliveries are to be checked against the shelf" {
@@ -187,6 +250,22 @@ test "a new product that's closed while its save is in doubt is listed, and keep
   driver.save_with_late_error(:unreadable)
   expect driver.press("qy").contains("MUG Mug 1 0")
   expect driver.press("nMug\r\r").contains("Another product's codes begin with MUG.")
+}
+
+test "wherever the disk fails in a save, saving again adds the delivery once" {
+  var driver = Driver.editing(owing_tees())
+  driver.enter_stock(0, "+12")
+  if each(true, false) {
+    Disk.power_loss_after = each(0..12)
+    driver.save()
+    Disk.restart(each(0..4))
+  } else {
+    Fs.failing_calls = [each(0..40)]
+    driver.save()
+    Fs.failing_calls = []
+  }
+
+  expect driver.stocks_after_saving() == [17, 0, 8, -4, 0, 0]
 }
 
 // These keys start at the list of products, and leave something to save.

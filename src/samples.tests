@@ -64,6 +64,9 @@ pub fn six_tees() -> Product {
   saved_after(unstocked_six_tees(), [:count_stock(0, 5), :count_stock(2, 8)])
 }
 
+// The same again, but TEE-004 owes 4.
+pub fn owing_tees() -> Product { restocked(six_tees(), 3, -4) }
+
 // Returns the product after another program has changed one variant's figure, if that's on sale.
 pub fn restocked(take product: Product, position: Size, units: Stock) -> Product {
   if edit product.variants[position].status is :on_sale(listing) { listing.stock = units }

@@ -68,25 +68,6 @@ test "a save waits for the stock to be settled, and then can't be undone" {
   expect saved_stocks() == [0, 0, 12, 1] and driver.published() == saved_products()[0]
 }
 
-test "after a full disk, the draft can still be saved" {
-  var driver = Driver.editing(stocked_tee())
-  room = Fs.free_bytes
-  Fs.free_bytes = 0
-  expect driver.press("r{clear}Vest\rss\r").contains("Not saved")
-  expect saved_products() == [stocked_tee()]
-  Fs.free_bytes = room
-  expect driver.press("s\r").contains("Saved to") and saved_products()[0].form.name == "Vest"
-}
-
-test "a file that's damaged during an edit is left alone, and the draft is saved once it's mended" {
-  var driver = Driver.editing(stocked_tee())
-  io.save(file, "oops")
-  expect driver.press("r{clear}Vest\rss\r").contains("Not saved, since the file is damaged")
-  expect io.read_text(file) == "oops"
-  write_catalog([stocked_tee()])
-  expect driver.press("s\r").contains("Saved to") and saved_products()[0].form.name == "Vest"
-}
-
 test "the second of two people to save a product is told, and overwrites nothing" {
   var first = Driver.editing(stocked_tee()), second = Driver.editing(stocked_tee())
   first.press("{down}aL\rss\r")
