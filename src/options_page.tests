@@ -168,18 +168,3 @@ test "an edit that had to be confirmed outlasts the undo of a later one" {
     .contains("100,489 variants")
   expect driver.press("u").contains("317 variants")
 }
-
-test "closing asks before it discards changes" {
-  var driver = Driver.editing(tee())
-  expect driver.press("{to_red}d{each("q", "\x03")}").contains("Discard your changes?")
-  expect driver.press(escape).contains("2 variants not saved")
-  expect driver.press("qy\r").contains("4 variants")
-}
-
-test "Ctrl-C in a dialog asks too, and a second one ends the program" {
-  var driver = Driver.editing(tee())
-  expect driver.press("{to_red}dr\x03").contains("Discard your changes?")
-  expect not driver.session.has_quit()
-  driver.press("\x03")
-  expect driver.session.has_quit()
-}

@@ -2,13 +2,23 @@
 import io
 import system { FakeDisk }
 import extra/tui { Event }
-import ./driver { Driver, down, escape, file, left, saved_products, write_catalog }
-import ./samples { restocked, saved_after, summary, three_sizes }
+import ./driver { Driver, down, escape, file, left, saved_products, saved_stocks, write_catalog }
+import ./samples { restocked, saved_after, stocked_tee, summary, three_sizes }
 
 with Fs, Disk, FileInfo, FileControl = FakeDisk.new()
 
 const question = "Save this product?"
 const delete_large = "{down.repeat(4)}d"
+
+test "the file is written only from the review page" {
+  var driver = Driver.new()
+  expect driver.press("nCap\r\roSize\rS, M\r3a\r9\rs").contains("appears CAP-002 M 9.00 0")
+  expect not io.exists(file)
+  screen = driver.press("s\r")
+  expect screen.contains("Saved to catalog.json.") and not screen.contains("not saved")
+  expect saved_products().map(product => summary(product)) == [["CAP-001 S 9.00", "CAP-002 M 9.00"]]
+  expect driver.press("q").contains("CAP Cap 2 0")
+}
 
 test "s asks whether to save, and only Enter does" {
   var driver = Driver.editing(three_sizes())
@@ -36,6 +46,15 @@ test "with a problem to settle, s refuses and doesn't ask" {
   var driver = Driver.editing(three_sizes())
   screen = driver.press("3dsss")
   expect screen.contains("Not saved: 3 still to settle.") and not screen.contains(question)
+}
+
+test "a save waits for the stock to be settled, and then can't be undone" {
+  var driver = Driver.editing(stocked_tee())
+  expect driver.press("{down}{down}dss").contains("Not saved: 1 still to settle.")
+  expect saved_products() == [stocked_tee()]
+  expect driver.press("m\rs\ru6")
+    .contains("TEE-001 S / Red 5 moved to TEE-003\nTEE-002 S / Blue none")
+  expect saved_stocks() == [0, 0, 12, 1] and driver.published() == saved_products()[0]
 }
 
 test "after a refusal, saving again takes s and Enter" {
