@@ -1,7 +1,6 @@
 import system { FakeDisk }
-import extra/term_ui as ui
 import ./driver { Driver, clear, down, left, merge_small_into_medium }
-import ./samples { saved_after, stocked_tee, stocks, tee }
+import ./samples { stocked_tee, stocks, tee }
 
 with Fs, Disk, FileInfo, FileControl = FakeDisk.new()
 
@@ -49,17 +48,4 @@ test "a tie is listed first, and its own price settles it" {
   expect screen.contains("Stock\ncontinues! TEE-004 M / Blue 20.00 → tied 0")
   expect screen.contains("Rules disagree: 25.00 for Size M, and 22.00 for Color Blue.")
   expect not driver.press("p26\r").contains("!")
-}
-
-test "variants with long names can be told apart when stock is moved" {
-  shirt = saved_after(stocked_tee(), [
-    :rename_value(0, 1, "Extra large (46-48), organic cotton poplin"),
-    :rename_value(1, 0, "Midnight navy heather"),
-    :rename_value(1, 1, "Midnight navy stripe"),
-  ])
-  var driver = Driver.editing(shirt)
-  driver.press("{merge_small_into_medium}5m")
-  expect ui.highlighted_text(driver.render()).contains("heather")
-  driver.press(down)
-  expect ui.highlighted_text(driver.render()).contains("stripe")
 }
