@@ -13,14 +13,30 @@ const indent = "  "
 // The space that a table has for its rows. On a tiny screen it may be below 0.
 data Room { width: Int, height: Int }
 
-// The names are in the one column that fills, and the others fit or are fixed. Returns the row
-// that's selected.
-pub fn show(
+// A column beside the names. Unless it has a width, it's as wide as its widest cell.
+pub data Column<Row> {
+  title: Text,
+  cell: fn(Row) -> Run,
+  width: Size? = none,
+  align: ui.Align = :left,
+}
+
+// The names get the room that the other columns leave.
+pub data Names<Row> { title: Text, cell: fn(Row) -> Run }
+
+pub data Columns<Row> {
+  before: List<Column<Row>> = [],
+  names: Names<Row>,
+  after: List<Column<Row>>,
+}
+
+// Returns the row that's selected.
+pub fn show<Row>(
   id: Str,
-  columns: [ui.TableColumn],
+  columns: Columns<Row>,
   count: Size,
   selected: Size,
-  cell: fn(Size, Size) -> Run,
+  row_at: fn(Size) -> Row,
 ) -> Size {
   claim result < count or result == 0
 
@@ -30,13 +46,13 @@ pub fn show(
 
     // A list may be very long, so only the rows that could be on the screen are measured.
     first = max(chosen - full_height, 0)
-    near: List<Size> = List.filled_by(min(chosen + full_height, count) - first, row => first + row)
-    chosen = match side_by_side(columns, near, room, cell) {
+    near = List.filled_by(min(chosen + full_height, count) - first, row => row_at(first + row))
+    chosen = match side_by_side(columns, near, room) {
       some(sized) => ui.table_list(id, sized, count, chosen, (row, at) => {
-        run = cell(row, at)
-        ui.text(run.text, style: run.style, align: columns[at].align)
+        run = columns.cell(row_at(row), at)
+        ui.text(run.text, style: run.style, align: sized[at].align)
       })
-      none => show_stacked(id, columns, count, chosen, room, cell)
+      none => show_stacked(id, columns, count, chosen, room, row_at)
     }
   })
 
@@ -44,22 +60,22 @@ pub fn show(
 }
 
 // Like `show`, with an explanation of the selected row below, which can't crowd the table out.
-pub fn show_explained(
+pub fn show_explained<Row>(
   id: Str,
-  columns: [ui.TableColumn],
+  columns: Columns<Row>,
   count: Size,
   selected: Size,
-  cell: fn(Size, Size) -> Run,
-  explanation: fn(Size) -> Text,
+  row_at: fn(Size) -> Row,
+  explanation: fn(Row) -> Text,
 ) -> Size {
   claim result < count or result == 0
 
   var chosen = within_list(selected, count)
   ui.with_size((_, height) => {
-    chosen = show(id, columns, count, selected, cell)
+    chosen = show(id, columns, count, selected, row_at)
     if count == 0 { return }
     room = max(height - least_table_height, 0)
-    ui.column(height: :at_most(room), () => ui.text(explanation(chosen), style: muted))
+    ui.column(height: :at_most(room), () => ui.text(explanation(row_at(chosen)), style: muted))
   })
 
   chosen
@@ -68,30 +84,34 @@ pub fn show_explained(
 // An edit may have shortened the list, and `ui.with_size` draws nothing until it knows its size.
 fn within_list(selected: Size, count: Size) -> Size { min(selected, max(count - 1, 0)) }
 
-fn name_column(columns: [ui.TableColumn]) -> Size {
-  columns.find_where(column => column.width is :fill) else panic("one column fills")
+// The columns are counted from the left, as `side_by_side` lists them.
+fn Columns.cell(self, row: Row, at: Size) -> Run {
+  if at < @before.size { return @before[at].cell(row) }
+  if at == @before.size { @names.cell(row) } else { @after[at - @before.size - 1].cell(row) }
 }
 
 // Returns the columns with their widths fixed for these rows, if that leaves the names enough room.
-fn side_by_side(
-  columns: [ui.TableColumn],
-  rows: [Size],
-  room: Room,
-  cell: fn(Size, Size) -> Run,
-) -> List<ui.TableColumn>? {
-  var sized = copy columns, spare = room.width
-  for at, edit column in sized {
-    if column.width is :fit {
-      widest = rows.map(row => tui.display_width(cell(row, at).text)).max() else 0
-      column.width = :fixed(max(widest, tui.display_width(column.title)))
-    }
-
-    if column.width is :fixed(width) { spare -= width + 1 }  // A space follows it.
-  }
+fn side_by_side<Row>(columns: Columns<Row>, rows: [Row], room: Room) -> List<ui.TableColumn>? {
+  var spare = room.width, sized = List<ui.TableColumn>()
+  for column in columns.before { sized.push(column.sized_for(rows, edit spare)) }
+  sized.push(ui.TableColumn { title: columns.names.title, width: :fill })
+  for column in columns.after { sized.push(column.sized_for(rows, edit spare)) }
 
   if spare < least_name_width { return none }
-  has_room = rows.all(row => fits(cell(row, name_column(columns)), spare, room.height))
+  has_room = rows.all(row => fits(columns.names.cell(row), spare, room.height))
   if has_room { sized } else { none }
+}
+
+// Takes the column's width out of `spare`, along with the space that follows it.
+fn Column.sized_for(self, rows: [Row], edit spare: Int) -> ui.TableColumn {
+  width = @width else @widest(rows)
+  spare -= width + 1
+  ui.TableColumn { title: @title, width: :fixed(width), align: @align }
+}
+
+fn Column.widest(self, rows: [Row]) -> Size {
+  widest_cell = rows.map(row => tui.display_width(@cell(row).text)).max() else 0
+  max(widest_cell, tui.display_width(@title))
 }
 
 // Returns whether the name can wrap in this space with no word split.
@@ -103,17 +123,17 @@ fn fits(name: Run, width: Size, height: Int) -> Bool {
     and tui.wrap([name], width).size <= height
 }
 
-fn show_stacked(
+fn show_stacked<Row>(
   id: Str,
-  columns: [ui.TableColumn],
+  columns: Columns<Row>,
   count: Size,
   selected: Size,
   room: Room,
-  cell: fn(Size, Size) -> Run,
+  row_at: fn(Size) -> Row,
 ) -> Size {
   has_focus = ui.has_focus(id)
-  ui.table_list(id, [columns[name_column(columns)]], count, selected, (row, _) => {
-    lines = stacked(columns, List.filled_by(columns.size, at => cell(row, at)), room.width)
+  ui.table_list(id, [ui.TableColumn { title: columns.names.title }], count, selected, (row, _) => {
+    lines = stacked(columns, row_at(row), room.width)
     ui.column(() => if row == selected and has_focus and lines.size > room.height {
       scroll_through(lines, room.height)
     } else {
@@ -124,18 +144,20 @@ fn show_stacked(
 
 // The cells before the name come first. Under them goes the name, and then the other cells, each
 // with its column's title.
-fn stacked(columns: [ui.TableColumn], cells: [Run], width: Int) -> List<List<Run>> {
-  name_at = name_column(columns)
-  var before = List<Run>(), after = List<Run>()
-  for at, cell in cells {
-    if at < name_at { before.push(Run { ..cell, text: "{cell.text} " }) }
-    if at > name_at and not cell.text.is_empty() {
-      after.push(Run { ..cell, text: "{columns[at].title} {cell.text}  ".trim_start() })
-    }
-  }
+fn stacked<Row>(columns: Columns<Row>, row: Row, width: Int) -> List<List<Run>> {
+  before = columns.before.map(column => {
+    cell = column.cell(row)
+    Run { ..cell, text: "{cell.text} " }
+  })
+
+  after = columns.after.filter_map(column => {
+    cell = column.cell(row)
+    if cell.text.is_empty() { return none }
+    Run { ..cell, text: "{column.title} {cell.text}  ".trim_start() }
+  })
 
   var lines = List<List<Run>>()
-  for part in [before, [cells[name_at]], after] {
+  for part in [before, [columns.names.cell(row)], after] {
     if not part.is_empty() { lines.append(tui.wrap(part, max(width - indent.size, 1))) }
   }
 

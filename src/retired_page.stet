@@ -1,41 +1,39 @@
 // The page that lists the codes that earlier saves retired, and what became of their stock.
 import extra/term_ui as ui
 import extra/tui { Run }
-import ./catalog { Retirement }
+import ./catalog { Retirement, Variant }
 import ./editor { Editor }
-import ./name_table
+import ./name_table { Column, Columns, Names }
 import ./widgets { muted }
 
-const columns = [
-  ui.TableColumn { title: "Code", width: :fit },
-  ui.TableColumn { title: "Variant" },
-  ui.TableColumn { title: "Its stock", width: :fit },
-]
+data Row { variant: read Variant, retirement: read Retirement }
+
+const columns = Columns<Row> {
+  before: [Column { title: "Code", cell: code_cell }],
+  names: Names { title: "Variant", cell: name_cell },
+  after: [Column { title: "Its stock", cell: stock_cell }],
+}
 
 pub fn show(edit editor: Editor) {
   saved = editor.draft.saved
-  var rows = List<(Size, Retirement)>()
-  for position, variant in saved.variants {
-    if variant.status is :retired(retirement) { rows.push((position, retirement)) }
+  var rows = List<Row>()
+  for variant in saved.variants {
+    if variant.status is :retired(retirement) { rows.push(Row { variant, retirement }) }
   }
 
   ui.text(
     if rows.is_empty() { "No codes have retired." } else { "These codes won't be used again." },
     style: muted,
   )
-  selected = name_table.show("retired", columns, rows.size, editor.row(), (row, column) => {
-    (position, retirement) = rows[row]
-    text = match column {
-      0 => saved.variants[position].code
-      1 => saved.variants[position].description
-      else => stock_text(retirement)
-    }
-
-    Run { text }
-  })
-
+  selected = name_table.show("retired", columns, rows.size, editor.row(), row => rows[row])
   editor.select(selected)
 }
+
+fn code_cell(row: Row) -> Run { Run { text: row.variant.code } }
+
+fn name_cell(row: Row) -> Run { Run { text: row.variant.description } }
+
+fn stock_cell(row: Row) -> Run { Run { text: stock_text(row.retirement) } }
 
 fn stock_text(retirement: Retirement) -> Text {
   if retirement.moved is some(move) { return "{move.units} moved to {move.to}" }

@@ -4,18 +4,25 @@ import extra/tui { Run, Style }
 import ./dialog { ask_own_price, move_stock_menu }
 import ./draft { Draft }
 import ./editor { Editor }
-import ./name_table
+import ./name_table { Column, Columns, Names }
 import ./review { Disposal, Fate, Review }
 import ./widgets { alarm, strong, warning }
 import ./wording { delivered_line, price_source, price_text, totals_text }
 
-const columns = [
-  ui.TableColumn { title: "", width: :fixed(10) },
-  ui.TableColumn { title: "Code", width: :fit },
-  ui.TableColumn { title: "Variant" },
-  ui.TableColumn { title: "Price", width: :fit, align: :right },
-  ui.TableColumn { title: "Stock", width: :fit, align: :right },
-]
+// A variant, given by its position in the review.
+data Row { draft: read Draft, review: read Review, position: Size }
+
+const columns = Columns<Row> {
+  before: [
+    Column { title: "", cell: fate_cell, width: 10 },
+    Column { title: "Code", cell: code_cell },
+  ],
+  names: Names { title: "Variant", cell: name_cell },
+  after: [
+    Column { title: "Price", cell: price_cell, align: :right },
+    Column { title: "Stock", cell: stock_cell, align: :right },
+  ],
+}
 
 pub fn show(edit editor: Editor) {
   draft = editor.draft
@@ -27,12 +34,9 @@ pub fn show(edit editor: Editor) {
     columns,
     rows.size,
     editor.row(),
-    (row, column) => Run {
-      text: cell_text(draft.value, review.value, rows[row], column),
-      style: style_of(draft.value, review.value, rows[row]),
-    },
-    row => explanation(draft.value, review.fates[rows[row]], rows[row])
-      + delivered_line(draft.value, rows[row]),
+    row => Row { draft: draft.value, review: review.value, position: rows[row] },
+    row => explanation(row.draft, row.fate(), row.position)
+      + delivered_line(row.draft, row.position),
   )
 
   editor.select(selected)
@@ -65,26 +69,36 @@ fn totals(review: Review) {
   })
 }
 
-fn style_of(draft: Draft, review: Review, position: Size) -> Style {
-  fate = review.fates[position]
-  if fate.is_problem() { return alarm }
-  if draft.dropped_count(position) is not none { return warning }
-  match fate {
+fn Row.fate(self) -> read Fate { @review.fates[@position] }
+
+fn Row.style(self) -> Style {
+  if @fate().is_problem() { return alarm }
+  if @draft.dropped_count(@position) is not none { return warning }
+  match @fate() {
     :appears(_) => Style { color: :green }
     :retires(_) => warning
     :continues(_) | :already_retired => Style {}
   }
 }
 
-fn cell_text(draft: Draft, review: Review, position: Size, column: Size) -> Text {
-  fate = review.fates[position]
-  match column {
-    0 => if fate.is_problem() { "{verb(fate)}!" } else { verb(fate) }
-    1 => draft.saved.code_at(position)
-    2 => description(draft, fate, position)
-    3 => price_change(draft, fate, position)
-    else => stock_change(draft, review, position) + dropped_mark(draft, position)
-  }
+fn Row.styled(self, take text: Text) -> Run { Run { text, style: @style() } }
+
+fn fate_cell(row: Row) -> Run {
+  fate = row.fate()
+  row.styled(if fate.is_problem() { "{verb(fate)}!" } else { verb(fate) })
+}
+
+fn code_cell(row: Row) -> Run { row.styled(row.draft.saved.code_at(row.position)) }
+
+fn name_cell(row: Row) -> Run { row.styled(description(row.draft, row.fate(), row.position)) }
+
+fn price_cell(row: Row) -> Run {
+  row.styled(price_change(row.draft, row.fate(), row.position))
+}
+
+fn stock_cell(row: Row) -> Run {
+  change = stock_change(row.draft, row.review, row.position)
+  row.styled(change + dropped_mark(row.draft, row.position))
 }
 
 table verb(fate: Fate) -> Str {

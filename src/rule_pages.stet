@@ -5,17 +5,23 @@ import ./combination { ValueId, matches }
 import ./dialog { Purpose, pick_pattern }
 import ./draft { Edit }
 import ./editor { Editor }
-import ./name_table
+import ./form { Form }
+import ./name_table { Column, Columns, Names }
 import ./pricing { Rule, Surcharge }
 import ./review { Review }
 import ./widgets { alarm, muted }
 import ./wording { pattern_text, signed_text, variant_count }
 
-const price_columns = [
-  ui.TableColumn { title: "Applies to" },
-  ui.TableColumn { title: "Price", width: :fit, align: :right },
-  ui.TableColumn { title: "Effect", width: :fixed(30) },
-]
+type Entry = rule(Rule) | surcharge(Surcharge)
+data Row { form: read Form, review: read Review, entry: Entry }
+
+const price_columns = Columns<Row> {
+  names: Names { title: "Applies to", cell: pattern_cell },
+  after: [
+    Column { title: "Price", cell: price_cell, align: :right },
+    Column { title: "Effect", cell: effect_cell, width: 30 },
+  ],
+}
 
 pub fn show_exclusions(edit editor: Editor) {
   draft = editor.draft
@@ -59,12 +65,14 @@ pub fn show_prices(edit editor: Editor) {
 
   // The surcharges follow the rules, in one list.
   row_count = rules.size + surcharges.size
-  selected = name_table.show("prices", price_columns, row_count, editor.row(), (row, column) => {
-    if row < rules.size {
-      rule_cell(editor, rules[row], column)
+  selected = name_table.show("prices", price_columns, row_count, editor.row(), row => Row {
+    form: draft.form,
+    review: editor.review.value,
+    entry: if row < rules.size {
+      :rule(rules[row])
     } else {
-      surcharge_cell(editor, surcharges[row - rules.size], column)
-    }
+      :surcharge(surcharges[row - rules.size])
+    },
   })
 
   editor.select(selected)
@@ -93,31 +101,38 @@ fn entry_keys(edit editor: Editor, purpose: Purpose, values: [ValueId], removal:
   if ui.is_pressed(:char('d'), help: "delete") { editor.perform(removal) }
 }
 
-fn rule_cell(editor: Editor, rule: Rule, column: Size) -> Run {
-  match column {
-    0 => Run { text: pattern_text(editor.draft.form, rule.values) }
-    1 => Run { text: "{rule.price}" }
-    else => effect(editor.review.value, editor.draft.form.rules, rule)
+fn pattern_cell(row: Row) -> Run {
+  match row.entry {
+    :rule(rule) => Run { text: pattern_text(row.form, rule.values) }
+    :surcharge(surcharge) => Run { text: pattern_text(row.form, surcharge.values) }
   }
 }
 
-fn surcharge_cell(editor: Editor, surcharge: Surcharge, column: Size) -> Run {
-  match column {
-    0 => Run { text: pattern_text(editor.draft.form, surcharge.values) }
-    1 => Run { text: signed_text(surcharge.amount) }
-    else => {
-      matched = editor.review.fates.count(fate => {
-        offer = fate.offer() else return false
-        offer.pricing is not :own(_) and matches(surcharge.values, offer.values)
-      })
-
-      Run { text: "surcharge on {variant_count(matched)}", style: muted }
-    }
+fn price_cell(row: Row) -> Run {
+  match row.entry {
+    :rule(rule) => Run { text: "{rule.price}" }
+    :surcharge(surcharge) => Run { text: signed_text(surcharge.amount) }
   }
+}
+
+fn effect_cell(row: Row) -> Run {
+  match row.entry {
+    :rule(rule) => rule_effect(row.review, row.form.rules, rule)
+    :surcharge(surcharge) => surcharge_effect(row.review, surcharge)
+  }
+}
+
+fn surcharge_effect(review: Review, surcharge: Surcharge) -> Run {
+  matched = review.fates.count(fate => {
+    offer = fate.offer() else return false
+    offer.pricing is not :own(_) and matches(surcharge.values, offer.values)
+  })
+
+  Run { text: "surcharge on {variant_count(matched)}", style: muted }
 }
 
 // A ruling names just one or two rules, but every match that's as specific has the same say.
-fn effect(review: Review, rules: [Rule], rule: Rule) -> Run {
+fn rule_effect(review: Review, rules: [Rule], rule: Rule) -> Run {
   var priced = 0, tied = 0
   for fate in review.fates {
     offer = fate.offer() else continue

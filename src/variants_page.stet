@@ -4,18 +4,23 @@ import extra/tui { Run, Style }
 import ./dialog { ask, ask_own_price }
 import ./draft { Draft }
 import ./editor { Editor }
-import ./name_table
-import ./review { Review }
+import ./name_table { Column, Columns, Names }
+import ./review { Offer, Review }
 import ./widgets { alarm, muted }
 import ./wording { delivered_line, moved_in_text, price_source, price_text }
 
-const columns = [
-  ui.TableColumn { title: "Code", width: :fit },
-  ui.TableColumn { title: "Variant" },
-  ui.TableColumn { title: "Price", width: :fit, align: :right },
-  ui.TableColumn { title: "Stock", width: :fit, align: :right },
-  ui.TableColumn { title: "", width: :fixed(14) },
-]
+// A variant that will be on sale, given by its position in the review.
+data Row { draft: read Draft, review: read Review, position: Size }
+
+const columns = Columns<Row> {
+  before: [Column { title: "Code", cell: code_cell }],
+  names: Names { title: "Variant", cell: name_cell },
+  after: [
+    Column { title: "Price", cell: price_cell, align: :right },
+    Column { title: "Stock", cell: stock_cell, align: :right },
+    Column { title: "", cell: marks_cell, width: 14 },
+  ],
+}
 
 pub fn show(edit editor: Editor) {
   listed = editor.listed
@@ -29,11 +34,8 @@ pub fn show(edit editor: Editor) {
     columns,
     listed.size,
     editor.row(),
-    (row, column) => Run {
-      text: cell_text(editor, listed[row], column),
-      style: if editor.review.fates[listed[row]].is_problem() { alarm } else { Style {} },
-    },
-    row => explanation(editor.draft.value, editor.review.value, listed[row]),
+    row => Row { draft: editor.draft.value, review: editor.review.value, position: listed[row] },
+    row => explanation(row.draft, row.review, row.position),
   )
 
   editor.select(selected)
@@ -61,20 +63,27 @@ fn explanation(draft: Draft, review: Review, position: Size) -> Text {
   "{text}\n{moved}, so {review.stocks[position]} will be saved."
 }
 
-fn cell_text(editor: Editor, position: Size, column: Size) -> Text {
-  draft = editor.draft
-  offer = editor.review.offer_at(position)
-  is_new = position >= draft.holdings.size
-  match column {
-    0 => draft.saved.code_at(position)
-    1 => draft.form.describe(offer.values)
-    2 => price_text(offer)
-    3 => if is_new { "-" } else { "{draft.holdings[position].stock}" }
-    else => {
-      var marks = List<Str>()
-      if is_new { marks.push("new") }
-      if offer.pricing is :own(_) { marks.push("own price") }
-      marks.join(", ")
-    }
-  }
+fn Row.offer(self) -> read Offer { @review.offer_at(@position) }
+
+fn Row.is_new(self) -> Bool { @position >= @draft.holdings.size }
+
+fn Row.styled(self, take text: Text) -> Run {
+  Run { text, style: if @review.fates[@position].is_problem() { alarm } else { Style {} } }
+}
+
+fn code_cell(row: Row) -> Run { row.styled(row.draft.saved.code_at(row.position)) }
+
+fn name_cell(row: Row) -> Run { row.styled(row.draft.form.describe(row.offer().values)) }
+
+fn price_cell(row: Row) -> Run { row.styled(price_text(row.offer())) }
+
+fn stock_cell(row: Row) -> Run {
+  row.styled(if row.is_new() { "-" } else { "{row.draft.holdings[row.position].stock}" })
+}
+
+fn marks_cell(row: Row) -> Run {
+  var marks = List<Str>()
+  if row.is_new() { marks.push("new") }
+  if row.offer().pricing is :own(_) { marks.push("own price") }
+  row.styled(marks.join(", "))
 }

@@ -5,15 +5,19 @@ import extra/tui { Run }
 import ./app { App, NewProduct }
 import ./catalog { Product }
 import ./editor_view
-import ./name_table
+import ./name_table { Column, Columns, Names }
 import ./widgets { footer, muted, prompt }
 
-const product_columns = [
-  ui.TableColumn { title: "Prefix", width: :fit },
-  ui.TableColumn { title: "Product" },
-  ui.TableColumn { title: "On sale", width: :fit, align: :right },
-  ui.TableColumn { title: "Stock", width: :fit, align: :right },
-]
+data Row { product: read Product }
+
+const product_columns = Columns<Row> {
+  before: [Column { title: "Prefix", cell: prefix_cell }],
+  names: Names { title: "Product", cell: name_cell },
+  after: [
+    Column { title: "On sale", cell: on_sale_cell, align: :right },
+    Column { title: "Stock", cell: stock_cell, align: :right },
+  ],
+}
 
 pub fn show(edit app: App) {
   claim before App.save { last editor_view.show returned some(:save) }
@@ -38,7 +42,7 @@ fn product_list(edit app: App) {
       product_columns,
       products.size,
       app.selected,
-      (row, column) => Run { text: product_cell(products[row], column) },
+      row => Row { product: products[row] },
     )
   })
 
@@ -49,13 +53,16 @@ fn product_list(edit app: App) {
   new_product_dialog(edit app)
 }
 
-fn product_cell(product: Product, column: Size) -> Text {
-  match column {
-    0 => product.prefix
-    1 => product.form.name
-    2 => "{product.variants.count(variant => variant.status is :on_sale(_))}"
-    else => "{product.variants.sum(variant => variant.stock())}"
-  }
+fn prefix_cell(row: Row) -> Run { Run { text: row.product.prefix } }
+
+fn name_cell(row: Row) -> Run { Run { text: row.product.form.name } }
+
+fn on_sale_cell(row: Row) -> Run {
+  Run { text: "{row.product.variants.count(variant => variant.status is :on_sale(_))}" }
+}
+
+fn stock_cell(row: Row) -> Run {
+  Run { text: "{row.product.variants.sum(variant => variant.stock())}" }
 }
 
 fn new_product_dialog(edit app: App) {
