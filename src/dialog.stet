@@ -5,7 +5,9 @@ import ./draft { Draft, Edit }
 import ./form { Form }
 import ./pricing { Money, Price, Rule, Surcharge, looks_like_surcharge, parse_amount, parse_price }
 import ./review { Review }
-import ./wording { Refused, explained, moved_in_text, pattern_text, signed_text, too_much_stock }
+import ./wording {
+  Refused, explained, lines_text, moved_in_text, pattern_text, signed_text, too_much_stock,
+}
 
 // Options and values are given by their positions.
 pub type Question =
@@ -74,17 +76,18 @@ pub fn Question.wording(self, draft: Draft, review: Review) -> (Text, Text) {
       ("Price of {draft.form.describe(values)}", "Leave it blank to follow the price rules.")
     :stock(variant) => (
       "Stock of {draft.saved.code_at(variant)}",
-      "How many are there? The count so far is {draft.holdings[variant].stock}.\n"
-        + moved_in_warning(draft, review, variant)
-        + "Type a count, or + and a number for a delivery, as in +12.",
+      lines_text([
+        "How many are there? The count so far is {draft.holdings[variant].stock}.",
+        moved_in_warning(draft, review, variant),
+        "Type a count, or + and a number for a delivery, as in +12.",
+      ]),
     )
   }
 }
 
 // A move is added to the count, so a merged pile that's counted whole would be saved twice.
-fn moved_in_warning(draft: Draft, review: Review, variant: Size) -> Text {
-  moved = moved_in_text(draft, review, variant) else return ""
-  "{moved}. Leave that stock out of a count.\n"
+fn moved_in_warning(draft: Draft, review: Review, variant: Size) -> Text? {
+  "{try moved_in_text(draft, review, variant)}. Leave that stock out of a count."
 }
 
 pub fn Prompt.outcome(self, draft: Draft) -> Outcome {

@@ -7,7 +7,7 @@ import ./editor { Editor }
 import ./name_table { Column, Columns, Names }
 import ./review { Disposal, Fate, Review }
 import ./widgets { alarm, strong, warning }
-import ./wording { delivered_line, price_source, price_text, totals_text }
+import ./wording { delivered_line, lines_text, price_source, price_text, totals_text }
 
 // A variant, given by its position in the review.
 data Row { draft: read Draft, review: read Review, position: Size }
@@ -35,8 +35,7 @@ pub fn show(edit editor: Editor) {
     rows.size,
     editor.row(),
     row => Row { draft: draft.value, review: review.value, position: rows[row] },
-    row => explanation(row.draft, row.fate(), row.position)
-      + delivered_line(row.draft, row.position),
+    explanation,
   )
 
   editor.select(selected)
@@ -147,7 +146,14 @@ fn change_text(before: Str, after: Str) -> Text {
   if before == after { after } else { "{before} → {after}" }
 }
 
-fn explanation(draft: Draft, fate: Fate, position: Size) -> Text {
+fn explanation(row: Row) -> Text {
+  lines_text([
+    fate_line(row.draft, row.fate(), row.position),
+    delivered_line(row.draft, row.position),
+  ])
+}
+
+fn fate_line(draft: Draft, fate: Fate, position: Size) -> Text {
   if fate.offer() is some(offer) { return price_source(draft, offer) }
   cause = match draft.holdings[position].place {
     :merged_into(target) if draft.form.makes(target) =>

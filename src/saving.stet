@@ -9,6 +9,7 @@ import ./dialog { Confirmation, ask }
 import ./draft { Draft }
 import ./editor { Doubt, Editor }
 import ./review { Unsettled }
+import ./wording { lines_text }
 
 pub type Ending =
   | saved(Product, file_name: Text)
@@ -79,16 +80,19 @@ pub fn conclude(edit editor: Editor, take ending: Ending) {
     }
     :written_anyway(product, error) => {
       editor.restart(Draft.new(product), doubt: none)
-      editor.notice =
-        "The save is in the file, but the disk gave an error: {error}" + shelf_line(had_deliveries)
+      editor.notice = lines_text([
+        "The save is in the file, but the disk gave an error: {error}",
+        shelf_line(had_deliveries),
+      ])
     }
 
     // The deliveries may be in the file, so they become counts, which are never added to it again.
     :in_doubt(error) => {
       editor.restart(editor.draft.with_deliveries_as_counts(), doubt: Doubt { had_deliveries })
-      editor.notice =
-        "{editor.draft.form.name} may have been saved. The disk gave an error: {error}"
-          + shelf_line(had_deliveries)
+      editor.notice = lines_text([
+        "{editor.draft.form.name} may have been saved. The disk gave an error: {error}",
+        shelf_line(had_deliveries),
+      ])
     }
 
     // These three hold even if an earlier save is in doubt. No save writes a draft like the first
@@ -98,8 +102,10 @@ pub fn conclude(edit editor: Editor, take ending: Ending) {
     :not_written(error) => editor.notice = "Not saved: {error}"
 
     // The file may have this draft already, if a save is in doubt or there's no change to save.
-    :obstructed(obstacle) if is_in_doubt => editor.notice =
-      "{with_obstacle("Can't save now", obstacle)}\nYour earlier save may be in the file."
+    :obstructed(obstacle) if is_in_doubt => editor.notice = lines_text([
+      with_obstacle("Can't save now", obstacle),
+      "Your earlier save may be in the file.",
+    ])
     :obstructed(obstacle) if not editor.has_changes =>
       editor.notice = with_obstacle("Can't save now", obstacle)
     :obstructed(obstacle) => editor.notice = with_obstacle("Not saved", obstacle)
@@ -109,7 +115,10 @@ pub fn conclude(edit editor: Editor, take ending: Ending) {
       news = restock_text(draft)
       editor.restart(draft, doubt: editor.doubt)
       editor.notice = if editor.doubt is some(doubt) {
-        "Your earlier save may be in the file, but {news}" + shelf_line(doubt.had_deliveries)
+        lines_text([
+          "Your earlier save may be in the file, but {news}",
+          shelf_line(doubt.had_deliveries),
+        ])
       } else {
         "Not saved: {news}"
       }
@@ -171,6 +180,6 @@ fn restock_text(draft: Draft) -> Text {
   "the stock in the file has changed{loss}.{kept} Check these figures, and save again."
 }
 
-fn shelf_line(had_deliveries: Bool) -> Str {
-  if had_deliveries { "\nCheck your deliveries against the shelf." } else { "" }
+fn shelf_line(had_deliveries: Bool) -> Text? {
+  if had_deliveries { "Check your deliveries against the shelf." } else { none }
 }

@@ -7,7 +7,7 @@ import ./editor { Editor }
 import ./name_table { Column, Columns, Names }
 import ./review { Offer, Review }
 import ./widgets { alarm, muted }
-import ./wording { delivered_line, moved_in_text, price_source, price_text }
+import ./wording { delivered_line, lines_text, moved_in_text, price_source, price_text }
 
 // A variant that will be on sale, given by its position in the review.
 data Row { draft: read Draft, review: read Review, position: Size }
@@ -35,7 +35,7 @@ pub fn show(edit editor: Editor) {
     listed.size,
     editor.row(),
     row => Row { draft: editor.draft.value, review: editor.review.value, position: listed[row] },
-    row => explanation(row.draft, row.review, row.position),
+    explanation,
   )
 
   editor.select(selected)
@@ -57,10 +57,17 @@ pub fn show(edit editor: Editor) {
   if ui.is_pressed(:char('x'), help: "not made") { editor.perform(:add_exclusion(offer.values)) }
 }
 
-fn explanation(draft: Draft, review: Review, position: Size) -> Text {
-  text = price_source(draft, review.offer_at(position)) + delivered_line(draft, position)
-  moved = moved_in_text(draft, review, position) else return text
-  "{text}\n{moved}, so {review.stocks[position]} will be saved."
+fn explanation(row: Row) -> Text {
+  lines_text([
+    price_source(row.draft, row.offer()),
+    delivered_line(row.draft, row.position),
+    moved_in_line(row),
+  ])
+}
+
+fn moved_in_line(row: Row) -> Text? {
+  moved = try moved_in_text(row.draft, row.review, row.position)
+  "{moved}, so {row.review.stocks[row.position]} will be saved."
 }
 
 fn Row.offer(self) -> read Offer { @review.offer_at(@position) }

@@ -44,6 +44,9 @@ pub fn list_text(items: [Text]) -> Text {
   "{items[..items.size - 1].join(", ")} and {items[items.size - 1]}"
 }
 
+// Puts each line that's present below the one before. No line brings a newline of its own.
+pub fn lines_text(lines: [Text?]) -> Text { lines.filter_map(line => line).join("\n") }
+
 pub fn totals_text(review: Review) -> Text {
   continuing = review.fates.count(fate => fate is :continues(_))
   appearing = review.fates.count(fate => fate is :appears(_))
@@ -77,13 +80,14 @@ pub fn price_text(offer: Offer) -> Text {
   }
 }
 
-// Returns a line to end a variant's explanation with, if it has had deliveries.
-pub fn delivered_line(draft: Draft, position: Size) -> Text {
+// Says what's been delivered to a variant, if anything.
+pub fn delivered_line(draft: Draft, position: Size) -> Text? {
   units = draft.holdings.get(position)?.delivered else 0
-  if units == 0 { "" } else { "\n{units} delivered since it was last counted or saved." }
+  if units == 0 { none } else { "{units} delivered since it was last counted or saved." }
 }
 
-// Says what's being moved to a variant, if anything. What's owed doesn't cancel what's on hand.
+// Returns the start of a sentence about what's being moved to a variant, if anything is. What's
+// owed doesn't cancel what's on hand.
 pub fn moved_in_text(draft: Draft, review: Review, position: Size) -> Text? {
   figures = review.moved_to(draft, position)
   on_hand = figures.sum(figure => max(figure, 0))
